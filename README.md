@@ -1,0 +1,3 @@
+# trackgeo
+
+Decodes a rail measuring vehicle's binary log into CSV by milepost.
