@@ -1,0 +1,140 @@
+// A railroad line's numbering, and how a place's name changes as a vehicle rolls along it.
+//
+// Equations cut the line into sections, which are numbered upward. Mileposts rise steadily inside a
+// section, and jump between one section and the next. Mileposts and distances are whole numbers of
+// ticks, and a tick is 0.00001 mile, so nothing is ever rounded.
+
+pub data Place { section: Size, milepost: Int }
+
+// The spot where `section` ends at milepost `back`, and the next one begins at milepost `ahead`.
+pub data Equation { section: u32, back: i32, ahead: i32 }
+
+// The spot itself belongs to the section ahead, whichever way the vehicle is going.
+pub fn Equation.place(self) -> Place { Place { section: Int(@section) + 1, milepost: @ahead } }
+
+// The equations that are known, each under the number of the section that it ends.
+pub type Line { equations: Map<Int, Equation> }
+  claim every section, equation in @equations { equation.section == section }
+
+  // Every section has some length.
+  claim every section, equation in @equations {
+    if @equations.get(section + 1) is some(next) { equation.ahead < next.back }
+  }
+
+// Equations may be repeated, and come in any order. Where two can't both be true, nothing says
+// which is wrong, so both are left out.
+pub fn Line.of(equations: [Equation]) -> Line {
+  var by_section = Map<Int, Equation>(), disputed = Set<Int>()
+  for equation in equations {
+    invariant every key, known in by_section { known.section == key }
+
+    if by_section.get_or_insert(equation.section, equation) != equation {
+      _ = disputed.add(equation.section)
+    }
+  }
+
+  var kept = Map<Int, Equation>()
+  for section, equation in by_section {
+    invariant every key, known in kept {
+      by_section.get(key) == known and not overlaps(by_section, known)
+    }
+
+    if disputed.has(section) or overlaps(by_section, equation) { continue }
+    kept[section] = equation
+  }
+
+  Line { equations: kept }
+}
+
+// Whether the equation leaves no room for the section on one side of it.
+fn overlaps(others: Map<Int, Equation>, equation: Equation) -> Bool {
+  section = Int(equation.section)
+  (others.get(section - 1) is some(previous) and previous.ahead >= equation.back)
+    or (others.get(section + 1) is some(next) and equation.ahead >= next.back)
+}
+
+pub fn Line.has_equation(self, equation: Equation) -> Bool {
+  @equations.get(equation.section) == equation
+}
+
+// Returns false for a milepost that's outside its section, such as one that an equation skips.
+pub fn Line.has(self, place: Place) -> Bool {
+  if @equations.get(place.section) is some(end) and place.milepost >= end.back { return false }
+  if @equations.get(place.section - 1) is some(start) and place.milepost < start.ahead {
+    return false
+  }
+
+  true
+}
+
+// Returns the place that's `distance` up the line from `from`, or down it if that's negative.
+pub fn Line.roll(self, from: Place, distance: Int) -> Place {
+  claim @along(result) == @along(from) + distance
+  claim @has(result)
+  claim @joins(from.section, result.section)
+
+  // No equation's skipped mileposts turn up on either side of it.
+  claim every section, equation in @equations {
+    if section <= result.section <= section + 1 {
+      not (equation.back <= result.milepost < equation.ahead)
+    }
+  }
+
+  var section = from.section, milepost = from.milepost + distance
+  while @equations.get(section) is some(end) and milepost >= end.back {
+    milepost += Int(end.ahead) - end.back
+    section += 1
+  }
+
+  while @equations.get(section - 1) is some(start) and milepost < start.ahead {
+    milepost -= Int(start.ahead) - start.back
+    section -= 1
+  }
+
+  Place { section, milepost }
+}
+
+// What a tape measure that's laid along the rails reads at this place. Unlike mileposts, it never
+// jumps.
+pub spec fn Line.along(self, place: Place) -> Int { place.milepost + @correction(place.section) }
+
+// How many more ticks were repeated than skipped, below this section.
+spec fn Line.correction(self, section: Int) -> Int {
+  if section <= 0 { return 0 }
+  equation = @equations.get(section - 1) else return @correction(section - 1)
+  @correction(section - 1) + equation.back - equation.ahead
+}
+
+// Whether all the equations between two sections are known.
+pub spec fn Line.joins(self, a: Int, b: Int) -> Bool {
+  every section in min(a, b)..max(a, b) { @equations.has(section) }
+}
+
+// Two places have the same section and milepost exactly when they're the same spot on the rails.
+pub proof fn one_name_for_each_spot(line: Line, a: Place, b: Place) {
+  require line.has(a), line.has(b), line.joins(a.section, b.section)
+  claim (a == b) == (line.along(a) == line.along(b))
+
+  if a.section < b.section { sections_are_in_order(line, a, b) }
+  if b.section < a.section { sections_are_in_order(line, b, a) }
+}
+
+// So sorting by section and then by milepost puts places in their order along the track.
+pub proof fn sections_are_in_order(line: Line, low: Place, high: Place) {
+  require line.has(low), line.has(high), line.joins(low.section, high.section)
+  require low.section < high.section
+  claim line.along(low) < line.along(high)
+  decreases high.section - low.section
+
+  if low.section + 1 < high.section and line.equations.get(low.section) is some(end) {
+    sections_are_in_order(line, end.place(), high)
+  }
+}
+
+// A vehicle that backs up as far as it came is where it started, whatever equations it crossed.
+pub proof fn backing_up_returns(line: Line, start: Place, distance: i32) {
+  require line.has(start)
+  claim line.roll(line.roll(start, distance), -Int(distance)) == start
+
+  one_name_for_each_spot(line, line.roll(line.roll(start, distance), -Int(distance)), start)
+}

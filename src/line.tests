@@ -1,0 +1,41 @@
+// Mileposts 90 to 99 are used twice, and 200 to 249 are skipped.
+const repeat = Equation { section: 1, back: 100, ahead: 90 }
+const skip = Equation { section: 2, back: 200, ahead: 250 }
+
+fn at(section: Size, milepost: Int) -> Place { Place { section, milepost } }
+
+test "rolling through equations, up and down" {
+  line = Line.of([skip, repeat, skip])
+  expect line.roll(at(1, 95), 4) == at(1, 99)
+  expect line.roll(at(1, 95), 10) == at(2, 95)
+  expect line.roll(at(2, 95), -10) == at(1, 95)
+  expect line.roll(at(2, 199), 2) == at(3, 251)
+  expect line.roll(at(3, 250), -1) == at(2, 199)
+  expect line.roll(at(1, 0), 300) == at(3, 340)
+  expect line.roll(at(3, 340), -301) == at(1, -1)
+}
+
+test "an equation's own spot has one name from either side" {
+  line = Line.of([repeat])
+  expect line.roll(at(1, 99), 1) == repeat.place()
+  expect line.roll(at(2, 91), -1) == repeat.place()
+}
+
+test "a milepost outside its section isn't on the line" {
+  line = Line.of([repeat, skip])
+  expect [at(1, 99), at(2, 90), at(2, 199), at(3, 250)].all(place => line.has(place))
+  expect not [at(1, 100), at(2, 89), at(2, 200), at(3, 249)].any(place => line.has(place))
+}
+
+test "two versions of one equation are both left out" {
+  other = Equation { ..repeat, ahead: 91 }
+  line = Line.of([repeat, other, skip, repeat])
+  expect not line.has_equation(repeat) and not line.has_equation(other)
+  expect line.has_equation(skip)
+}
+
+test "equations that leave a section no length are both left out" {
+  early = Equation { section: 2, back: each(89, 90), ahead: 250 }
+  line = Line.of([repeat, early])
+  expect not line.has_equation(repeat) and not line.has_equation(early)
+}
