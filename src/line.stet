@@ -6,6 +6,21 @@
 
 pub data Place { section: Size, milepost: Int }
 
+// Up is toward higher mileposts.
+pub type Direction = up | down
+
+pub fn Direction.opposite(self) -> Direction { if self is :up { :down } else { :up } }
+
+// How far up the line a vehicle gets by rolling this way.
+pub fn Direction.signed(self, distance: u32) -> Int {
+  claim result == if self is :up { Int(distance) } else { -Int(distance) }
+
+  match self {
+    :up => distance
+    :down => -Int(distance)
+  }
+}
+
 // The spot where `section` ends at milepost `back`, and the next one begins at milepost `ahead`.
 pub data Equation { section: u32, back: i32, ahead: i32 }
 
