@@ -1,0 +1,46 @@
+// Helpers that build logs by hand.
+
+import ./line { Direction, Equation }
+import ./record { Event, Position, Reading, Record }
+
+// A record that has no number yet.
+pub data Step { rolled: u32, event: Event }
+
+pub fn start(section: u32, milepost: i32, direction: Direction) -> Step {
+  Step { rolled: 0, event: :start(Position { section, milepost }, direction) }
+}
+
+pub fn sample(rolled: u32) -> Step {
+  Step { rolled, event: :sample(Reading { gauge: 56_500, cant: -250 }) }
+}
+
+pub fn reversal(rolled: u32, direction: Direction) -> Step {
+  Step { rolled, event: :reversal(direction) }
+}
+
+pub fn crossing(rolled: u32, equation: Equation, direction: Direction) -> Step {
+  Step { rolled, event: :equation(equation, direction) }
+}
+
+pub fn checkpoint(rolled: u32, section: u32, milepost: i32, direction: Direction) -> Step {
+  Step { rolled, event: :checkpoint(Position { section, milepost }, direction) }
+}
+
+pub fn end(rolled: u32, section: u32, milepost: i32, direction: Direction) -> Step {
+  Step { rolled, event: :end(Position { section, milepost }, direction) }
+}
+
+pub fn log_of(steps: [Step]) -> List<u8> {
+  var log = List<u8>()
+  for number, step in steps {
+    log.extend(Record { number: u32(number), rolled: step.rolled, event: step.event }.encode())
+  }
+
+  log
+}
+
+// Flips every bit of the bytes at these positions.
+pub fn damaged(take log: List<u8>, positions: [Int]) -> List<u8> {
+  for at in positions { log[at] = ~log[at] }
+  log
+}

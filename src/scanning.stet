@@ -1,0 +1,101 @@
+// Finds the intact records in a log's bytes, and says what's damaged or missing between them.
+
+import ./problem { Problem }
+import ./record { Record, record_size }
+
+// An intact record, and the position of its first byte.
+pub data Entry { at: Size, record: Record }
+
+// After damage, this tries every byte, so it finds its way back even if bytes were lost or added.
+pub fn find_entries(log: [u8]) -> List<Entry> {
+  claim never panics
+  claim terminates
+  claim every entry in result { record_at(log, entry.at) == entry.record }
+  claim every i in 1..result.size { result[i - 1].at + record_size <= result[i].at }
+
+  // No intact record is passed over, unless it overlaps one that was found.
+  claim every at in 0..log.size { record_at(log, at) is none or is_in_entry(result, at) }
+
+  var entries = List<Entry>(), at: Size = 0
+  while at < log.size {
+    if record_at(log, at) is some(record) {
+      entries.push(Entry { at, record })
+      at += record_size
+    } else {
+      at += 1
+    }
+  }
+
+  entries
+}
+
+fn record_at(log: [u8], at: Size) -> Record? { Record.decode(try log.slice(at, at + record_size)) }
+
+spec fn is_in_entry(entries: [Entry], at: Int) -> Bool {
+  any entry in entries { entry.at <= at < entry.at + record_size }
+}
+
+// Where the entry at `index` would begin in an undamaged log, going by the one before it.
+pub fn expected_at(entries: [Entry], index: Size) -> Size {
+  if index == 0 { 0 } else { entries[index - 1].at + record_size }
+}
+
+fn expected_number(entries: [Entry], index: Size) -> Int {
+  if index == 0 { 0 } else { Int(entries[index - 1].record.number) + 1 }
+}
+
+// Only the numbers can tell this, since a whole record may vanish, and stray bytes may hide none.
+pub fn is_in_sequence(entries: [Entry], index: Size) -> Bool {
+  entries[index].record.number == expected_number(entries, index)
+}
+
+// Lists what's wrong between the entries of a log that has `log_size` bytes, in the log's order.
+pub fn find_damage(entries: [Entry], log_size: Size) -> List<Problem> {
+  // Each gap in the bytes or in the numbering is reported at the byte where it begins.
+  claim every i in 0..entries.size {
+    if has_gap_before(entries, i) { is_reported(result, expected_at(entries, i)) }
+  }
+
+  claim if log_size > expected_at(entries, entries.size) {
+    is_reported(result, expected_at(entries, entries.size))
+  }
+
+  var problems = List<Problem>()
+  for index, entry in entries {
+    at = expected_at(entries, index)
+    if entry.at > at {
+      problems.push(Problem { at, kind: :unreadable(entry.at - at) })
+    }
+
+    found = entry.record.number
+    expected = expected_number(entries, index)
+    if found > expected {
+      problems.push(Problem { at, kind: :missing(found - expected) })
+    } else if found < expected {
+      problems.push(Problem { at, kind: :out_of_order(found, expected) })
+    } else if index == 0 and entry.record.event is not :start(_, _) {
+      problems.push(Problem { at, kind: :no_start })
+    }
+  }
+
+  at = expected_at(entries, entries.size)
+  if log_size > at {
+    problems.push(Problem { at, kind: :unreadable(log_size - at) })
+  }
+
+  if not (entries.last() is some(last) and last.record.event is :end(_, _)) {
+    problems.push(Problem { at, kind: :no_end })
+  }
+
+  problems
+}
+
+spec fn has_gap_before(entries: [Entry], i: Int) -> Bool {
+  entry = entries.get(i) else return false
+  before = entries.get(i - 1) else return entry.at > 0 or entry.record.number > 0
+  entry.at > before.at + record_size or entry.record.number != before.record.number + 1
+}
+
+spec fn is_reported(problems: [Problem], at: Int) -> Bool {
+  any problem in problems { problem.at == at }
+}
