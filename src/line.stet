@@ -21,6 +21,9 @@ pub fn Direction.signed(self, distance: u32) -> Int {
   }
 }
 
+// Where a vehicle is, and which way it's going.
+pub data Pose { place: Place, direction: Direction }
+
 // The spot where `section` ends at milepost `back`, and the next one begins at milepost `ahead`.
 pub data Equation { section: u32, back: i32, ahead: i32 }
 

@@ -1,7 +1,7 @@
 // One record of a log, and its bytes. FORMAT.md describes them.
 
 import crc
-import ./line { Direction, Equation, Place }
+import ./line { Direction, Equation, Place, Pose }
 
 pub const record_size = 28
 const checked_size = 24  // The checksum covers these bytes, and comes after them.
@@ -24,6 +24,16 @@ pub data Position { section: u32, milepost: i32 }
 pub data Reading { gauge: i32, cant: i32 }
 
 pub fn Position.place(self) -> Place { Place { section: @section, milepost: @milepost } }
+
+// A fix states the vehicle's place and direction in full, and so depends on no other record.
+pub fn Event.fix(self) -> Pose? {
+  match self {
+    :start(position, direction) | :checkpoint(position, direction) | :end(position, direction) =>
+      Pose { place: position.place(), direction }
+    :equation(equation, direction) => Pose { place: equation.place(), direction }
+    :sample(_) | :reversal(_) => none
+  }
+}
 
 // What a record holds besides its number and distance, as it's laid out in the file.
 data Fields { kind: u8, direction: u8, first: u32 = 0, second: u32 = 0, third: u32 = 0 }

@@ -1,0 +1,114 @@
+import ./logs { checkpoint, crossing, damaged, end, log_of, reversal, sample, start }
+
+// Mileposts 90 to 99 are used twice, and 200 to 249 are skipped.
+const repeat = Equation { section: 1, back: 100, ahead: 90 }
+const skip = Equation { section: 2, back: 200, ahead: 250 }
+
+// Shows each sample as SECTION:MILEPOST, followed by ?CAUSE if it's in doubt.
+fn samples(log: [u8]) -> Text {
+  entries = scanning.find_entries(log)
+  var shown = List<Text>()
+  for index, location in locate(line_of(entries), entries) {
+    if entries[index].record.event is not :sample(_) { continue }
+    shown.push(match location {
+      :certain(pose) => "{pose.place.section}:{pose.place.milepost}"
+      :estimated(pose, cause) => "{pose.place.section}:{pose.place.milepost}?{cause}"
+      :unknown(cause) => "?{cause}"
+    })
+  }
+
+  shown.join(" ")
+}
+
+test "backing through an equation and crossing it again" {
+  log = log_of([
+    start(1, 90, :up),
+    sample(5),
+    crossing(5, repeat, :up),
+    sample(5),
+    reversal(2, :down),
+    sample(2),
+    crossing(5, repeat, :down),
+    sample(5),
+    reversal(0, :up),
+    crossing(5, repeat, :up),
+    sample(5),
+    end(0, 2, 95, :up),
+  ])
+  expect samples(log) == "1:95 2:95 2:95 1:95 2:95"
+}
+
+test "an equation that's first met from above" {
+  log = log_of([
+    start(3, 252, :down),
+    sample(2),
+    crossing(0, skip, :down),
+    sample(1),
+    end(0, 2, 199, :down),
+  ])
+  expect samples(log) == "3:250 2:199"
+}
+
+test "reversing on an equation's own spot" {
+  log = log_of([
+    start(2, 198, :up),
+    crossing(2, skip, :up),
+    sample(0),
+    reversal(0, :down),
+    crossing(0, skip, :down),
+    sample(2),
+    end(0, 2, 198, :down),
+  ])
+  expect samples(log) == "3:250 2:198"
+}
+
+test "a crossing that the recorder left out is still placed, if it recorded another" {
+  log = log_of([
+    start(2, 195, :up),
+    crossing(5, skip, :up),
+    sample(5),
+    reversal(0, :down),
+    sample(10),
+    reversal(0, :up),
+    sample(10),
+    end(0, 3, 255, :up),
+  ])
+  expect samples(log) == "3:255 2:195 3:255"
+}
+
+test "doubt lasts from a damaged record to the next fix" {
+  log = log_of([
+    start(1, 0, :up),
+    sample(1),
+    sample(1),
+    sample(1),
+    sample(1),
+    checkpoint(0, 1, 4, :up),
+    sample(1),
+    end(0, 1, 5, :up),
+  ])
+  expect samples(damaged(log, [60])) == "1:1 1:2?56 1:3?56 1:5"
+  expect samples(damaged(log, [140])) == "1:1 1:2 1:3 1:4 1:5?140"
+  expect samples(damaged(log, [0])) == "?0 ?0 ?0 ?0 1:5"
+  expect samples(concat([log[..56], log[84..]])) == "1:1 1:2?56 1:3?56 1:5"
+  expect samples(concat([log[..56], "stray", log[56..]])) == "1:1 1:2 1:3 1:4 1:5"
+}
+
+test "an estimate doesn't run on into the mileposts that a lost equation skips" {
+  log = log_of([
+    start(2, 190, :up),
+    sample(8),
+    crossing(2, skip, :up),
+    sample(6),
+    sample(8),
+    checkpoint(0, 3, 264, :up),
+    sample(8),
+    end(0, 3, 272, :up),
+  ])
+  expect samples(damaged(log, [56])) == "2:198 ?56 ?56 3:272"
+}
+
+test "a lost reversal puts what follows in doubt" {
+  log = log_of([start(1, 0, :up), sample(5), reversal(0, :down), sample(2), end(0, 1, 3, :down)])
+  expect samples(damaged(log, [56])) == "1:5 ?56"
+}
