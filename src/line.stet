@@ -9,7 +9,9 @@ pub data Place { section: Size, milepost: Int }
 // Up is toward higher mileposts.
 pub type Direction = up | down
 
-pub fn Direction.opposite(self) -> Direction { if self is :up { :down } else { :up } }
+pub fn Direction.opposite(self) -> Direction {
+  if self is :up { :down } else { :up }
+}
 
 // How far up the line a vehicle gets by rolling this way.
 pub fn Direction.signed(self, distance: u32) -> Int {

@@ -28,8 +28,9 @@ pub fn Position.place(self) -> Place { Place { section: @section, milepost: @mil
 // A fix states the vehicle's place and direction in full, and so depends on no other record.
 pub fn Event.fix(self) -> Pose? {
   match self {
-    :start(position, direction) | :checkpoint(position, direction) | :end(position, direction) =>
-      Pose { place: position.place(), direction }
+    :start(position, direction)
+      | :checkpoint(position, direction)
+      | :end(position, direction) => Pose { place: position.place(), direction }
     :equation(equation, direction) => Pose { place: equation.place(), direction }
     :sample(_) | :reversal(_) => none
   }

@@ -1,0 +1,108 @@
+import server/scenarios { CommandResult, check_all_or_nothing, read_file, run_command }
+import ./line { Equation }
+import ./logs { checkpoint, crossing, damaged, end, log_of, reversal, sample, start }
+
+const header = "section,milepost,location,direction,gauge_in,cant_in,byte,problem_byte\n"
+
+// Goes up through an equation that repeats a tenth of a mile, and backs out again.
+fn there_and_back() -> List<u8> {
+  repeat = Equation { section: 1, back: 1_050_000, ahead: 1_040_000 }
+  log_of([
+    start(1, 1_040_000, :up),
+    sample(5000),
+    crossing(5000, repeat, :up),
+    sample(5000),
+    reversal(0, :down),
+    crossing(5000, repeat, :down),
+    sample(1),
+    checkpoint(0, 1, 1_049_999, :down),
+    sample(4999),
+    end(0, 1, 1_045_000, :down),
+  ])
+}
+
+fn with_tool(scene: fn()) {
+  log = there_and_back()
+  bad = damaged(log, [0, 200])
+  files: [(Str, [u8])] = [("log", log), ("bad", bad), ("notes", "hello\n"), ("old.csv", "old\n")]
+  scenarios.run(main, autostart: false, files: files, scene)
+}
+
+const by_track = header + """
+    1,10.45000,certain,up,56.500,-0.250,28,
+    1,10.45000,certain,down,56.500,-0.250,224,
+    1,10.49999,certain,down,56.500,-0.250,168,
+    2,10.45000,certain,up,56.500,-0.250,84,
+
+    """
+
+test "decode sorts along the track, or keeps the log's order" with scenarios {
+  with_tool(() => {
+    expect run_command("decode log") == CommandResult { stdout: by_track }
+    expect run_command("decode -", input: there_and_back()) == CommandResult { stdout: by_track }
+    expect run_command("decode log --order log") == CommandResult {
+      stdout: header + """
+          1,10.45000,certain,up,56.500,-0.250,28,
+          2,10.45000,certain,up,56.500,-0.250,84,
+          1,10.49999,certain,down,56.500,-0.250,168,
+          1,10.45000,certain,down,56.500,-0.250,224,
+
+          """,
+    }
+  })
+}
+
+test "a damaged log is still decoded, and exits with 1" with scenarios {
+  with_tool(() => {
+    expect run_command("decode bad") == CommandResult {
+      exit_code: 1,
+      stdout: header + """
+          1,10.45000,uncertain,down,56.500,-0.250,224,196
+          1,10.49999,certain,down,56.500,-0.250,168,
+          2,10.45000,certain,up,56.500,-0.250,84,
+          ,,uncertain,,56.500,-0.250,28,0
+
+          """,
+      stderr: """
+          trackgeo: bad: byte 0: damaged: 28 bytes can't be read
+          trackgeo: bad: byte 0: 1 record is lost
+          trackgeo: bad: byte 196: damaged: 28 bytes can't be read
+          trackgeo: bad: byte 196: 1 record is lost
+
+          """,
+    }
+  })
+}
+
+test "--out writes the file and prints nothing" with scenarios {
+  with_tool(() => {
+    expect run_command("decode log --out old.csv") == CommandResult {}
+    expect read_file("old.csv") == by_track
+  })
+}
+
+fn refusal(message: Str) -> CommandResult {
+  CommandResult { exit_code: 2, stderr: "trackgeo: {message}\n" }
+}
+
+test "input that can't be used leaves the files as they were" with scenarios {
+  with_tool(() => {
+    expect run_command("decode none -o old.csv") == refusal("none: no such file or folder")
+    expect run_command("decode notes -o old.csv")
+      == refusal("notes: byte 0: there's no intact record, so this may not be a log")
+    expect run_command("decode log -o ./log") == refusal("log: --out would overwrite this input")
+    expect run_command("decode log --order size").exit_code == 2
+    expect read_file("old.csv") == "old\n"
+    expect run_command("decode log") == CommandResult { stdout: by_track }
+  })
+}
+
+test "output that can't be written exits with 3" with scenarios {
+  with_tool(() => {
+    expect run_command("decode log -o nowhere/out.csv").exit_code == 3
+  })
+}
+
+test "whatever fails, the CSV is the old one or the new one" with scenarios {
+  with_tool(() => check_all_or_nothing("decode log -o old.csv"))
+}
