@@ -73,6 +73,8 @@ fn overlaps(others: Map<Int, Equation>, equation: Equation) -> Bool {
     or (others.get(section + 1) is some(next) and equation.ahead >= next.back)
 }
 
+pub fn Line.equation_ending(self, section: Int) -> Equation? { @equations.get(section) }
+
 pub fn Line.has_equation(self, equation: Equation) -> Bool {
   @equations.get(equation.section) == equation
 }

@@ -23,6 +23,10 @@ pub data Position { section: u32, milepost: i32 }
 // Both are in thousandths of an inch.
 pub data Reading { gauge: i32, cant: i32 }
 
+pub fn Position.of(place: Place) -> Position? {
+  Position { section: try u32.of(place.section), milepost: try i32.of(place.milepost) }
+}
+
 pub fn Position.place(self) -> Place { Place { section: @section, milepost: @milepost } }
 
 // A fix states the vehicle's place and direction in full, and so depends on no other record.
