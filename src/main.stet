@@ -2,22 +2,42 @@ import cli
 import io
 import system
 import ./locating
+import ./planning { Plan }
+import ./recording
 import ./report
 import ./scanning
+import ./units { Miles }
 
 // Turns a rail measuring vehicle's log into CSV by milepost.
 data Options { command: Command }
 
 type Command =
-  | decode(log: cli.FileOrDash, Decode)  // write a row of CSV for each sample in a log
+  | decode(log: cli.FileOrDash, Decode)       // write a row of CSV for each sample in a log
+  | generate(plan: cli.FileOrDash, Generate)  // make a sample log from a plan
 
 data Decode {
   out: cli.File?,                // write the CSV here, and not to standard output
   order: report.Order = :track,  // sort the rows along the track, or keep the log's order
 }
 
+data Generate {
+  out: cli.File,                                  // write the log here
+  spacing: Spacing = 0.0002,                      // miles between samples
+  checkpoint_every: recording.SampleCount = 100,  // samples between checkpoints
+  damage: List<Size>,                             // spoil the byte at this position
+}
+
+type Spacing = Miles where 0.00001 <= it <= 42_949.67295, "has to be from 0.00001 to 42949.67295"
+
 Options is cli.Cli { command as "COMMAND" }
 Decode is cli.Cli { out as "-o --out FILE", order as "--order" }
+
+Generate is cli.Cli {
+  out as "-o --out FILE",
+  spacing as "--spacing MILES",
+  checkpoint_every as "--checkpoint-every N",
+  damage as "--damage BYTE"
+}
 
 const exit_log_has_problems: u8 = 1
 
@@ -60,11 +80,57 @@ fn decode(input: cli.FileOrDash, options: Decode) -> u8 {
   if problems.is_empty() { 0 } else { exit_log_has_problems }
 }
 
+fn read_plan(input: cli.FileOrDash, out: cli.File) -> Plan {
+  text = read_input(input, out).utf8_lossy()
+  Plan.parse(text) catch e {
+    fail Failure.bad_input("{input}: line {e.line_number}: {e.mistake.message}")
+  }
+}
+
+fn write_log(plan: Plan, options: Generate, add: fn([u8]) fails io.Error) {
+  settings = recording.Settings {
+    spacing: u32(options.spacing.units),
+    checkpoint_every: options.checkpoint_every,
+  }
+
+  var size = 0, damage = options.damage.sorted().reversed()
+  damage.dedup()
+
+  recording.drive(plan, settings, record => {
+    var bytes = record.encode()
+    while damage.last() is some(at) and at < size + bytes.size {
+      bytes[at - size] ^= 0xff
+      _ = damage.pop()
+    }
+
+    add(bytes)
+    size += bytes.size
+  })
+
+  if damage.last() is some(at) {
+    fail Failure.bad_input("--damage {at} is past the end of the log, which has {size} bytes")
+  }
+}
+
+fn generate(input: cli.FileOrDash, options: Generate) -> u8 {
+  plan = read_plan(input, options.out)
+  io.save_or_print(options.out.path(), add => write_log(plan, options, add)) catch e {
+    fail match e {
+      Failure(failure) => failure
+      recording.TooLong(_) => Failure.bad_input("{input}: a log can't number that many records")
+      io.Error(cause) => Failure.write_failed("can't write the log: {cause}")
+    }
+  }
+
+  0
+}
+
 fn main() -> u8 {
   options = cli.read<Options>("trackgeo") catch e { return cli.report(e) }
   {
     match options.command {
       :decode(log, decode_options) => decode(log, decode_options)
+      :generate(plan, generate_options) => generate(plan, generate_options)
     }
   } catch failure {
     match failure {

@@ -1,4 +1,6 @@
-import server/scenarios { CommandResult, check_all_or_nothing, read_file, run_command }
+import server/scenarios {
+  CommandResult, check_all_or_nothing, read_file, read_file_bytes, run_command,
+}
 import ./line { Equation }
 import ./logs { checkpoint, crossing, damaged, end, log_of, reversal, sample, start }
 
@@ -105,4 +107,45 @@ test "output that can't be written exits with 3" with scenarios {
 
 test "whatever fails, the CSV is the old one or the new one" with scenarios {
   with_tool(() => check_all_or_nothing("decode log -o old.csv"))
+}
+
+const plan = "equation 10.5 10.4\nstart 1 10.4 up\nroll 0.15\nreverse\nroll 0.1\n"
+
+test "a generated log decodes to the run that was planned" with scenarios {
+  with_tool(() => {
+    expect run_command("generate - -o new --spacing 0.05", input: plan) == CommandResult {}
+    expect run_command("decode new --order log") == CommandResult {
+      stdout: header + """
+          1,10.40000,certain,up,56.500,0.000,28,
+          1,10.45000,certain,up,56.434,0.442,56,
+          2,10.40000,certain,up,56.442,0.997,112,
+          2,10.45000,certain,up,56.453,1.556,140,
+          2,10.40000,certain,down,56.442,0.997,196,
+          1,10.45000,certain,down,56.434,0.442,252,
+
+          """,
+    }
+  })
+}
+
+test "--damage spoils just the bytes that it names" with scenarios {
+  with_tool(() => {
+    expect run_command("generate - -o a --spacing 0.05", input: plan) == CommandResult {}
+    spoil = "--damage 307 --damage 28 --damage 0 --damage 28"
+    expect run_command("generate - -o b --spacing 0.05 {spoil}", input: plan) == CommandResult {}
+    intact = read_file_bytes("a") else panic("it was generated")
+    expect read_file_bytes("b") == damaged(intact, [0, 28, 307])
+  })
+}
+
+test "generate refuses a bad plan or option, and writes nothing" with scenarios {
+  with_tool(() => {
+    expect run_command("generate - -o new", input: "equation 1 2\nstart 1 1.5 up")
+      == refusal("-: line 2: that section doesn't have that milepost")
+    expect run_command("generate - -o new --spacing 0.05 --damage 308", input: plan)
+      == refusal("--damage 308 is past the end of the log, which has 308 bytes")
+    expect run_command("generate - -o new --spacing 0", input: plan).exit_code == 2
+    expect run_command("generate - -o new --checkpoint-every 0", input: plan).exit_code == 2
+    expect read_file("new") is none
+  })
 }
