@@ -1,6 +1,7 @@
 // Works out where the vehicle was at each record, and how far that can be trusted.
 
 import ./line { Equation, Line, Pose }
+import ./problem { Problem }
 import ./record { Event }
 import ./scanning { Entry }
 
@@ -46,20 +47,59 @@ fn equation_in(entry: Entry) -> Equation? {
   if entry.record.event is :equation(equation, _) { equation } else { none }
 }
 
-// Returns a location for each entry.
-pub fn locate(line: Line, entries: [Entry]) -> List<Location> {
-  var locations = List<Location>(), location = Location.unknown(0)
+// Says how an intact record contradicts the line, or the location that the records before it lead
+// to. That means a fault in the recorder, or a log that was spliced.
+fn conflict(line: Line, counted: Location, event: Event) -> problem.Kind? {
+  if event is :equation(equation, _) and not line.has_equation(equation) {
+    return :disputed_equation(equation.section)
+  }
+
+  if event.fix() is some(stated) {
+    if not line.has(stated.place) { return :off_the_line(stated.place) }
+    if counted is :certain(pose) and pose != stated { return :wrong_fix(stated, pose) }
+  }
+
+  if event is :reversal(direction) and counted is :certain(pose) and pose.direction == direction {
+    return :reversal_without_change
+  }
+
+  none
+}
+
+// There's a location for each entry.
+pub data Run { locations: List<Location>, conflicts: List<Problem> }
+
+pub fn locate(line: Line, entries: [Entry]) -> Run {
+  var locations = List<Location>(), conflicts = List<Problem>(), location = Location.unknown(0)
+  var unconfirmed_from: Size = 0  // No fix has borne out the locations from this one on.
   for index, entry in entries {
+    event = entry.record.event
     if not scanning.is_in_sequence(entries, index) {
       location = location.doubted(scanning.expected_at(entries, index))
+      unconfirmed_from = index
     }
 
-    location = location.rolled(line, entry.record.rolled).after(entry.record.event)
+    counted = location.rolled(line, entry.record.rolled)
+    location = counted.after(event)
+    if conflict(line, counted, event) is some(kind) {
+      // Either side may be the wrong one, so the doubt reaches to the fix before and the fix after.
+      conflicts.push(Problem { at: entry.at, kind })
+      doubt_from(edit locations, unconfirmed_from, entry.at)
+      location = location.doubted(entry.at)
+      unconfirmed_from = index
+    } else if event.fix() is not none {
+      unconfirmed_from = index
+    }
+
     locations.push(location)
   }
 
   drop_unfounded_estimates(edit locations)
-  locations
+  Run { locations, conflicts }
+}
+
+fn doubt_from(edit locations: List<Location>, first: Size, cause: Size) {
+  for index in first..locations.size { locations[index] = locations[index].doubted(cause) }
 }
 
 // The lowest and highest mileposts at which the vehicle is certain to have been, in one section.

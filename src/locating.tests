@@ -8,7 +8,7 @@ const skip = Equation { section: 2, back: 200, ahead: 250 }
 fn samples(log: [u8]) -> Text {
   entries = scanning.find_entries(log)
   var shown = List<Text>()
-  for index, location in locate(line_of(entries), entries) {
+  for index, location in locate(line_of(entries), entries).locations {
     if entries[index].record.event is not :sample(_) { continue }
     shown.push(match location {
       :certain(pose) => "{pose.place.section}:{pose.place.milepost}"
@@ -111,4 +111,75 @@ test "an estimate doesn't run on into the mileposts that a lost equation skips" 
 test "a lost reversal puts what follows in doubt" {
   log = log_of([start(1, 0, :up), sample(5), reversal(0, :down), sample(2), end(0, 1, 3, :down)])
   expect samples(damaged(log, [56])) == "1:5 ?56"
+}
+
+fn conflicts(log: [u8]) -> List<Text> {
+  entries = scanning.find_entries(log)
+  locate(line_of(entries), entries).conflicts.map(found => found.message())
+}
+
+test "a fix that disagrees puts both its sides in doubt, and no more" {
+  log = log_of([
+    start(1, 0, :up),
+    sample(1),
+    checkpoint(0, 1, 1, :up),
+    sample(1),
+    checkpoint(0, 1, 3, :up),
+    sample(1),
+    checkpoint(0, 1, 4, :up),
+    sample(1),
+    end(0, 1, 5, :up),
+  ])
+  expect samples(log) == "1:1 1:2?112 1:4?112 1:5"
+  expect conflicts(log) == [
+    "byte 112: this record gives section 1 milepost 0.00003 going up, "
+      + "but those before it lead to section 1 milepost 0.00002 going up",
+  ]
+}
+
+test "an equation that was never recorded shows at the next fix" {
+  log = log_of([start(2, 195, :up), sample(10), end(0, 3, 255, :up)])
+  expect samples(log) == "?56" and conflicts(log).size == 1
+}
+
+test "a fix that disagrees only in its direction" {
+  log = log_of([start(1, 0, :up), sample(1), end(0, 1, 1, :down)])
+  expect samples(log) == "?56" and conflicts(log).size == 1
+}
+
+test "a start at a skipped milepost isn't believed" {
+  log = log_of([
+    start(2, 220, :down),
+    sample(0),
+    reversal(30, :up),
+    crossing(10, skip, :up),
+    sample(1),
+    end(0, 3, 251, :up),
+  ])
+  expect samples(log) == "?0 3:251"
+  expect conflicts(log)
+    == ["byte 0: this record gives section 2 milepost 0.00220, which an equation rules out"]
+}
+
+test "neither version of a disputed equation is believed" {
+  log = log_of([
+    start(2, 195, :up),
+    sample(1),
+    crossing(4, skip, :up),
+    sample(1),
+    reversal(0, :down),
+    crossing(1, Equation { ..skip, back: 201 }, :down),
+    sample(1),
+    end(0, 2, 200, :down),
+  ])
+  expect samples(log) == "?56 ?56 ?140"
+  expect conflicts(log)
+    == [56, 140].map(at => "byte {at}: this equation, at the end of section 2, contradicts another")
+}
+
+test "a reversal that changes nothing means that another went unrecorded" {
+  log = log_of([start(1, 0, :up), sample(5), reversal(2, :up), sample(2), end(0, 1, 5, :up)])
+  expect samples(log) == "1:5?56 ?56"
+  expect conflicts(log)
+    == ["byte 56: this reversal is to the direction that the vehicle already had"]
 }

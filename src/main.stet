@@ -63,8 +63,8 @@ fn decode(input: cli.FileOrDash, options: Decode) -> u8 {
     fail Failure.bad_input("{input}: byte 0: there's no intact record, so this may not be a log")
   }
 
-  problems = scanning.find_damage(entries, log.size)
-  locations = locating.locate(locating.line_of(entries), entries)
+  run = locating.locate(locating.line_of(entries), entries)
+  problems = (scanning.find_damage(entries, log.size) + run.conflicts).sorted_by(found => found.at)
 
   // These come first, so that they're seen even if the CSV's reader stops early.
   for problem in problems {
@@ -72,7 +72,7 @@ fn decode(input: cli.FileOrDash, options: Decode) -> u8 {
   }
 
   io.save_or_print(options.out?.path(), add => {
-    report.write_csv(entries, locations, options.order, add)
+    report.write_csv(entries, run.locations, options.order, add)
   }) catch e {
     fail Failure.write_failed("can't write the CSV: {e}")
   }

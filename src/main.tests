@@ -149,3 +149,18 @@ test "generate refuses a bad plan or option, and writes nothing" with scenarios 
     expect read_file("new") is none
   })
 }
+
+test "conflicts and damage are reported together, in the log's order" with scenarios {
+  with_tool(() => {
+    result = run_command("decode -", input: log_of([start(1, 0, :up), reversal(1, :up)]))
+    expect result == CommandResult {
+      exit_code: 1,
+      stdout: header,
+      stderr: """
+          trackgeo: -: byte 28: this reversal is to the direction that the vehicle already had
+          trackgeo: -: byte 56: the log has no end record, so it may have been cut short
+
+          """,
+    }
+  })
+}

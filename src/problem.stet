@@ -1,5 +1,8 @@
 // What can be wrong with a log, and how each thing is put to the user.
 
+import ./line { Place, Pose }
+import ./units { Miles }
+
 // `at` is a byte position in the log, counted from 0.
 pub data Problem { at: Size, kind: Kind }
 
@@ -9,6 +12,10 @@ pub type Kind =
   | out_of_order(found: u32, expected: Int)
   | no_start
   | no_end
+  | disputed_equation(section: u32)
+  | off_the_line(Place)
+  | wrong_fix(stated: Pose, counted: Pose)
+  | reversal_without_change
 
 pub fn Problem.message(self) -> Text {
   what = match @kind {
@@ -17,7 +24,19 @@ pub fn Problem.message(self) -> Text {
     :out_of_order(found, expected) => "record {found} is here, where record {expected} should be"
     :no_start => "the log doesn't begin with a start record"
     :no_end => "the log has no end record, so it may have been cut short"
+    :disputed_equation(section) =>
+      "this equation, at the end of section {section}, contradicts another"
+    :off_the_line(place) => "this record gives {place_text(place)}, which an equation rules out"
+    :wrong_fix(stated, counted) =>
+      "this record gives {pose_text(stated)}, but those before it lead to {pose_text(counted)}"
+    :reversal_without_change => "this reversal is to the direction that the vehicle already had"
   }
 
   "byte {@at}: {what}"
 }
+
+fn place_text(place: Place) -> Text {
+  "section {place.section} milepost {Miles.units(place.milepost)}"
+}
+
+fn pose_text(pose: Pose) -> Text { "{place_text(pose.place)} going {pose.direction}" }
