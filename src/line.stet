@@ -44,9 +44,17 @@ pub type Line { equations: Map<Int, Equation> }
 // Equations may be repeated, and come in any order. Where two can't both be true, nothing says
 // which is wrong, so both are left out.
 pub fn Line.of(equations: [Equation]) -> Line {
+  claim every _, kept in result.equations { equations.has(kept) }
+  claim if are_consistent(equations) {
+    every equation in equations { result.has_equation(equation) }
+  }
+
   var by_section = Map<Int, Equation>(), disputed = Set<Int>()
-  for equation in equations {
-    invariant every key, known in by_section { known.section == key }
+  for at, equation in equations {
+    invariant every key, known in by_section { known.section == key and equations.has(known) }
+    invariant if are_consistent(equations) {
+      disputed.is_empty() and every seen in equations[..at] { by_section.get(seen.section) == seen }
+    }
 
     if by_section.get_or_insert(equation.section, equation) != equation {
       _ = disputed.add(equation.section)
@@ -59,11 +67,23 @@ pub fn Line.of(equations: [Equation]) -> Line {
       by_section.get(key) == known and not overlaps(by_section, known)
     }
 
+    invariant if are_consistent(equations) {
+      every key, known in by_section { _rest.has(key) or kept.get(key) == known }
+    }
+
     if disputed.has(section) or overlaps(by_section, equation) { continue }
     kept[section] = equation
   }
 
   Line { equations: kept }
+}
+
+spec fn are_consistent(equations: [Equation]) -> Bool {
+  every a in equations {
+    every b in equations {
+      (a.section != b.section or a == b) and (a.section + 1 != b.section or a.ahead < b.back)
+    }
+  }
 }
 
 // Whether the equation leaves no room for the section on one side of it.
@@ -121,7 +141,7 @@ pub fn Line.roll(self, from: Place, distance: Int) -> Place {
 pub spec fn Line.along(self, place: Place) -> Int { place.milepost + @correction(place.section) }
 
 // How many more ticks were repeated than skipped, below this section.
-spec fn Line.correction(self, section: Int) -> Int {
+pub spec fn Line.correction(self, section: Int) -> Int {
   if section <= 0 { return 0 }
   equation = @equations.get(section - 1) else return @correction(section - 1)
   @correction(section - 1) + equation.back - equation.ahead

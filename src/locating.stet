@@ -1,6 +1,6 @@
 // Works out where the vehicle was at each record, and how far that can be trusted.
 
-import ./line { Equation, Line, Pose }
+import ./line { Direction, Equation, Line, Pose }
 import ./problem { Problem }
 import ./record { Event }
 import ./scanning { Entry }
@@ -70,9 +70,37 @@ fn conflict(line: Line, counted: Location, event: Event) -> problem.Kind? {
 pub data Run { locations: List<Location>, conflicts: List<Problem> }
 
 pub fn locate(line: Line, entries: [Entry]) -> Run {
+  claim result.locations.size == entries.size
+
+  // A certain location is where an unbroken series of records leads.
+  claim every i in 0..entries.size { is_true(line, entries, i, result.locations[i]) }
+
+  // Nothing else is in doubt, unless records contradict each other.
+  claim if result.conflicts.is_empty() {
+    every i in 0..entries.size {
+      (result.locations[i] is :certain(_)) == (tape_at(line, entries, i) is not none)
+    }
+  }
+
+  // Every estimate is on track where the vehicle has certainly been.
+  claim every location in result.locations { is_founded(result.locations, location) }
+
+  // No sample has a milepost that an equation rules out, even as an estimate.
+  claim every i in 0..entries.size { is_on_line(line, entries[i], result.locations[i]) }
+
   var locations = List<Location>(), conflicts = List<Problem>(), location = Location.unknown(0)
   var unconfirmed_from: Size = 0  // No fix has borne out the locations from this one on.
   for index, entry in entries {
+    invariant locations.size == index and unconfirmed_from <= index
+    invariant if index == 0 { location is :unknown(_) } else { location == locations[index - 1] }
+    invariant every i in 0..index { is_true(line, entries, i, locations[i]) }
+    invariant every i in 0..index { is_on_line(line, entries[i], locations[i]) }
+    invariant if conflicts.is_empty() {
+      every i in 0..index {
+        (locations[i] is :certain(_)) == (tape_at(line, entries, i) is not none)
+      }
+    }
+
     event = entry.record.event
     if not scanning.is_in_sequence(entries, index) {
       location = location.doubted(scanning.expected_at(entries, index))
@@ -99,6 +127,11 @@ pub fn locate(line: Line, entries: [Entry]) -> Run {
 }
 
 fn doubt_from(edit locations: List<Location>, first: Size, cause: Size) {
+  claim locations.size == old locations.size
+  claim every i in 0..locations.size {
+    locations[i] == if i < first { (old locations)[i] } else { (old locations)[i].doubted(cause) }
+  }
+
   for index in first..locations.size { locations[index] = locations[index].doubted(cause) }
 }
 
@@ -109,8 +142,20 @@ type Span { low: Int, high: Int }
 // could be a skipped milepost. But a section has no gaps, so whatever lies between two of its
 // certain locations is real track.
 fn drop_unfounded_estimates(edit locations: List<Location>) {
+  claim locations.size == old locations.size
+  claim every i in 0..locations.size {
+    locations[i] == (old locations)[i]
+      or ((old locations)[i] is :estimated(_, cause) and locations[i] == :unknown(cause))
+  }
+
+  claim every location in locations { is_founded(locations, location) }
+
   var spans = Map<Int, Span>()
   for location in locations {
+    invariant every section, span in spans {
+      was_at(locations, section, span.low) and was_at(locations, section, span.high)
+    }
+
     :certain(pose) = location else continue
     milepost = pose.place.milepost
     edit span = spans.get_or_insert(pose.place.section, Span { low: milepost, high: milepost })
@@ -124,4 +169,78 @@ fn drop_unfounded_estimates(edit locations: List<Location>) {
       location = :unknown(cause)
     }
   }
+}
+
+// What follows says where a log puts the vehicle, in terms of a tape measure that's laid along the
+// rails. Equations don't affect a tape, so this only has to add and subtract distances.
+
+spec data Tape { reading: Int, direction: Direction, fix_section: Int }
+
+spec fn tape_of(line: Line, section: Int, milepost: Int, direction: Direction) -> Tape {
+  Tape { reading: milepost + line.correction(section), direction, fix_section: section }
+}
+
+// Where the vehicle is at entry `i`. It's none if a record is lost between the last fix and there.
+spec fn tape_at(line: Line, entries: [Entry], i: Int) -> Tape? {
+  decreases i
+
+  if not (0 <= i < entries.size) { return none }
+  record = entries[i].record
+  match record.event {
+    :start(at, direction) | :checkpoint(at, direction) | :end(at, direction) =>
+      return tape_of(line, at.section, at.milepost, direction)
+    :equation(equation, direction) =>
+      return tape_of(line, equation.section + 1, equation.ahead, direction)
+    :sample(_) | :reversal(_) => {}
+  }
+
+  if i == 0 or record.number != entries[i - 1].record.number + 1 { return none }
+  before = try tape_at(line, entries, i - 1)
+  Tape {
+    reading: if before.direction is :up {
+      before.reading + record.rolled
+    } else {
+      before.reading - record.rolled
+    },
+    direction: if record.event is :reversal(direction) { direction } else { before.direction },
+    fix_section: before.fix_section,
+  }
+}
+
+spec fn is_true(line: Line, entries: [Entry], i: Int, location: Location) -> Bool {
+  :certain(pose) = location else return true
+  tape = tape_at(line, entries, i) else return false
+  line.along(pose.place) == tape.reading
+    and pose.direction == tape.direction
+    and line.joins(tape.fix_section, pose.place.section)
+}
+
+spec fn is_on_line(line: Line, entry: Entry, location: Location) -> Bool {
+  match location {
+    :certain(pose) => line.has(pose.place)
+    :estimated(pose, _) => entry.record.event is not :sample(_) or line.has(pose.place)
+    :unknown(_) => true
+  }
+}
+
+spec fn was_at(locations: [Location], section: Int, milepost: Int) -> Bool {
+  any location in locations {
+    location is :certain(pose) and pose.place.section == section and pose.place.milepost == milepost
+  }
+}
+
+// An estimate has to lie between two certain locations of its own section.
+spec fn is_founded(locations: [Location], location: Location) -> Bool {
+  :estimated(estimate, _) = location else return true
+  place = estimate.place
+  (any low in locations {
+    low is :certain(pose)
+      and pose.place.section == place.section
+      and pose.place.milepost <= place.milepost
+  })
+    and (any high in locations {
+      high is :certain(pose)
+        and pose.place.section == place.section
+        and pose.place.milepost >= place.milepost
+    })
 }
