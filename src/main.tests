@@ -3,6 +3,8 @@ import server/scenarios {
 }
 import ./line { Equation }
 import ./logs { checkpoint, crossing, damaged, end, log_of, reversal, sample, start }
+import ./model { Logged, Spot, Trip, miles }
+import ./record { Record }
 
 const header = "section,milepost,location,direction,gauge_in,cant_in,byte,problem_byte\n"
 
@@ -162,5 +164,139 @@ test "conflicts and damage are reported together, in the log's order" with scena
 
           """,
     }
+  })
+}
+
+fn certain_row(logged: Logged, track: [Spot], at: Int) -> Text {
+  spot = track[logged.spot]
+  "{spot.section},{miles(spot.milepost)},certain,{logged.direction},{measured_cells(logged, at)},"
+}
+
+fn measured_cells(logged: Logged, at: Int) -> Text { "0.{logged.spot.zero_pad(3)},-0.001,{at}" }
+
+test "every sample lands where the model took it, in track order" (trip: Trip) with scenarios {
+  records = trip.make().records
+  var rows = List<(Int, Text)>()
+  for index, logged in records {
+    if logged.step.event is :sample(_) {
+      rows.push((logged.spot, certain_row(logged, trip.track(), 28 * index) + "\n"))
+    }
+  }
+
+  with_tool(() => {
+    expect run_command("decode -", input: log_of(records.map(logged => logged.step)))
+      == CommandResult { stdout: header + rows.sorted_by(row => row.0).map(row => row.1).join("") }
+  })
+}
+
+// What can happen to one record. A torn one loses bytes from its middle.
+type Harm = spoiled(u8) | torn(u8) | dropped
+
+fn harmed(bytes: [u8], harm: Harm) -> List<u8> {
+  match harm {
+    :spoiled(byte) => damaged(copy bytes, [Int(byte) % 28])
+    :torn(count) => concat([bytes[..3], bytes[4 + Int(count) % 20..]])
+    :dropped => []
+  }
+}
+
+// An uncertain row has no place at all, or one that's really on the track.
+fn possible_uncertain_rows(logged: Logged, track: [Spot], at: Int, cause: Int) -> List<Text> {
+  rest = "{measured_cells(logged, at)},{cause}"
+  var rows: List<Text> = [",,uncertain,,{rest}"]
+  for spot in track {
+    for way in ["up", "down"] {
+      rows.push("{spot.section},{miles(spot.milepost)},uncertain,{way},{rest}")
+    }
+  }
+
+  rows
+}
+
+test "damage is reported, and makes just what depends on it uncertain" (
+  trip: Trip,
+  harms: List<(u8, Harm)>,
+) with scenarios {
+  records = trip.make().records
+  whole = log_of(records.map(logged => logged.step))
+  harm_to = Map.of(harms, ((index, harm)) => (Int(index) % records.size, harm))
+
+  var log = List<u8>(), gaps = List<Int>(), cause: Int? = none, allowed = List<List<Text>>()
+  for index, logged in records {
+    bytes = whole[28 * index..28 * (index + 1)]
+    if harm_to.get(index) is some(harm) {
+      if not harm_to.has(index - 1) { gaps.push(log.size) }
+      cause = cause else log.size
+      log.extend(harmed(bytes, harm))
+      continue
+    }
+
+    match logged.step.event {
+      :sample(_) => allowed.push(
+        if cause is some(at) {
+          possible_uncertain_rows(logged, trip.track(), log.size, at)
+        } else {
+          [certain_row(logged, trip.track(), log.size)]
+        }
+      )
+      :reversal(_) => {}
+      else => cause = none
+    }
+
+    log.extend(bytes)
+  }
+
+  with_tool(() => {
+    result = run_command("decode - --order log", input: log)
+    expect result.exit_code
+      == if harm_to.is_empty() { 0 } else if harm_to.size < records.size { 1 } else { 2 }
+
+    var reported = result.stderr.lines().map(line => line.split(':').get(2)?.trim() else "")
+    reported.dedup()
+    expect reported.join(", ") == gaps.map(at => "byte {at}").join(", ")
+
+    rows = result.stdout.trim_prefix(header).lines()
+    expect rows.size == allowed.size
+    for index, row in rows { expect allowed[index].any(possible => possible == row) }
+  })
+}
+
+// The model and the generator make up different readings.
+fn without_readings(log: [u8]) -> List<Record> {
+  scanning.find_entries(log).map(entry => {
+    record = entry.record
+    if record.event is :sample(_) { Record { ..record, event: sample(0).event } } else { record }
+  })
+}
+
+test "generate writes the same records as the model" (trip: Trip) with scenarios {
+  outcome = trip.make()
+  options = "--spacing {miles(trip.spacing)} --checkpoint-every {trip.checkpoint_every}"
+  with_tool(() => {
+    expect run_command("generate - -o new {options}", input: outcome.plan) == CommandResult {}
+    log = read_file_bytes("new") else panic("it was generated")
+    expect log.size == 28 * outcome.records.size
+    expect without_readings(log)
+      == without_readings(log_of(outcome.records.map(logged => logged.step)))
+  })
+}
+
+// The records are intact, but say anything at all.
+test "no series of records stops the decoder, or loses a sample" (
+  first: Record,
+  rest: List<Record>,
+  renumber: Bool,
+) with scenarios {
+  records: List<Record> = [first] + rest
+  log = if renumber {
+    log_of(records.map(record => logs.Step { rolled: record.rolled, event: record.event }))
+  } else {
+    records.flat_map(record => record.encode())
+  }
+
+  with_tool(() => {
+    result = run_command("decode -", input: log)
+    expect result.exit_code == if result.stderr.is_empty() { 0 } else { 1 }
+    expect result.stdout.lines().size == 1 + records.count(record => record.event is :sample(_))
   })
 }
