@@ -1,0 +1,40 @@
+#!/bin/sh
+# Runs the README's examples through the built program.
+set -eu
+plan=$(dirname "$0")/../examples/demo.plan
+
+"$PROGRAM" generate "$plan" --out demo.tg --spacing 0.1
+"$PROGRAM" decode demo.tg > demo.csv
+cut -d, -f1-4 demo.csv > places
+diff - places <<'END'
+section,milepost,location,direction
+1,10.35000,certain,up
+1,10.45000,certain,up
+1,10.45000,certain,down
+2,10.45000,certain,up
+2,10.45000,certain,down
+2,10.45000,certain,up
+2,10.55000,certain,up
+2,10.55000,certain,down
+3,12.05000,certain,up
+END
+
+# A pipe gives the same answer as a file.
+cat demo.tg | "$PROGRAM" decode - | diff demo.csv -
+
+"$PROGRAM" generate "$plan" --out bad.tg --spacing 0.1 --damage 120
+code=0
+"$PROGRAM" decode bad.tg --out bad.csv 2> errors || code=$?
+[ "$code" = 1 ]
+diff - errors <<'END'
+trackgeo: bad.tg: byte 112: damaged: 28 bytes can't be read
+trackgeo: bad.tg: byte 112: 1 record is lost
+END
+grep uncertain bad.csv | cut -d, -f1-4,7- > doubts
+echo '2,10.50000,uncertain,up,140,112' | diff - doubts
+
+if [ -c /dev/full ]; then
+  code=0
+  "$PROGRAM" decode demo.tg > /dev/full 2> errors || code=$?
+  [ "$code" = 3 ]
+fi
