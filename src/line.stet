@@ -157,8 +157,9 @@ pub proof fn one_name_for_each_spot(line: Line, a: Place, b: Place) {
   require line.has(a), line.has(b), line.joins(a.section, b.section)
   claim (a == b) == (line.along(a) == line.along(b))
 
+  // Of two places in different sections, one is always farther along.
   if a.section < b.section { sections_are_in_order(line, a, b) }
-  if b.section < a.section { sections_are_in_order(line, b, a) }
+  if b.section < a.section { sections_are_in_order(line, b, a) }  // The mirror case.
 }
 
 // So sorting by section and then by milepost puts places in their order along the track.

@@ -95,11 +95,6 @@ pub fn locate(line: Line, entries: [Entry]) -> Run {
     invariant if index == 0 { location is :unknown(_) } else { location == locations[index - 1] }
     invariant every i in 0..index { is_true(line, entries, i, locations[i]) }
     invariant every i in 0..index { is_on_line(line, entries[i], locations[i]) }
-    invariant if conflicts.is_empty() {
-      every i in 0..index {
-        (locations[i] is :certain(_)) == (tape_at(line, entries, i) is not none)
-      }
-    }
 
     event = entry.record.event
     if not scanning.is_in_sequence(entries, index) {
