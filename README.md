@@ -59,7 +59,7 @@ Problems go to standard error. After a lost record, locations are uncertain unti
 | `reverse` | It changes direction |
 
 ## What's proved
-The decoder only knows the equations that the log's intact records give, and these hold for those equations.
+The decoder only knows the equations that the log's intact records give, less any that contradict each other. What follows holds for those equations.
 - A certain location is exactly as far along the rails from the last fix as the distances and reversals since then add up to, through any equations, and no record between them is lost.
 - Unless intact records contradict each other, a location is uncertain only if there's no such unbroken series of records back to a fix.
 - No sample is located at a milepost that an equation rules out of its section. Every estimate lies between two certain locations of its own section.
