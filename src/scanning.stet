@@ -53,11 +53,11 @@ pub fn is_in_sequence(entries: [Entry], index: Size) -> Bool {
 pub fn find_damage(entries: [Entry], log_size: Size) -> List<Problem> {
   // Each gap in the bytes or in the numbering is reported at the byte where it begins.
   claim every i in 0..entries.size {
-    if has_gap_before(entries, i) { is_reported(result, expected_at(entries, i)) }
+    if has_gap_before(entries, i) { is_reported(result, byte_after_previous(entries, i)) }
   }
 
-  claim if log_size > expected_at(entries, entries.size) {
-    is_reported(result, expected_at(entries, entries.size))
+  claim if log_size > byte_after_previous(entries, entries.size) {
+    is_reported(result, byte_after_previous(entries, entries.size))
   }
 
   var problems = List<Problem>()
@@ -88,6 +88,11 @@ pub fn find_damage(entries: [Entry], log_size: Size) -> List<Problem> {
   }
 
   problems
+}
+
+spec fn byte_after_previous(entries: [Entry], i: Int) -> Int {
+  previous = entries.get(i - 1) else return 0
+  previous.at + record_size
 }
 
 spec fn has_gap_before(entries: [Entry], i: Int) -> Bool {
