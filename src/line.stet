@@ -44,53 +44,83 @@ pub type Line { equations: Map<Int, Equation> }
 // Equations may be repeated, and come in any order. Where two can't both be true, nothing says
 // which is wrong, so both are left out.
 pub fn Line.of(equations: [Equation]) -> Line {
-  claim every _, kept in result.equations { equations.has(kept) }
-  claim if are_consistent(equations) {
-    every equation in equations { result.has_equation(equation) }
+  claim every equation: Equation {
+    result.has_equation(equation)
+      == (equations.has(equation) and is_undisputed(equations, equation))
   }
 
-  var by_section = Map<Int, Equation>(), disputed = Set<Int>()
+  var by_section = Map<Int, Versions>()
   for at, equation in equations {
-    invariant every key, known in by_section { known.section == key and equations.has(known) }
-    invariant if are_consistent(equations) {
-      disputed.is_empty() and every seen in equations[..at] { by_section.get(seen.section) == seen }
+    invariant every seen in equations[..at] {
+      by_section.get(seen.section) is some(known) and known.covers(seen)
     }
 
-    if by_section.get_or_insert(equation.section, equation) != equation {
-      _ = disputed.add(equation.section)
-    }
+    invariant every section, known in by_section { known.comes_from(equations, section) }
+
+    by_section.get_or_insert(equation.section, Versions.of(equation)).add(equation)
   }
 
   var kept = Map<Int, Equation>()
-  for section, equation in by_section {
-    invariant every key, known in kept {
-      by_section.get(key) == known and not overlaps(by_section, known)
+  for at, equation in equations {
+    invariant every section, known in kept {
+      known.section == section and equations.has(known) and is_undisputed(equations, known)
     }
 
-    invariant if are_consistent(equations) {
-      every key, known in by_section { _rest.has(key) or kept.get(key) == known }
+    invariant every seen in equations[..at] {
+      if is_undisputed(equations, seen) { kept.get(seen.section) == seen }
     }
 
-    if disputed.has(section) or overlaps(by_section, equation) { continue }
-    kept[section] = equation
+    prove is_disputed(by_section, equation) == not is_undisputed(equations, equation)
+    if not is_disputed(by_section, equation) { kept[equation.section] = equation }
   }
 
   Line { equations: kept }
 }
 
-spec fn are_consistent(equations: [Equation]) -> Bool {
-  every a in equations {
-    every b in equations {
-      (a.section != b.section or a == b) and (a.section + 1 != b.section or a.ahead < b.back)
-    }
-  }
+// A section has only one end, and that has to be above its beginning.
+pub spec fn can_both_be_true(a: Equation, b: Equation) -> Bool {
+  (a.section != b.section or a == b)
+    and (a.section + 1 != b.section or a.ahead < b.back)
+    and (b.section + 1 != a.section or b.ahead < a.back)
 }
 
-// Whether the equation leaves no room for the section on one side of it.
-fn overlaps(others: Map<Int, Equation>, equation: Equation) -> Bool {
+spec fn is_undisputed(equations: [Equation], equation: Equation) -> Bool {
+  every other in equations { can_both_be_true(equation, other) }
+}
+
+// Sums up all the equations that are given for the end of one section.
+type Versions { first: Equation, differ: Bool, lowest_back: i32, highest_ahead: i32 }
+
+fn Versions.of(first: Equation) -> Versions {
+  Versions { first, differ: false, lowest_back: first.back, highest_ahead: first.ahead }
+}
+
+fn Versions.add(edit self, equation: Equation) {
+  if equation != @first { @differ = true }
+  @lowest_back = min(@lowest_back, equation.back)
+  @highest_ahead = max(@highest_ahead, equation.ahead)
+}
+
+spec fn Versions.covers(self, equation: Equation) -> Bool {
+  (@differ or equation == @first)
+    and @lowest_back <= equation.back
+    and equation.ahead <= @highest_ahead
+}
+
+spec fn Versions.comes_from(self, equations: [Equation], section: Int) -> Bool {
+  @first.section == section
+    and equations.has(@first)
+    and (not @differ or any other in equations { other.section == section and other != @first })
+    and (any other in equations { other.section == section and other.back == @lowest_back })
+    and (any other in equations { other.section == section and other.ahead == @highest_ahead })
+}
+
+// Whether the equation has another version, or leaves no room for the section on one side of it.
+fn is_disputed(by_section: Map<Int, Versions>, equation: Equation) -> Bool {
   section = Int(equation.section)
-  (others.get(section - 1) is some(previous) and previous.ahead >= equation.back)
-    or (others.get(section + 1) is some(next) and equation.ahead >= next.back)
+  (by_section.get(section) is some(own) and own.differ)
+    or (by_section.get(section - 1) is some(previous) and previous.highest_ahead >= equation.back)
+    or (by_section.get(section + 1) is some(next) and equation.ahead >= next.lowest_back)
 }
 
 pub fn Line.equation_ending(self, section: Int) -> Equation? { @equations.get(section) }

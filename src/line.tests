@@ -39,3 +39,12 @@ test "equations that leave a section no length are both left out" {
   line = Line.of([repeat, early])
   expect not line.has_equation(repeat) and not line.has_equation(early)
 }
+
+test "an equation is left out if it contradicts any version of its neighbor, in any order" {
+  (neighbor, wrong, equation) = each(
+    (repeat, Equation { ..repeat, ahead: 200 }, skip),
+    (skip, Equation { ..skip, back: 90 }, repeat),
+  )
+  expect not Line.of([wrong, neighbor, equation]).has_equation(equation)
+  expect not Line.of([neighbor, wrong, equation]).has_equation(equation)
+}
