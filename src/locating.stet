@@ -1,6 +1,6 @@
 // Works out where the vehicle was at each record, and how far that can be trusted.
 
-import ./line { Direction, Equation, Line, Pose }
+import ./line { Direction, Equation, Line, Pose, can_both_be_true }
 import ./problem { Problem }
 import ./record { Event }
 import ./scanning { Entry }
@@ -39,8 +39,23 @@ fn Location.after(self, event: Event) -> Location {
 }
 
 // Equations are taken from the whole log, so one crossing's record makes up for another's.
-pub fn line_of(entries: [Entry]) -> Line {
+fn line_of(entries: [Entry]) -> Line {
+  claim is_line_of(entries, result)
+
   Line.of(entries.filter_map(entry => equation_in(entry)))
+}
+
+// The line has every equation that's recorded and that no other contradicts, and has no others.
+spec fn is_line_of(entries: [Entry], line: Line) -> Bool {
+  every equation: Equation {
+    line.has_equation(equation)
+      == ((any entry in entries {
+        entry.record.event is :equation(given, _) and given == equation
+      })
+        and every entry in entries {
+          if entry.record.event is :equation(other, _) { can_both_be_true(equation, other) }
+        })
+  }
 }
 
 fn equation_in(entry: Entry) -> Equation? {
@@ -67,18 +82,19 @@ fn conflict(line: Line, counted: Location, event: Event) -> problem.Kind? {
 }
 
 // There's a location for each entry.
-pub data Run { locations: List<Location>, conflicts: List<Problem> }
+pub data Run { line: Line, locations: List<Location>, conflicts: List<Problem> }
 
-pub fn locate(line: Line, entries: [Entry]) -> Run {
+pub fn locate(entries: [Entry]) -> Run {
+  claim is_line_of(entries, result.line)
   claim result.locations.size == entries.size
 
   // A certain location is where an unbroken series of records leads.
-  claim every i in 0..entries.size { is_true(line, entries, i, result.locations[i]) }
+  claim every i in 0..entries.size { is_true(result.line, entries, i, result.locations[i]) }
 
   // Nothing else is in doubt, unless records contradict each other.
   claim if result.conflicts.is_empty() {
     every i in 0..entries.size {
-      (result.locations[i] is :certain(_)) == (tape_at(line, entries, i) is not none)
+      (result.locations[i] is :certain(_)) == (tape_at(result.line, entries, i) is not none)
     }
   }
 
@@ -86,8 +102,9 @@ pub fn locate(line: Line, entries: [Entry]) -> Run {
   claim every location in result.locations { is_founded(result.locations, location) }
 
   // No sample has a milepost that an equation rules out, even as an estimate.
-  claim every i in 0..entries.size { is_on_line(line, entries[i], result.locations[i]) }
+  claim every i in 0..entries.size { is_on_line(result.line, entries[i], result.locations[i]) }
 
+  line = line_of(entries)
   var locations = List<Location>(), conflicts = List<Problem>(), location = Location.unknown(0)
   var unconfirmed_from: Size = 0  // No fix has borne out the locations from this one on.
   for index, entry in entries {
@@ -118,7 +135,7 @@ pub fn locate(line: Line, entries: [Entry]) -> Run {
   }
 
   drop_unfounded_estimates(edit locations)
-  Run { locations, conflicts }
+  Run { line, locations, conflicts }
 }
 
 fn doubt_from(edit locations: List<Location>, first: Size, cause: Size) {

@@ -8,7 +8,7 @@ const skip = Equation { section: 2, back: 200, ahead: 250 }
 fn samples(log: [u8]) -> Text {
   entries = scanning.find_entries(log)
   var shown = List<Text>()
-  for index, location in locate(line_of(entries), entries).locations {
+  for index, location in locate(entries).locations {
     if entries[index].record.event is not :sample(_) { continue }
     shown.push(match location {
       :certain(pose) => "{pose.place.section}:{pose.place.milepost}"
@@ -115,7 +115,7 @@ test "a lost reversal puts what follows in doubt" {
 
 fn conflicts(log: [u8]) -> List<Text> {
   entries = scanning.find_entries(log)
-  locate(line_of(entries), entries).conflicts.map(found => found.message())
+  locate(entries).conflicts.map(found => found.message())
 }
 
 test "a fix that disagrees puts both its sides in doubt, and no more" {

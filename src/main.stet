@@ -63,7 +63,7 @@ fn decode(input: cli.FileOrDash, options: Decode) -> u8 {
     fail Failure.bad_input("{input}: byte 0: there's no intact record, so this may not be a log")
   }
 
-  run = locating.locate(locating.line_of(entries), entries)
+  run = locating.locate(entries)
   problems = (scanning.find_damage(entries, log.size) + run.conflicts).sorted_by(found => found.at)
 
   // These come first, so that they're seen even if the CSV's reader stops early.
