@@ -2,9 +2,9 @@
 
 part locating_rules
 
-import ./line { Direction, Equation, Line, Pose, can_both_be_true }
+import ./line { Direction, Equation, Line, Place, Pose, can_both_be_true, one_name_for_each_spot }
 import ./problem { Problem }
-import ./record { Event }
+import ./record { Event, record_size }
 import ./scanning { Entry }
 
 // `cause` is the byte position of the problem that put the location in doubt.
@@ -87,6 +87,16 @@ pub fn locate(entries: [Entry]) -> Run {
     }
   }
 
+  // Each record that contradicts the others is reported once, for a true reason, and no other is.
+  claim result.conflicts.map(found => Int(found.at))
+    == contradictions_before(result.line, entries, entries.size)
+  claim every found in result.conflicts { is_explained(result.line, entries, found) }
+
+  // Doubt reaches exactly as far as NOTES.md says, and names the problem that caused it.
+  claim every i in 0..entries.size {
+    cause_of(result.locations[i]) == doubt_at(result.line, entries, i)
+  }
+
   // Every estimate is on track where the vehicle has certainly been.
   claim every location in result.locations { is_founded(result.locations, location) }
 
@@ -101,6 +111,17 @@ pub fn locate(entries: [Entry]) -> Run {
     invariant if index == 0 { location is :unknown(_) } else { location == locations[index - 1] }
     invariant every i in 0..index { is_true(line, entries, i, locations[i]) }
     invariant every i in 0..index { is_on_line(line, entries[i], locations[i]) }
+    invariant conflicts.map(found => Int(found.at)) == contradictions_before(line, entries, index)
+    invariant every found in conflicts { is_explained(line, entries, found) }
+    invariant cause_of(location) == doubt_leaving(line, entries, index - 1)
+    invariant every i in 0..unconfirmed_from {
+      cause_of(locations[i]) == doubt_at(line, entries, i)
+    }
+
+    invariant every i in unconfirmed_from..index {
+      cause_of(locations[i]) == doubt_leaving(line, entries, i)
+        and doubt_from_ahead(line, entries, i) == doubt_from_ahead(line, entries, index - 1)
+    }
 
     event = entry.record.event
     if not scanning.is_in_sequence(entries, index) {
@@ -110,6 +131,23 @@ pub fn locate(entries: [Entry]) -> Run {
 
     counted = location.rolled(line, entry.record.rolled)
     location = counted.after(event)
+    prove cause_of(counted) == doubt_arriving(line, entries, index)
+    prove if counted is :certain(pose) {
+      tape_arriving(line, entries, index) is some(tape)
+        and is_at(line, tape, pose)
+        and line.has(pose.place)
+    }
+
+    prove (conflict(line, counted, event) is not none)
+        == is_contradiction(line, entries, index) by {
+      if counted is :certain(pose)
+          and event.fix() is some(stated)
+          and line.has(stated.place)
+          and line.joins(pose.place.section, stated.place.section) {
+        one_name_for_each_spot(line, pose.place, stated.place)
+      }
+    }
+
     if conflict(line, counted, event) is some(kind) {
       // Either side may be the wrong one, so the doubt reaches to the fix before and the fix after.
       conflicts.push(Problem { at: entry.at, kind })

@@ -15,48 +15,168 @@ spec fn is_line_of(entries: [Entry], line: Line) -> Bool {
   }
 }
 
-// What follows says where a log puts the vehicle, in terms of a tape measure that's laid along the
-// rails. Equations don't affect a tape, so this only has to add and subtract distances.
-
-spec data Tape { reading: Int, direction: Direction, fix_section: Int }
-
-spec fn tape_of(line: Line, section: Int, milepost: Int, direction: Direction) -> Tape {
-  Tape { reading: milepost + line.correction(section), direction, fix_section: section }
+// The pose that a record states in full, if it's a fix.
+spec fn stated_by(entry: Entry) -> Pose? {
+  match entry.record.event {
+    :start(at, direction) | :checkpoint(at, direction) | :end(at, direction) => Pose {
+      place: Place { section: at.section, milepost: at.milepost },
+      direction,
+    }
+    :equation(equation, direction) => Pose {
+      place: Place { section: equation.section + 1, milepost: equation.ahead },
+      direction,
+    }
+    :sample(_) | :reversal(_) => none
+  }
 }
 
-// Where the vehicle is at entry `i`. It's none if a record is lost between the last fix and there.
+// Whether entry `i` is the record that was written next after the entry before it.
+spec fn follows(entries: [Entry], i: Int) -> Bool {
+  0 < i < entries.size and entries[i].record.number == entries[i - 1].record.number + 1
+}
+
+// Where a log puts the vehicle, in terms of a tape measure that's laid along the rails. Equations
+// don't affect a tape, so this only has to add and subtract distances.
+spec data Tape { reading: Int, direction: Direction, fix_section: Int }
+
+// Where the vehicle is once entry `i` has been read. It's none if a record is lost between the last
+// fix and there.
 spec fn tape_at(line: Line, entries: [Entry], i: Int) -> Tape? {
-  decreases i
+  decreases (i, 1)
 
   if not (0 <= i < entries.size) { return none }
-  record = entries[i].record
-  match record.event {
-    :start(at, direction) | :checkpoint(at, direction) | :end(at, direction) =>
-      return tape_of(line, at.section, at.milepost, direction)
-    :equation(equation, direction) =>
-      return tape_of(line, equation.section + 1, equation.ahead, direction)
-    :sample(_) | :reversal(_) => {}
+  if stated_by(entries[i]) is some(fix) {
+    return Tape {
+      reading: line.along(fix.place),
+      direction: fix.direction,
+      fix_section: fix.place.section,
+    }
   }
 
-  if i == 0 or record.number != entries[i - 1].record.number + 1 { return none }
-  before = try tape_at(line, entries, i - 1)
+  tape = try tape_arriving(line, entries, i)
+  if entries[i].record.event is :reversal(direction) { Tape { ..tape, direction } } else { tape }
+}
+
+// Where entry `i`'s distance takes the vehicle, whatever else that record says.
+spec fn tape_arriving(line: Line, entries: [Entry], i: Int) -> Tape? {
+  decreases (i, 0)
+
+  if not follows(entries, i) { return none }
+  tape = try tape_at(line, entries, i - 1)
+  rolled = entries[i].record.rolled
   Tape {
-    reading: if before.direction is :up {
-      before.reading + record.rolled
-    } else {
-      before.reading - record.rolled
-    },
-    direction: if record.event is :reversal(direction) { direction } else { before.direction },
-    fix_section: before.fix_section,
+    ..tape,
+    reading: if tape.direction is :up { tape.reading + rolled } else { tape.reading - rolled },
   }
+}
+
+spec fn is_at(line: Line, tape: Tape, pose: Pose) -> Bool {
+  line.along(pose.place) == tape.reading
+    and pose.direction == tape.direction
+    and line.joins(tape.fix_section, pose.place.section)
 }
 
 spec fn is_true(line: Line, entries: [Entry], i: Int, location: Location) -> Bool {
   :certain(pose) = location else return true
-  tape = tape_at(line, entries, i) else return false
-  line.along(pose.place) == tape.reading
-    and pose.direction == tape.direction
-    and line.joins(tape.fix_section, pose.place.section)
+  tape_at(line, entries, i) is some(tape) and is_at(line, tape, pose)
+}
+
+// Whether entry `i` contradicts the line, or a count that's free of doubt.
+spec fn is_contradiction(line: Line, entries: [Entry], i: Int) -> Bool {
+  decreases (i, 1)
+
+  if not (0 <= i < entries.size) { return false }
+  event = entries[i].record.event
+  stated = stated_by(entries[i])
+  if event is :equation(equation, _) and not line.has_equation(equation) { return true }
+  if stated is some(fix) and not line.has(fix.place) { return true }
+
+  if doubt_arriving(line, entries, i) is not none { return false }
+  tape = tape_arriving(line, entries, i) else return false
+  (stated is some(fix) and not is_at(line, tape, fix))
+    or (event is :reversal(direction) and direction == tape.direction)
+}
+
+// The byte positions of the contradictions among the first `count` entries.
+spec fn contradictions_before(line: Line, entries: [Entry], count: Int) -> [Int] {
+  if not (0 < count <= entries.size) { return [] }
+  earlier = contradictions_before(line, entries, count - 1)
+  if is_contradiction(line, entries, count - 1) {
+    earlier + [Int(entries[count - 1].at)]
+  } else {
+    earlier
+  }
+}
+
+// Whether all that a conflict's message says is true of a record at its byte.
+spec fn is_explained(line: Line, entries: [Entry], conflict: Problem) -> Bool {
+  any i in 0..entries.size {
+    entries[i].at == conflict.at and is_reason(line, entries, i, conflict.kind)
+  }
+}
+
+spec fn is_reason(line: Line, entries: [Entry], i: Int, kind: problem.Kind) -> Bool {
+  entry = entries.get(i) else return false
+  match kind {
+    :disputed_equation(section) => entry.record.event is :equation(equation, _)
+      and equation.section == section
+      and not line.has_equation(equation)
+    :off_the_line(place) =>
+      stated_by(entry) is some(fix) and fix.place == place and not line.has(place)
+    :wrong_fix(stated, counted) => stated_by(entry) == stated
+      and stated != counted
+      and tape_arriving(line, entries, i) is some(tape)
+      and is_at(line, tape, counted)
+      and line.has(counted.place)
+    :reversal_without_change => entry.record.event is :reversal(direction)
+      and tape_arriving(line, entries, i) is some(tape)
+      and tape.direction == direction
+    :unreadable(_) | :missing(_) | :out_of_order(_, _) | :no_start | :no_end => false
+  }
+}
+
+// Each doubt below is the byte position of the problem that causes it, or none if there's no doubt.
+
+spec fn cause_of(location: Location) -> Int? {
+  match location {
+    :certain(_) => none
+    :estimated(_, cause) | :unknown(cause) => Int(cause)
+  }
+}
+
+// The doubt about entry `i`'s location, once the whole log has been read.
+spec fn doubt_at(line: Line, entries: [Entry], i: Int) -> Int? {
+  doubt_leaving(line, entries, i) else doubt_from_ahead(line, entries, i)
+}
+
+// Doubt begins at a break in the records' numbers, and keeps its first cause.
+spec fn doubt_arriving(line: Line, entries: [Entry], i: Int) -> Int? {
+  decreases (i, 0)
+
+  if not (0 < i < entries.size) { return 0 }  // Nothing is known before the first fix.
+  if doubt_leaving(line, entries, i - 1) is some(cause) { return cause }
+  if follows(entries, i) { none } else { entries[i - 1].at + record_size }
+}
+
+// It also begins at a contradiction, and it lasts until the next fix.
+spec fn doubt_leaving(line: Line, entries: [Entry], i: Int) -> Int? {
+  decreases (i, 2)
+
+  if not (0 <= i < entries.size) { return 0 }
+  if stated_by(entries[i]) is none and doubt_arriving(line, entries, i) is some(cause) {
+    return cause
+  }
+
+  if is_contradiction(line, entries, i) { Int(entries[i].at) } else { none }
+}
+
+// A contradiction's doubt also reaches back, to the fix or the break before it.
+spec fn doubt_from_ahead(line: Line, entries: [Entry], i: Int) -> Int? {
+  decreases entries.size - i
+
+  if not follows(entries, i + 1) { return none }
+  if is_contradiction(line, entries, i + 1) { return Int(entries[i + 1].at) }
+  if stated_by(entries[i + 1]) is none { doubt_from_ahead(line, entries, i + 1) } else { none }
 }
 
 spec fn is_on_line(line: Line, entry: Entry, location: Location) -> Bool {
