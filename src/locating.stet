@@ -77,13 +77,18 @@ pub fn locate(entries: [Entry]) -> Run {
   claim is_line_of(entries, result.line)
   claim result.locations.size == entries.size
 
-  // A certain location is where an unbroken series of records leads.
-  claim every i in 0..entries.size { is_true(result.line, entries, i, result.locations[i]) }
+  // A location, whether it's certain or an estimate, is where the records since the last fix lead.
+  claim every i in 0..entries.size { is_counted(result.line, entries, i, result.locations[i]) }
+
+  // It's only certain if none of those records is lost.
+  claim every i in 0..entries.size {
+    if result.locations[i] is :certain(_) { is_unbroken(entries, i) }
+  }
 
   // Nothing else is in doubt, unless records contradict each other.
   claim if result.conflicts.is_empty() {
     every i in 0..entries.size {
-      (result.locations[i] is :certain(_)) == (tape_at(result.line, entries, i) is not none)
+      (result.locations[i] is :certain(_)) == is_unbroken(entries, i)
     }
   }
 
@@ -100,6 +105,13 @@ pub fn locate(entries: [Entry]) -> Run {
   // Every estimate is on track where the vehicle has certainly been.
   claim every location in result.locations { is_founded(result.locations, location) }
 
+  // A sample is only left without a place if it can't have such an estimate.
+  claim every i in 0..entries.size {
+    if entries[i].record.event is :sample(_) and result.locations[i] is :unknown(_) {
+      not has_estimate(result.line, entries, result.locations, i)
+    }
+  }
+
   // No sample has a milepost that an equation rules out, even as an estimate.
   claim every i in 0..entries.size { is_on_line(result.line, entries[i], result.locations[i]) }
 
@@ -109,7 +121,15 @@ pub fn locate(entries: [Entry]) -> Run {
   for index, entry in entries {
     invariant locations.size == index and unconfirmed_from <= index
     invariant if index == 0 { location is :unknown(_) } else { location == locations[index - 1] }
-    invariant every i in 0..index { is_true(line, entries, i, locations[i]) }
+    invariant every i in 0..index { is_counted(line, entries, i, locations[i]) }
+    invariant every i in 0..index {
+      (locations[i] is :unknown(_)) == (tape_at(line, entries, i) is none)
+    }
+
+    invariant every i in 0..index {
+      if locations[i] is :certain(_) { is_unbroken(entries, i) }
+    }
+
     invariant every i in 0..index { is_on_line(line, entries[i], locations[i]) }
     invariant conflicts.map(found => Int(found.at)) == contradictions_before(line, entries, index)
     invariant every found in conflicts { is_explained(line, entries, found) }
@@ -161,7 +181,24 @@ pub fn locate(entries: [Entry]) -> Run {
     locations.push(location)
   }
 
+  spec counts = locations
   drop_unfounded_estimates(edit locations)
+  prove every i in 0..entries.size {
+    every pose: Pose {
+      if entries[i].record.event is :sample(_)
+          and tape_at(line, entries, i) is some(tape)
+          and is_at(line, tape, pose)
+          and is_known_track(locations, pose.place) {
+        locations[i] is not :unknown(_)
+      }
+    }
+  } by {
+    if counts[i] is :estimated(estimate, _) {
+      prove line.has(pose.place)
+      one_name_for_each_spot(line, pose.place, estimate.place)
+    }
+  }
+
   Run { line, locations, conflicts }
 }
 
@@ -183,14 +220,26 @@ type Span { low: Int, high: Int }
 fn drop_unfounded_estimates(edit locations: List<Location>) {
   claim locations.size == old locations.size
   claim every i in 0..locations.size {
-    locations[i] == (old locations)[i]
-      or ((old locations)[i] is :estimated(_, cause) and locations[i] == :unknown(cause))
+    if (old locations)[i] is :estimated(pose, cause)
+        and not is_known_track(old locations, pose.place) {
+      locations[i] == :unknown(cause)
+    } else {
+      locations[i] == (old locations)[i]
+    }
   }
 
-  claim every location in locations { is_founded(locations, location) }
+  claim every place: Place {
+    is_known_track(locations, place) == is_known_track(old locations, place)
+  }
 
   var spans = Map<Int, Span>()
-  for location in locations {
+  for at, location in locations {
+    invariant every seen in locations[..at] {
+      if seen is :certain(pose) {
+        spans.get(pose.place.section) is some(span) and span.low <= pose.place.milepost <= span.high
+      }
+    }
+
     invariant every section, span in spans {
       was_at(locations, section, span.low) and was_at(locations, section, span.high)
     }

@@ -35,12 +35,20 @@ spec fn follows(entries: [Entry], i: Int) -> Bool {
   0 < i < entries.size and entries[i].record.number == entries[i - 1].record.number + 1
 }
 
+// Whether there's a fix at or before entry `i`, with no record lost since.
+spec fn is_unbroken(entries: [Entry], i: Int) -> Bool {
+  decreases i
+
+  if not (0 <= i < entries.size) { return false }
+  stated_by(entries[i]) is not none or (follows(entries, i) and is_unbroken(entries, i - 1))
+}
+
 // Where a log puts the vehicle, in terms of a tape measure that's laid along the rails. Equations
 // don't affect a tape, so this only has to add and subtract distances.
 spec data Tape { reading: Int, direction: Direction, fix_section: Int }
 
-// Where the vehicle is once entry `i` has been read. It's none if a record is lost between the last
-// fix and there.
+// Where the intact records put the vehicle once entry `i` has been read, counting from the last
+// fix. It leaves out whatever lost records said, and it's none before the first fix.
 spec fn tape_at(line: Line, entries: [Entry], i: Int) -> Tape? {
   decreases (i, 1)
 
@@ -61,7 +69,7 @@ spec fn tape_at(line: Line, entries: [Entry], i: Int) -> Tape? {
 spec fn tape_arriving(line: Line, entries: [Entry], i: Int) -> Tape? {
   decreases (i, 0)
 
-  if not follows(entries, i) { return none }
+  if not (0 < i < entries.size) { return none }
   tape = try tape_at(line, entries, i - 1)
   rolled = entries[i].record.rolled
   Tape {
@@ -76,8 +84,8 @@ spec fn is_at(line: Line, tape: Tape, pose: Pose) -> Bool {
     and line.joins(tape.fix_section, pose.place.section)
 }
 
-spec fn is_true(line: Line, entries: [Entry], i: Int, location: Location) -> Bool {
-  :certain(pose) = location else return true
+spec fn is_counted(line: Line, entries: [Entry], i: Int, location: Location) -> Bool {
+  (:certain(pose) | :estimated(pose, _)) = location else return true
   tape_at(line, entries, i) is some(tape) and is_at(line, tape, pose)
 }
 
@@ -125,10 +133,12 @@ spec fn is_reason(line: Line, entries: [Entry], i: Int, kind: problem.Kind) -> B
       stated_by(entry) is some(fix) and fix.place == place and not line.has(place)
     :wrong_fix(stated, counted) => stated_by(entry) == stated
       and stated != counted
+      and follows(entries, i)
       and tape_arriving(line, entries, i) is some(tape)
       and is_at(line, tape, counted)
       and line.has(counted.place)
     :reversal_without_change => entry.record.event is :reversal(direction)
+      and follows(entries, i)
       and tape_arriving(line, entries, i) is some(tape)
       and tape.direction == direction
     :unreadable(_) | :missing(_) | :out_of_order(_, _) | :no_start | :no_end => false
@@ -193,10 +203,8 @@ spec fn was_at(locations: [Location], section: Int, milepost: Int) -> Bool {
   }
 }
 
-// An estimate has to lie between two certain locations of its own section.
-spec fn is_founded(locations: [Location], location: Location) -> Bool {
-  :estimated(estimate, _) = location else return true
-  place = estimate.place
+// Whether the place lies between two certain locations of its own section.
+spec fn is_known_track(locations: [Location], place: Place) -> Bool {
   (any low in locations {
     low is :certain(pose)
       and pose.place.section == place.section
@@ -207,4 +215,17 @@ spec fn is_founded(locations: [Location], location: Location) -> Bool {
         and pose.place.section == place.section
         and pose.place.milepost >= place.milepost
     })
+}
+
+spec fn is_founded(locations: [Location], location: Location) -> Bool {
+  :estimated(estimate, _) = location else return true
+  is_known_track(locations, estimate.place)
+}
+
+// Whether the count at entry `i` leads to track where the vehicle has certainly been.
+spec fn has_estimate(line: Line, entries: [Entry], locations: [Location], i: Int) -> Bool {
+  tape = tape_at(line, entries, i) else return false
+  any pose: Pose {
+    is_at(line, tape, pose) and is_known_track(locations, pose.place)
+  }
 }
