@@ -1,6 +1,6 @@
 // Works out where the vehicle was at each record, and how far that can be trusted.
 
-part locating_rules
+part locating_rules, locating_truth
 
 import ./line { Direction, Equation, Line, Place, Pose, can_both_be_true, one_name_for_each_spot }
 import ./problem { Problem }

@@ -1,4 +1,6 @@
 import ./logs { checkpoint, crossing, damaged, end, log_of, reversal, sample, start }
+import ./model { Trip }
+import ./record { Record }
 
 // Mileposts 90 to 99 are used twice, and 200 to 249 are skipped.
 const repeat = Equation { section: 1, back: 100, ahead: 90 }
@@ -182,4 +184,25 @@ test "a reversal that changes nothing means that another went unrecorded" {
   expect samples(log) == "1:5?56 ?56"
   expect conflicts(log)
     == ["byte 56: this reversal is to the direction that the vehicle already had"]
+}
+
+fn check_is_faithful(railroad: Line, entries: [Entry], truth: [Pose]) {
+  tested claim is_faithful(railroad, entries, truth)
+}
+
+// The proof about faithful logs would say nothing if real logs weren't.
+test "the model's logs are faithful, whichever records are left" (trip: Trip, lost: Set<u8>) {
+  track = trip.track()
+  var equations = List<Equation>(), entries = List<Entry>(), truth = List<Pose>()
+  for section in 1..trip.sections.size { equations.push(trip.equation_ending(section)) }
+  for number, logged in trip.make().records {
+    if lost.has(u8.wrap(number)) { continue }
+    record = Record { number: u32(number), rolled: logged.step.rolled, event: logged.step.event }
+    spot = track[logged.spot]
+    place = Place { section: spot.section, milepost: spot.milepost }
+    entries.push(Entry { at: 28 * number, record })
+    truth.push(Pose { place, direction: logged.direction })
+  }
+
+  check_is_faithful(Line.of(equations), entries, truth)
 }

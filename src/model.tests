@@ -44,7 +44,7 @@ pub fn Trip.track(self) -> List<Spot> {
   track
 }
 
-fn Trip.equation_ending(self, section: Int) -> Equation {
+pub fn Trip.equation_ending(self, section: Int) -> Equation {
   below = @sections[section - 1]
   Equation {
     section: u32(section),

@@ -1,0 +1,130 @@
+// Rules 1, 2 and 5, proved against the real railroad and not just the equations that a log gives.
+// Any of a faithful recorder's records may be lost, repeated or out of order.
+part of locating
+
+// Whether these records were written as FORMAT.md asks, by a vehicle on `railroad` that was really
+// at `truth[i]` when it wrote entry `i`.
+pub spec fn is_faithful(railroad: Line, entries: [Entry], truth: [Pose]) -> Bool {
+  truth.size == entries.size
+    and (every i in 0..entries.size { is_truthful(railroad, entries[i], truth[i]) })
+    and every i in 1..entries.size {
+      if follows(entries, i) {
+        is_step(railroad, entries[i - 1], truth[i - 1], entries[i], truth[i])
+      }
+    }
+}
+
+spec fn is_truthful(railroad: Line, entry: Entry, pose: Pose) -> Bool {
+  if entry.record.event is :equation(equation, _) and not railroad.has_equation(equation) {
+    return false
+  }
+
+  railroad.has(pose.place) and (stated_by(entry) is none or stated_by(entry) == pose)
+}
+
+// Whether two consecutive records tell all that the vehicle did between them. An equation's record
+// is the first at its spot going up, and the last going down.
+spec fn is_step(railroad: Line, before: Entry, from: Pose, after: Entry, to: Pose) -> Bool {
+  distance = railroad.along(to.place) - railroad.along(from.place)
+  (if from.direction is :up { distance } else { -distance }) == after.record.rolled
+    and (match after.record.event {
+      :reversal(direction) => to.direction == direction and from.direction != direction
+      else => to.direction == from.direction
+    })
+    and (to.place.section == from.place.section
+      or (to.place.section == from.place.section + 1 and after.record.event is :equation(_, _))
+      or (to.place.section == from.place.section - 1 and before.record.event is :equation(_, _)))
+}
+
+pub proof fn a_faithful_log_is_located_truly(railroad: Line, entries: [Entry], truth: [Pose]) {
+  require is_faithful(railroad, entries, truth)
+
+  require locate(entries) returns _
+
+  spec run = locate(entries)
+
+  // A location that's marked certain is where the vehicle really was.
+  claim every i in 0..entries.size {
+    if run.locations[i] is :certain(pose) { pose == truth[i] }
+  }
+
+  // Damage is never taken for a contradiction, and only what depends on it is uncertain.
+  claim run.conflicts.is_empty()
+  claim every i in 0..entries.size { (run.locations[i] is :certain(_)) == is_unbroken(entries, i) }
+
+  // Even an estimate is real track, though every record of an equation may be lost.
+  claim every location in run.locations {
+    if location is :certain(pose) | :estimated(pose, _) { railroad.has(pose.place) }
+  }
+
+  line = run.line
+  line_is_real(railroad, entries, truth, line)
+  prove every i in 0..entries.size { not is_contradiction(line, entries, i) } by {
+    nothing_contradicts(railroad, entries, truth, line, i)
+  }
+
+  prove every count in 0..=entries.size { contradictions_before(line, entries, count).is_empty() }
+  prove every i in 0..entries.size {
+    if run.locations[i] is :certain(pose) { pose == truth[i] }
+  } by {
+    tape_is_true(railroad, entries, truth, line, i)
+    if run.locations[i] is :certain(pose) {
+      one_name_for_each_spot(line, pose.place, truth[i].place)
+    }
+  }
+}
+
+// The log's line has some of the real equations, including all that an intact record gives.
+spec fn is_part_of(line: Line, railroad: Line, entries: [Entry]) -> Bool {
+  (every section: Int {
+    if line.equation_ending(section) is some(known) { railroad.equation_ending(section) == known }
+  })
+    and every entry in entries {
+      if entry.record.event is :equation(equation, _) { line.has_equation(equation) }
+    }
+}
+
+proof fn line_is_real(railroad: Line, entries: [Entry], truth: [Pose], line: Line) {
+  require is_faithful(railroad, entries, truth), is_line_of(entries, line)
+  claim is_part_of(line, railroad, entries)
+
+  prove every section: Int {
+    if line.equation_ending(section) is some(known) { railroad.equation_ending(section) == known }
+  } by {
+    if line.equation_ending(section) is some(known) { prove line.has_equation(known) }
+  }
+}
+
+// A step is as long on the log's line as on the real one, since it records what it crosses.
+proof fn step_is_known(railroad: Line, entries: [Entry], truth: [Pose], line: Line, i: Int) {
+  require is_faithful(railroad, entries, truth), is_part_of(line, railroad, entries)
+  require follows(entries, i)
+  claim is_step(line, entries[i - 1], truth[i - 1], entries[i], truth[i])
+  claim line.joins(truth[i - 1].place.section, truth[i].place.section)
+}
+
+proof fn tape_is_true(railroad: Line, entries: [Entry], truth: [Pose], line: Line, i: Int) {
+  require is_faithful(railroad, entries, truth), is_part_of(line, railroad, entries)
+  require is_unbroken(entries, i)
+  claim tape_at(line, entries, i) is some(tape) and is_at(line, tape, truth[i])
+  decreases i
+
+  if stated_by(entries[i]) is none {
+    tape_is_true(railroad, entries, truth, line, i - 1)
+    step_is_known(railroad, entries, truth, line, i)
+  }
+}
+
+proof fn nothing_contradicts(railroad: Line, entries: [Entry], truth: [Pose], line: Line, i: Int) {
+  require is_faithful(railroad, entries, truth), is_part_of(line, railroad, entries)
+  require 0 <= i < entries.size
+  claim not is_contradiction(line, entries, i)
+  claim if doubt_leaving(line, entries, i) is none { is_unbroken(entries, i) }
+  decreases i
+
+  if doubt_arriving(line, entries, i) is none {
+    nothing_contradicts(railroad, entries, truth, line, i - 1)
+    tape_is_true(railroad, entries, truth, line, i - 1)
+    step_is_known(railroad, entries, truth, line, i)
+  }
+}
