@@ -17,7 +17,7 @@
 - Neighboring damaged records are reported as one stretch: its first byte, its size, and the number of records lost, if a later record shows that.
 - Stray bytes between two consecutive records are reported, but put no location in doubt. Nor does a missing end record.
 - A record whose number is out of order is reported and still decoded, and locations are uncertain from there to the next fix. So a repeated sample gets a second row.
-- A file is taken to be about one line. Two logs that are joined are both decoded, with a report at the join.
+- A file is taken to be about one line. Two logs that are joined are both decoded, with a report at the join. Nothing is counted on from an end record, even if the next record's number fits.
 - An intact record is reported as a contradiction if it's a fix that disagrees with the distances before it, a fix at a milepost that an equation rules out, an equation that conflicts with another, or a reversal that changes nothing. Locations are then uncertain back to the fix or lost record before it, and on to the next fix.
 - If the recorder leaves out one crossing of an equation but records another, samples are still placed correctly, and nothing is reported.
 - In track order, passes over one spot keep the log's order, and rows with no milepost come last.

@@ -110,6 +110,12 @@ test "an estimate doesn't run on into the mileposts that a lost equation skips" 
   expect samples(damaged(log, [56])) == "2:198 ?56 ?56 3:272"
 }
 
+test "a sample isn't counted from another run's end, even if its number fits" {
+  first = log_of([start(1, 0, :up), end(5, 1, 5, :up)])
+  second = log_of([start(1, 50, :up), sample(0), sample(5)])
+  expect samples(concat([first, damaged(second, [0, 28])])) == "?56"
+}
+
 test "a lost reversal puts what follows in doubt" {
   log = log_of([start(1, 0, :up), sample(5), reversal(0, :down), sample(2), end(0, 1, 3, :down)])
   expect samples(damaged(log, [56])) == "1:5 ?56"

@@ -32,7 +32,9 @@ spec fn stated_by(entry: Entry) -> Pose? {
 
 // Whether entry `i` is the record that was written next after the entry before it.
 spec fn follows(entries: [Entry], i: Int) -> Bool {
-  0 < i < entries.size and entries[i].record.number == entries[i - 1].record.number + 1
+  0 < i < entries.size
+    and entries[i].record.number == entries[i - 1].record.number + 1
+    and entries[i - 1].record.event is not :end(_, _)
 }
 
 // Whether there's a fix at or before entry `i`, with no record lost since.
@@ -141,7 +143,7 @@ spec fn is_reason(line: Line, entries: [Entry], i: Int, kind: problem.Kind) -> B
       and follows(entries, i)
       and tape_arriving(line, entries, i) is some(tape)
       and tape.direction == direction
-    :unreadable(_) | :missing(_) | :out_of_order(_, _) | :no_start | :no_end => false
+    :unreadable(_) | :missing(_) | :out_of_order(_, _) | :no_start | :after_end | :no_end => false
   }
 }
 
@@ -159,7 +161,7 @@ spec fn doubt_at(line: Line, entries: [Entry], i: Int) -> Int? {
   doubt_leaving(line, entries, i) else doubt_from_ahead(line, entries, i)
 }
 
-// Doubt begins at a break in the records' numbers, and keeps its first cause.
+// Doubt begins at a break in the records, and keeps its first cause.
 spec fn doubt_arriving(line: Line, entries: [Entry], i: Int) -> Int? {
   decreases (i, 0)
 

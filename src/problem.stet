@@ -11,6 +11,7 @@ pub type Kind =
   | missing(count: Int)
   | out_of_order(found: u32, expected: Int)
   | no_start
+  | after_end
   | no_end
   | disputed_equation(section: u32)
   | off_the_line(Place)
@@ -23,6 +24,7 @@ pub fn Problem.message(self) -> Text {
     :missing(count) => "{count.with_noun("record is", "records are")} lost"
     :out_of_order(found, expected) => "record {found} is here, where record {expected} should be"
     :no_start => "the log doesn't begin with a start record"
+    :after_end => "the log goes on after its end record"
     :no_end => "the log has no end record, so it may have been cut short"
     :disputed_equation(section) =>
       "this equation, at the end of section {section}, contradicts another"

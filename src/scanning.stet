@@ -44,9 +44,15 @@ fn expected_number(entries: [Entry], index: Size) -> Int {
   if index == 0 { 0 } else { Int(entries[index - 1].record.number) + 1 }
 }
 
+fn is_after_end(entries: [Entry], index: Size) -> Bool {
+  index > 0 and entries[index - 1].record.event is :end(_, _)
+}
+
 // Only the numbers can tell this, since a whole record may vanish, and stray bytes may hide none.
+// But what comes after an end is from another run, even if its number happens to fit.
 pub fn is_in_sequence(entries: [Entry], index: Size) -> Bool {
   entries[index].record.number == expected_number(entries, index)
+    and not is_after_end(entries, index)
 }
 
 // Lists what's wrong between the entries of a log that has `log_size` bytes, in the log's order.
@@ -75,6 +81,8 @@ pub fn find_damage(entries: [Entry], log_size: Size) -> List<Problem> {
       problems.push(Problem { at, kind: :out_of_order(found, expected) })
     } else if index == 0 and entry.record.event is not :start(_, _) {
       problems.push(Problem { at, kind: :no_start })
+    } else if is_after_end(entries, index) {
+      problems.push(Problem { at, kind: :after_end })
     }
   }
 

@@ -53,3 +53,8 @@ test "a log needs both its ends" {
   expect messages(log_of([sample(1), end(0, 1, 3, :up)]))
     == ["byte 0: the log doesn't begin with a start record"]
 }
+
+test "a record after the end is reported, even if its number fits" {
+  log = log_of([start(1, 0, :up), end(0, 1, 0, :up), sample(1), end(0, 1, 1, :up)])
+  expect messages(log) == ["byte 56: the log goes on after its end record"]
+}
