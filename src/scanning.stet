@@ -66,6 +66,17 @@ pub fn find_damage(entries: [Entry], log_size: Size) -> List<Problem> {
     is_reported(result, byte_after_previous(entries, entries.size))
   }
 
+  // Every problem that's listed is there, with the right size or numbers, and none is left out.
+  claim every found in result {
+    any i in 0..=entries.size { is_found_before(entries, log_size, i, found) }
+  }
+
+  claim every i in 0..=entries.size {
+    every found: Problem {
+      if is_found_before(entries, log_size, i, found) { result.has(found) }
+    }
+  }
+
   var problems = List<Problem>()
   for index, entry in entries {
     at = expected_at(entries, index)
@@ -107,6 +118,28 @@ spec fn has_gap_before(entries: [Entry], i: Int) -> Bool {
   entry = entries.get(i) else return false
   before = entries.get(i - 1) else return entry.at > 0 or entry.record.number > 0
   entry.at > before.at + record_size or entry.record.number != before.record.number + 1
+}
+
+// Whether the problem is just before entry `i`. At `entries.size`, that's the end of the log.
+spec fn is_found_before(entries: [Entry], log_size: Int, i: Int, found: Problem) -> Bool {
+  before = entries.get(i - 1)
+  after = entries.get(i)
+  due = if before is some(entry) { entry.record.number + 1 } else { 0 }
+  has_ended = before is some(entry) and entry.record.event is :end(_, _)
+  found.at == byte_after_previous(entries, i) and match found.kind {
+    :unreadable(size) => size > 0
+      and found.at + size == if after is some(entry) { entry.at } else { log_size }
+    :missing(count) => count > 0 and after is some(entry) and entry.record.number == due + count
+    :out_of_order(number, expected) =>
+      after is some(entry) and entry.record.number == number and number < due and expected == due
+    :no_start => before is none
+      and after is some(entry)
+      and entry.record.number == 0
+      and entry.record.event is not :start(_, _)
+    :after_end => has_ended and after is some(entry) and entry.record.number == due
+    :no_end => after is none and not has_ended
+    :disputed_equation(_) | :off_the_line(_) | :wrong_fix(_, _) | :reversal_without_change => false
+  }
 }
 
 spec fn is_reported(problems: [Problem], at: Int) -> Bool {
