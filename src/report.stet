@@ -17,10 +17,69 @@ type Sample { index: Size, reading: Reading }
 fn samples_in(entries: [Entry]) -> List<Sample> {
   var samples = List<Sample>()
   for index, entry in entries {
+    invariant every sample in samples { sample.index < index and is_sample_of(entries, sample) }
+    invariant every j in 0..samples.size {
+      every i in 0..j { samples[i].index < samples[j].index }
+    }
+
+    invariant every i in 0..index {
+      if entries[i].record.event is :sample(_) {
+        any sample in samples { sample.index == i }
+      }
+    }
+
     if entry.record.event is :sample(reading) { samples.push(Sample { index, reading }) }
   }
 
   samples
+}
+
+// The samples, in the order of their rows.
+fn ordered_samples(entries: [Entry], locations: [Location], order: Order) -> List<Sample> {
+  require locations.size == entries.size
+
+  // Every sample is there with its own reading, and nothing else is.
+  claim every sample in result { is_sample_of(entries, sample) }
+  claim every i in 0..entries.size {
+    if entries[i].record.event is :sample(_) {
+      any sample in result { sample.index == i }
+    }
+  }
+
+  // They're in order, and so none is there twice.
+  claim every j in 0..result.size {
+    every i in 0..j {
+      comes_before(locations, order, result[i].index, result[j].index)
+    }
+  }
+
+  var samples = samples_in(entries)
+
+  // The sort is stable, so passes over one spot stay in the order they were made.
+  if order is :track {
+    samples.sort_by(sample => track_order(locations[sample.index]))
+  }
+
+  samples
+}
+
+spec fn is_sample_of(entries: [Entry], sample: Sample) -> Bool {
+  entries.get(sample.index) is some(entry) and entry.record.event == :sample(sample.reading)
+}
+
+spec fn place_of(locations: [Location], index: Int) -> Place? {
+  match try locations.get(index) {
+    :certain(pose) | :estimated(pose, _) => pose.place
+    :unknown(_) => none
+  }
+}
+
+// Whether entry `i`'s row belongs above entry `j`'s.
+spec fn comes_before(locations: [Location], order: Order, i: Int, j: Int) -> Bool {
+  if order is :log or place_of(locations, i) == place_of(locations, j) { return i < j }
+  a = place_of(locations, i) else return false
+  b = place_of(locations, j) else return true
+  a.section < b.section or (a.section == b.section and a.milepost < b.milepost)
 }
 
 // Samples that have no milepost go last.
@@ -44,15 +103,8 @@ fn place_cells(place: Place) -> Text { "{place.section},{Miles.units(place.milep
 pub fn write_csv<E>(entries: [Entry], locations: [Location], order: Order, add: fn([u8]) fails E) {
   require locations.size == entries.size
 
-  var samples = samples_in(entries)
-
-  // The sort is stable, so passes over one spot stay in the order they were made.
-  if order is :track {
-    samples.sort_by(sample => track_order(locations[sample.index]))
-  }
-
   add(header)
-  for sample in samples {
+  for sample in ordered_samples(entries, locations, order) {
     add(row(entries[sample.index].at, sample.reading, locations[sample.index]))
   }
 }
