@@ -89,6 +89,8 @@ fn track_order(location: Location) -> (Bool, Int, Int) {
 }
 
 fn row(at: Size, reading: Reading, location: Location) -> Text {
+  claim result == row_text(at, reading, location)
+
   measured = "{Inches.units(reading.gauge)},{Inches.units(reading.cant)},{at}"
   match location {
     :certain(pose) => "{place_cells(pose.place)},certain,{pose.direction},{measured},\n"
@@ -100,11 +102,73 @@ fn row(at: Size, reading: Reading, location: Location) -> Text {
 
 fn place_cells(place: Place) -> Text { "{place.section},{Miles.units(place.milepost)}" }
 
+// A row, a column at a time, as README.md describes it.
+spec fn row_text(at: Int, reading: Reading, location: Location) -> [u8] {
+  (section, milepost, direction) = match location {
+    :certain(pose) | :estimated(pose, _) => (
+      signed_decimal(pose.place.section),
+      fixed_point_text(pose.place.milepost, 5),
+      if pose.direction is :up { "up".bytes } else { "down".bytes },
+    )
+    :unknown(_) => ("".bytes, "".bytes, "".bytes)
+  }
+
+  (certainty, problem_byte) = match location {
+    :certain(_) => ("certain".bytes, "".bytes)
+    :estimated(_, cause) | :unknown(cause) => ("uncertain".bytes, signed_decimal(cause))
+  }
+
+  gauge = fixed_point_text(reading.gauge, 3)
+  cant = fixed_point_text(reading.cant, 3)
+  byte = signed_decimal(at)
+  section
+    + ","
+    + milepost
+    + ","
+    + certainty
+    + ","
+    + direction
+    + ","
+    + gauge
+    + ","
+    + cant
+    + ","
+    + byte
+    + ","
+    + problem_byte
+    + "\n"
+}
+
+// Line `number` of the CSV, counting from 0. A row takes its byte and its location from its own
+// sample's entry.
+spec fn line_text(
+  entries: [Entry],
+  locations: [Location],
+  samples: [Sample],
+  number: Int,
+) -> [u8]? {
+  if number == 0 {
+    return "section,milepost,location,direction,gauge_in,cant_in,byte,problem_byte\n".bytes
+  }
+
+  sample = try samples.get(number - 1)
+  row_text((try entries.get(sample.index)).at, sample.reading, try locations.get(sample.index))
+}
+
 pub fn write_csv<E>(entries: [Entry], locations: [Location], order: Order, add: fn([u8]) fails E) {
   require locations.size == entries.size
+  spec samples = ordered_samples(entries, locations, order)
+  claim before write_line(text, _) {
+    line_text(entries, locations, samples, write_line.calls.size) == text
+  }
 
-  add(header)
+  claim if succeeds { write_line.calls.size == 1 + samples.size }
+
+  write_line(header, add)
   for sample in ordered_samples(entries, locations, order) {
-    add(row(entries[sample.index].at, sample.reading, locations[sample.index]))
+    write_line(row(entries[sample.index].at, sample.reading, locations[sample.index]), add)
   }
 }
+
+// A claim can't name a callback's calls, so all output has to go through here.
+fn write_line<E>(text: [u8], add: fn([u8]) fails E) { add(text) }
