@@ -128,3 +128,66 @@ proof fn nothing_contradicts(railroad: Line, entries: [Entry], truth: [Pose], li
     step_is_known(railroad, entries, truth, line, i)
   }
 }
+
+// The byte that an uncertain row gives is that of a problem that's reported, in any log at all.
+pub proof fn every_doubt_is_reported(entries: [Entry], log_size: Size, i: Size) {
+  require i < entries.size
+  require locate(entries) returns _, scanning.find_damage(entries, log_size) returns _
+
+  spec run = locate(entries)
+  spec damage = scanning.find_damage(entries, log_size)
+  claim if cause_of(run.locations[i]) is some(cause) {
+    (any found in damage { found.at == cause }) or any found in run.conflicts { found.at == cause }
+  }
+
+  doubt_leaving_has_cause(run.line, entries, i)
+  doubt_from_ahead_has_cause(run.line, entries, i)
+  contradictions_are_listed(run.line, entries, entries.size)
+  prove every j in 1..entries.size {
+    if not follows(entries, j) {
+      any found in damage { found.at == entries[j - 1].at + record_size }
+    }
+  }
+
+  prove if stated_by(entries[0]) is none {
+    any found in damage { found.at == 0 }
+  }
+}
+
+spec fn is_cause(line: Line, entries: [Entry], cause: Int) -> Bool {
+  (cause == 0 and entries.first() is some(first) and stated_by(first) is none)
+    or (any j in 1..entries.size {
+      not follows(entries, j) and cause == entries[j - 1].at + record_size
+    })
+    or any j in 0..entries.size {
+      is_contradiction(line, entries, j) and cause == entries[j].at
+    }
+}
+
+proof fn doubt_leaving_has_cause(line: Line, entries: [Entry], i: Int) {
+  require 0 <= i < entries.size
+  claim if doubt_leaving(line, entries, i) is some(cause) { is_cause(line, entries, cause) }
+  decreases i
+
+  if i > 0 { doubt_leaving_has_cause(line, entries, i - 1) }
+}
+
+proof fn doubt_from_ahead_has_cause(line: Line, entries: [Entry], i: Int) {
+  claim if doubt_from_ahead(line, entries, i) is some(cause) { is_cause(line, entries, cause) }
+  decreases entries.size - i
+
+  if follows(entries, i + 1) { doubt_from_ahead_has_cause(line, entries, i + 1) }
+}
+
+proof fn contradictions_are_listed(line: Line, entries: [Entry], count: Int) {
+  require 0 <= count <= entries.size
+  claim every j in 0..count {
+    if is_contradiction(line, entries, j) {
+      contradictions_before(line, entries, count).has(entries[j].at)
+    }
+  }
+
+  decreases count
+
+  if count > 0 { contradictions_are_listed(line, entries, count - 1) }
+}

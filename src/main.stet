@@ -3,9 +3,10 @@ import io
 import system
 import ./locating
 import ./planning { Plan }
+import ./problem { Problem }
 import ./recording
 import ./report
-import ./scanning
+import ./scanning { Entry }
 import ./units { Miles }
 
 // Turns a rail measuring vehicle's log into CSV by milepost.
@@ -56,7 +57,47 @@ fn read_input(input: cli.FileOrDash, out: cli.File?) -> List<u8> {
   }
 }
 
+fn find_problems(entries: [Entry], conflicts: [Problem], log_size: Size) -> List<Problem> {
+  claim is_permutation(result, scanning.find_damage(entries, log_size) + conflicts)
+  claim every i in 1..result.size { result[i - 1].at <= result[i].at }
+
+  (scanning.find_damage(entries, log_size) + conflicts).sorted_by(found => found.at)
+}
+
+fn report_problem(input: cli.FileOrDash, problem: Problem) {
+  Log.line("trackgeo: {input}: {system.unquoted_line(problem.message())}")
+}
+
 fn decode(input: cli.FileOrDash, options: Decode) -> u8 {
+  // The CSV is made from the records of the log that was read, and from their locations.
+  claim before report.write_csv(entries, locations, order, _) {
+    (last read_input returned log and entries == scanning.find_entries(log))
+      and locations == locating.locate(entries).locations
+      and order == options.order
+  }
+
+  claim if succeeds {
+    report.write_csv.calls.size == 1 and report.write_csv never failed
+  }
+
+  // Each of that log's problems is reported in turn, and the exit code says if there were any.
+  claim before report_problem(_, problem) {
+    last find_problems returned problems and problems.get(report_problem.calls.size) == problem
+  }
+
+  claim before find_problems(entries, conflicts, log_size) {
+    (last read_input returned log
+        and entries == scanning.find_entries(log)
+        and log_size == log.size)
+      and conflicts == locating.locate(entries).conflicts
+  }
+
+  claim if succeeds {
+    last find_problems returned problems
+      and report_problem.calls.size == problems.size
+      and result == if problems.is_empty() { 0 } else { 1 }
+  }
+
   log = read_input(input, options.out)
   entries = scanning.find_entries(log)
   if entries.is_empty() {
@@ -64,12 +105,10 @@ fn decode(input: cli.FileOrDash, options: Decode) -> u8 {
   }
 
   run = locating.locate(entries)
-  problems = (scanning.find_damage(entries, log.size) + run.conflicts).sorted_by(found => found.at)
+  problems = find_problems(entries, run.conflicts, log.size)
 
   // These come first, so that they're seen even if the CSV's reader stops early.
-  for problem in problems {
-    Log.line("trackgeo: {input}: {system.unquoted_line(problem.message())}")
-  }
+  for problem in problems { report_problem(input, problem) }
 
   io.save_or_print(options.out?.path(), add => {
     report.write_csv(entries, run.locations, options.order, add)

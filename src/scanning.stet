@@ -66,6 +66,17 @@ pub fn find_damage(entries: [Entry], log_size: Size) -> List<Problem> {
     is_reported(result, byte_after_previous(entries, entries.size))
   }
 
+  // So is a missing start, and whatever comes after an end.
+  claim if entries.first() is some(first) and first.record.event is not :start(_, _) {
+    is_reported(result, 0)
+  }
+
+  claim every i in 1..entries.size {
+    if entries[i - 1].record.event is :end(_, _) {
+      is_reported(result, byte_after_previous(entries, i))
+    }
+  }
+
   // Every problem that's listed is there, with the right size or numbers, and none is left out.
   claim every found in result {
     any i in 0..=entries.size { is_found_before(entries, log_size, i, found) }
