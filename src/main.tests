@@ -1,9 +1,11 @@
 import server/scenarios {
   CommandResult, check_all_or_nothing, read_file, read_file_bytes, run_command,
 }
+import ./faults { Faults, written_with }
 import ./line { Equation }
 import ./logs { checkpoint, crossing, damaged, end, log_of, reversal, sample, start }
 import ./model { Logged, Spot, Trip, miles }
+import ./plain { Found }
 import ./record { Record }
 
 const header = "section,milepost,location,direction,gauge_in,cant_in,byte,problem_byte\n"
@@ -299,4 +301,33 @@ test "no series of records stops the decoder, or loses a sample" (
     expect result.exit_code == if result.stderr.is_empty() { 0 } else { 1 }
     expect result.stdout.lines().size == 1 + records.count(record => record.event is :sample(_))
   })
+}
+
+// Expects all that decode prints, in both orders. `records` are the log's intact ones.
+fn expect_as_plain_decoder(log: [u8], records: [Found]) {
+  decoded = plain.decode(records, log.size)
+  stderr = decoded.messages.map(found => "trackgeo: -: byte {found.at}: {found.text}\n").join("")
+  exit_code: u8 = if stderr.is_empty() { 0 } else { 1 }
+  with_tool(() => {
+    if records.is_empty() {
+      expect run_command("decode -", input: log)
+        == refusal("-: byte 0: there's no intact record, so this may not be a log")
+      return
+    }
+
+    expect run_command("decode - --order log", input: log)
+      == CommandResult { exit_code, stdout: header + decoded.by_log, stderr }
+    expect run_command("decode -", input: log)
+      == CommandResult { exit_code, stdout: header + decoded.by_track, stderr }
+  })
+}
+
+test "a faulty recorder's log has just the contradictions and doubts that the notes describe" (
+  trip: Trip,
+  faults: Faults,
+) with scenarios {
+  records = written_with(trip.make().records.map(logged => logged.step), faults)
+  var found = List<Found>()
+  for index, record in records { found.push(Found { at: 28 * index, record }) }
+  expect_as_plain_decoder(records.flat_map(record => record.encode()), found)
 }
