@@ -4,6 +4,7 @@ import server/scenarios {
 import ./faults { Faults, written_with }
 import ./line { Equation }
 import ./logs { checkpoint, crossing, damaged, end, log_of, reversal, sample, start }
+import ./mishaps { Harm, Mishaps, Written, harmed, pieces_of }
 import ./model { Logged, Spot, Trip, miles }
 import ./plain { Found }
 import ./record { Record }
@@ -191,17 +192,6 @@ test "every sample lands where the model took it, in track order" (trip: Trip) w
   })
 }
 
-// What can happen to one record. A torn one loses bytes from its middle.
-type Harm = spoiled(u8) | torn(u8) | dropped
-
-fn harmed(bytes: [u8], harm: Harm) -> List<u8> {
-  match harm {
-    :spoiled(byte) => damaged(copy bytes, [Int(byte) % 28])
-    :torn(count) => concat([bytes[..3], bytes[4 + Int(count) % 20..]])
-    :dropped => []
-  }
-}
-
 // An uncertain row has no place at all, or one that's really on the track.
 fn possible_uncertain_rows(logged: Logged, track: [Spot], at: Int, cause: Int) -> List<Text> {
   rest = "{measured_cells(logged, at)},{cause}"
@@ -330,4 +320,49 @@ test "a faulty recorder's log has just the contradictions and doubts that the no
   var found = List<Found>()
   for index, record in records { found.push(Found { at: 28 * index, record }) }
   expect_as_plain_decoder(records.flat_map(record => record.encode()), found)
+}
+
+// If a log that has lost its end is joined to one that has lost as many records from its beginning,
+// the numbers run on, and nothing shows the join.
+fn hides_a_join(before: Written, after: Written) -> Bool {
+  before.run != after.run
+    and after.record.number == before.record.number + 1
+    and before.record.event is not :end(_, _)
+}
+
+// The plain decoder follows the same notes as the program, so this holds both to what happened.
+fn expect_true_locations(track: [Spot], records: [Found], intact: [Written]) {
+  (run, contradictions) = plain.locate(records)
+  expect contradictions.is_empty()
+  for index, here in run {
+    truth = intact[index].truth
+    expect here.cause is not none
+      or (here.spot == track[truth.spot] and here.direction == truth.direction)
+    if here.spot is some(spot) { expect track.has(spot) }
+  }
+}
+
+test "damaged, repeated and joined logs give exactly the rows and messages in the notes" (
+  trip: Trip,
+  mishaps: Mishaps,
+  joined: (Trip, Mishaps)?,
+) with scenarios {
+  var pieces = pieces_of(trip, 1, mishaps)
+  if joined is some((second, its_mishaps)) {
+    pieces.append(pieces_of(Trip { ..second, sections: trip.sections }, 2, its_mishaps))
+  }
+
+  var log = List<u8>(), records = List<Found>(), intact = List<Written>(), is_join_hidden = false
+  for piece in pieces {
+    if piece is :intact(written) {
+      if intact.last() is some(before) and hides_a_join(before, written) { is_join_hidden = true }
+      records.push(Found { at: log.size, record: written.record })
+      intact.push(written)
+    }
+
+    log.append(piece.bytes())
+  }
+
+  expect_as_plain_decoder(log, records)
+  if not is_join_hidden { expect_true_locations(trip.track(), records, intact) }
 }
