@@ -141,3 +141,7 @@ pub fn Record.decode(bytes: [u8]) -> Record? {
 }
 
 pub proof fn reads_back(record: Record) { claim Record.decode(record.encode()) == record }
+
+pub proof fn has_one_encoding(bytes: [u8]) {
+  claim if Record.decode(bytes) is some(record) { record.encode() == bytes }
+}

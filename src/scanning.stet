@@ -1,7 +1,7 @@
 // Finds the intact records in a log's bytes, and says what's damaged or missing between them.
 
 import ./problem { Problem }
-import ./record { Record, record_size }
+import ./record { Record, has_one_encoding, reads_back, record_size }
 
 // An intact record, and the position of its first byte.
 pub data Entry { at: Size, record: Record }
@@ -30,6 +30,14 @@ pub fn find_entries(log: [u8]) -> List<Entry> {
 }
 
 fn record_at(log: [u8], at: Size) -> Record? { Record.decode(try log.slice(at, at + record_size)) }
+
+// The claims above are in terms of `record_at`, so this says what that finds.
+pub proof fn finds_just_what_was_written(log: [u8], at: Size, record: Record) {
+  claim (record_at(log, at) == record) == appears_at(log, record.encode(), at)
+
+  reads_back(record)
+  if at + record_size <= log.size { has_one_encoding(log[at..at + record_size]) }
+}
 
 spec fn is_in_entry(entries: [Entry], at: Int) -> Bool {
   any entry in entries { entry.at <= at < entry.at + record_size }
