@@ -107,6 +107,7 @@ test "input that can't be used leaves the files as they were" with scenarios {
 test "output that can't be written exits with 3" with scenarios {
   with_tool(() => {
     expect run_command("decode log -o nowhere/out.csv").exit_code == 3
+    expect run_command("generate - -o nowhere/new", input: plan).exit_code == 3
   })
 }
 

@@ -18,6 +18,7 @@ test "a mistake is named, with its line" {
   expect refusal("start 1 0.000001 up") == "1 bad_milepost"
   expect refusal("equation 21474.83648 0") == "1 bad_milepost"
   expect refusal("start 1 0 up\nroll -1") == "2 bad_distance"
+  expect refusal("start 1 0 up\nroll far") == "2 bad_distance"
   expect refusal("roll 1") == "1 out_of_order"
   expect refusal("start 1 0 up\nstart 1 0 up") == "2 out_of_order"
   expect refusal("start 1 0 up\nequation 1 2") == "2 out_of_order"
