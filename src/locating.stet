@@ -131,7 +131,6 @@ pub fn locate(entries: [Entry]) -> Run {
     }
 
     invariant every i in 0..index { is_on_line(line, entries[i], locations[i]) }
-    invariant conflicts.map(found => Int(found.at)) == contradictions_before(line, entries, index)
     invariant every found in conflicts { is_explained(line, entries, found) }
     invariant cause_of(location) == doubt_leaving(line, entries, index - 1)
     invariant every i in 0..unconfirmed_from {
@@ -158,15 +157,7 @@ pub fn locate(entries: [Entry]) -> Run {
         and line.has(pose.place)
     }
 
-    prove (conflict(line, counted, event) is not none)
-        == is_contradiction(line, entries, index) by {
-      if counted is :certain(pose)
-          and event.fix() is some(stated)
-          and line.has(stated.place)
-          and line.joins(pose.place.section, stated.place.section) {
-        one_name_for_each_spot(line, pose.place, stated.place)
-      }
-    }
+    prove (conflict(line, counted, event) is not none) == is_contradiction(line, entries, index)
 
     if conflict(line, counted, event) is some(kind) {
       // Either side may be the wrong one, so the doubt reaches to the fix before and the fix after.

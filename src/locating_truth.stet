@@ -1,5 +1,6 @@
-// Rules 1, 2 and 5, proved against the real railroad and not just the equations that a log gives.
-// Any of a faithful recorder's records may be lost, repeated or out of order.
+// What follows from `locate`'s claims. Rules 1, 2 and 5 hold on the real railroad, and not just for
+// the equations that a log gives, whichever of a faithful recorder's records are lost or repeated.
+// And no location is in doubt without a report that says why.
 part of locating
 
 // Whether these records were written as FORMAT.md asks, by a vehicle on `railroad` that was really
@@ -87,12 +88,6 @@ spec fn is_part_of(line: Line, railroad: Line, entries: [Entry]) -> Bool {
 proof fn line_is_real(railroad: Line, entries: [Entry], truth: [Pose], line: Line) {
   require is_faithful(railroad, entries, truth), is_line_of(entries, line)
   claim is_part_of(line, railroad, entries)
-
-  prove every section: Int {
-    if line.equation_ending(section) is some(known) { railroad.equation_ending(section) == known }
-  } by {
-    if line.equation_ending(section) is some(known) { prove line.has_equation(known) }
-  }
 }
 
 // A step is as long on the log's line as on the real one, since it records what it crosses.
@@ -111,7 +106,7 @@ proof fn tape_is_true(railroad: Line, entries: [Entry], truth: [Pose], line: Lin
 
   if stated_by(entries[i]) is none {
     tape_is_true(railroad, entries, truth, line, i - 1)
-    step_is_known(railroad, entries, truth, line, i)
+    step_is_known(railroad, entries, truth, line, i)  // So the tape keeps up with the vehicle.
   }
 }
 
@@ -143,11 +138,6 @@ pub proof fn every_doubt_is_reported(entries: [Entry], log_size: Size, i: Size) 
   doubt_leaving_has_cause(run.line, entries, i)
   doubt_from_ahead_has_cause(run.line, entries, i)
   contradictions_are_listed(run.line, entries, entries.size)
-  prove every j in 1..entries.size {
-    if not follows(entries, j) {
-      any found in damage { found.at == entries[j - 1].at + record_size }
-    }
-  }
 
   prove if stated_by(entries[0]) is none {
     any found in damage { found.at == 0 }

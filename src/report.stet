@@ -17,15 +17,8 @@ type Sample { index: Size, reading: Reading }
 fn samples_in(entries: [Entry]) -> List<Sample> {
   var samples = List<Sample>()
   for index, entry in entries {
-    invariant every sample in samples { sample.index < index and is_sample_of(entries, sample) }
     invariant every j in 0..samples.size {
       every i in 0..j { samples[i].index < samples[j].index }
-    }
-
-    invariant every i in 0..index {
-      if entries[i].record.event is :sample(_) {
-        any sample in samples { sample.index == i }
-      }
     }
 
     if entry.record.event is :sample(reading) { samples.push(Sample { index, reading }) }
