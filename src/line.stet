@@ -131,6 +131,11 @@ pub fn Line.has_equation(self, equation: Equation) -> Bool {
 
 // Returns false for a milepost that's outside its section, such as one that an equation skips.
 pub fn Line.has(self, place: Place) -> Bool {
+  claim result == every _, equation in @equations {
+    (place.section != equation.section or place.milepost < equation.back)
+      and (place.section != equation.section + 1 or place.milepost >= equation.ahead)
+  }
+
   if @equations.get(place.section) is some(end) and place.milepost >= end.back { return false }
   if @equations.get(place.section - 1) is some(start) and place.milepost < start.ahead {
     return false
