@@ -1,9 +1,11 @@
 # Notes
 
 ## Open questions
+- **Does the real recorder write an equation last, going down?** FORMAT.md asks for no other record between an equation's and the crossing. If a checkpoint came between them and the equation's record were lost, samples could be marked certain at skipped mileposts until a later fix disagreed.
+- **Should "records are lost" look at the rest of the file?** The count is the jump in numbers from the record just before. After a repeated or misplaced record, it includes records that are elsewhere in the file. That's left so, as they can't be told from a joined log's.
 - **Does the railroad number its sections?** Two places that share a milepost are told apart by a section number, which goes up by one at each equation. The log has to carry the line's own numbers, or two runs would label the same track differently.
 - **Does "indexed by milepost" mean sorted?** It's taken to mean so. `--order log` gives the order of measuring.
-- **Should an uncertain sample still get a milepost?** It gets an estimate, but only on track that the log shows to exist. Otherwise the cell is empty, since the lost record may have been an equation, and the estimate a skipped milepost.
+- **Should an uncertain sample still get a milepost?** It gets an estimate, but only on track that the log shows to exist, between two certain locations of one section. Otherwise the cell is empty, since the lost record may have been an equation, and the estimate a skipped milepost.
 
 ## Rules that must always hold
 1. A sample that's marked certain is where it was really measured, however often the vehicle reversed or crossed an equation.
@@ -19,6 +21,10 @@
 - A record whose number is out of order is reported and still decoded, and locations are uncertain from there to the next fix. So a repeated sample gets a second row.
 - A file is taken to be about one line. Two logs that are joined are both decoded, with a report at the join. Nothing is counted on from an end record, even if the next record's number fits.
 - An intact record is reported as a contradiction if it's a fix that disagrees with the distances before it, a fix at a milepost that an equation rules out, an equation that conflicts with another, or a reversal that changes nothing. Locations are then uncertain back to the fix or lost record before it, and on to the next fix.
+- A fix or a reversal is only compared with a location that's certain. So the first fix after damage or a contradiction is believed, unless the equations contradict it.
+- Two equations conflict if they differ and end the same section, or leave no length to the section between them. Neither is then used, whatever order they come in.
+- A location that's in doubt for several reasons gives the first of them as its `problem_byte`.
+- Estimates after a fix that an equation rules out are counted as if the vehicle had rolled that far past the equation.
 - If the recorder leaves out one crossing of an equation but records another, samples are still placed correctly, and nothing is reported.
 - In track order, passes over one spot keep the log's order, and rows with no milepost come last.
 - A file with no intact record is refused with exit code 2, and no CSV is written.

@@ -46,7 +46,7 @@ trackgeo: bad.tg: byte 112: damaged: 28 bytes can't be read
 trackgeo: bad.tg: byte 112: 1 record is lost
 ```
 
-Problems go to standard error. After a lost record, locations are uncertain until the next *fix*, which is a record that states the location in full: a start, a checkpoint, an equation or an end. An uncertain row's section, milepost and direction are estimates, which leave out whatever the lost records said. They're empty where the log doesn't show that the estimated track exists, as the estimate could be a skipped milepost.
+Problems go to standard error. After a lost record, locations are uncertain until the next *fix*, which is a record that states the location in full: a start, a checkpoint, an equation or an end. An uncertain row's section, milepost and direction are estimates, which leave out whatever the lost records said. They're empty unless the estimate lies between two certain locations of its section, as it could otherwise be a skipped milepost.
 
 ## Making sample logs
 `trackgeo generate PLAN --out FILE` drives a simulated vehicle. `--spacing MILES` sets the distance between samples (0.0002, about a foot), `--checkpoint-every N` the samples between checkpoints (100), and each `--damage BYTE` spoils one byte. A plan has these lines, and `#` begins a comment:
@@ -59,15 +59,33 @@ Problems go to standard error. After a lost record, locations are uncertain unti
 | `reverse` | It changes direction |
 
 ## What's proved
-The decoder only knows the equations that the log's intact records give, less any that contradict each other. What follows holds for those equations.
-- A certain location is exactly as far along the rails from the last fix as the distances and reversals since then add up to, through any equations, and no record between them is lost.
-- Unless intact records contradict each other, a location is uncertain only if there's no such unbroken series of records back to a fix.
-- No sample is located at a milepost that an equation rules out of its section. Every estimate lies between two certain locations of its own section.
-- Where the equations between two places are known, they have the same section and milepost exactly when they're the same spot.
-- A record reads back as it was written, and one with a wrong checksum is refused. No intact record is passed over, unless it overlaps another.
-- Every gap in the log's bytes or record numbers is listed as a problem, at the byte where it begins.
+The proofs are about runs that finish, and don't rule out a crash or running out of memory.
+
+**If the recorder follows FORMAT.md,** then on the real railroad, whichever records are lost or repeated:
+- A location that's marked certain is where the vehicle really was, going the way it really went.
+- A location is uncertain exactly when there's no unbroken series of records back to a fix. Damage is never reported as a contradiction.
+- No sample gets a skipped milepost, even as an estimate, and even if every record of that equation is lost.
+- Two places have the same section and milepost exactly when they're the same spot.
+
+This takes it that a record with a right checksum is as it was written, and that two neighbors with consecutive numbers were written one after the other, unless the first is an end.
+
+**For any log at all:**
+- Bytes are read as a record exactly when they're the encoding of one, checksum included. No intact record is passed over, unless it overlaps another.
+- Every gap in the log's bytes or record numbers is listed, at the byte where it begins. All the damage that's listed is there, with the right size and the right jump in numbers.
+- The decoder uses every equation that an intact record gives and no other contradicts, and only those. No sample gets a milepost that one of those rules out.
+- A record is reported as a contradiction exactly when NOTES.md says so, and doubt reaches exactly as far as it says. An uncertain row's `problem_byte` is the byte of a reported problem.
+- A location, certain or estimated, is exactly as far along the rails from the last fix as the intact distances and reversals since then add up to. An uncertain sample gets that estimate exactly when it lies between two certain locations of its section.
+- The CSV is the header and then one row for each sample that was found, in the order that was asked for. Each cell shows that sample's own reading, byte, location and certainty.
+- When `decode` finishes its CSV, that was made from the log that it read, it has reported each problem in the log's order, and it exits with 0 exactly when there were none.
+
+The proofs begin at the bytes that were read. They stop where each line of the CSV is handed over to be written, and where each problem is handed over to be worded.
 
 ## What's only tested
-Collecting the equations from the records, noticing records that contradict each other, the `problem_byte` column, sorting and printing the rows and messages, the exit codes, and all of `generate`. Both commands are compared with a model that moves a vehicle one tick at a time, with and without damage.
+Reading the options and the input, writing the CSV to its file or to standard output, the wording of messages, that no damage is listed twice, that records are laid out as FORMAT.md says, that a usable log is never refused, exit codes 2 and 3, and all of `generate`.
 
-Damage is detected by a CRC-32, which misses about one in four billion randomly spoiled records. A recorder that leaves out an equation or a reversal is only caught if a later fix disagrees.
+Both commands are compared with a model that moves a vehicle one tick at a time, and a test checks that the model's logs meet the proofs' conditions on a recorder. All that `decode` prints is compared with a slow, plain decoder, on logs that are spoiled, torn, cut short, repeated, joined or have stray bytes, and on those of a faulty recorder.
+
+## What can go unnoticed
+- Damage is detected by a CRC-32, which misses about one in four billion randomly spoiled records.
+- A recorder that leaves out an equation or a reversal is only caught if a later fix disagrees.
+- So is a join between a log that has lost its end and one that has lost its beginning, if their record numbers happen to run on.
