@@ -1,5 +1,5 @@
 import server/scenarios {
-  CommandResult, check_all_or_nothing, read_file, read_file_bytes, run_command,
+  CommandResult, check_all_or_nothing, main_host, read_file, read_file_bytes, run_command,
 }
 import ./faults { Faults, written_with }
 import ./line { Equation }
@@ -108,6 +108,13 @@ test "output that can't be written exits with 3" with scenarios {
   with_tool(() => {
     expect run_command("decode log -o nowhere/out.csv").exit_code == 3
     expect run_command("generate - -o nowhere/new", input: plan).exit_code == 3
+  })
+}
+
+test "an --out that the user may not reach isn't blamed on the log" with scenarios {
+  with_tool(() => {
+    main_host().edit_disk(disk => { disk.denied = ["old.csv"] })
+    expect run_command("decode log -o old.csv").exit_code == 3
   })
 }
 
