@@ -1,5 +1,6 @@
 import server/scenarios {
   CommandResult, check_all_or_nothing, main_host, read_file, read_file_bytes, run_command,
+  write_file,
 }
 import ./faults { Faults, written_with }
 import ./line { Equation }
@@ -104,10 +105,18 @@ test "input that can't be used leaves the files as they were" with scenarios {
   })
 }
 
-test "output that can't be written exits with 3" with scenarios {
+test "the exit code says which file is at fault, whatever is wrong with it" with scenarios {
+  (command, input) = each(("decode", there_and_back()), ("generate", copy plan.bytes))
+  unusable = each("nowhere/file", "notes/file", "folder", "denied", "x".repeat(300))
   with_tool(() => {
-    expect run_command("decode log -o nowhere/out.csv").exit_code == 3
-    expect run_command("generate - -o nowhere/new", input: plan).exit_code == 3
+    write_file("input", input)
+    write_file("folder/file", "")
+    write_file("denied", input)
+    main_host().edit_disk(disk => { disk.denied = ["denied"] })
+
+    expect run_command("{command} input -o {unusable}").exit_code == 3
+    expect run_command("{command} - -o {unusable}", input: input).exit_code == 3
+    expect run_command("{command} {unusable} -o old.csv").exit_code == 2
   })
 }
 
