@@ -46,15 +46,24 @@ const exit_log_has_problems: u8 = 1
 type Failure = bad_input(LogLine) | write_failed(LogLine)
 
 fn read_input(input: cli.FileOrDash, out: cli.File?) -> List<u8> {
-  {
-    if input.file() is some(from) and out is some(to) and io.is_same_file(from.path(), to.path()) {
-      fail Failure.bad_input("{input}: --out would overwrite this input")
-    }
-
-    io.reader_or_stdin(input.path()).read_all()
-  } catch io.Error(e) {
+  bytes = io.reader_or_stdin(input.path()).read_all() catch e {
     fail Failure.bad_input(system.unquoted_line(e.unquoted()))
   }
+
+  // The input has been read, so a failure from here on is the output's.
+  {
+    if out is some(to) and would_overwrite(to.path(), input) {
+      fail Failure.bad_input("{input}: --out would overwrite this input")
+    }
+  } catch io.Error(e) {
+    fail Failure.write_failed("can't write the output: {e}")
+  }
+
+  bytes
+}
+
+fn would_overwrite(out: Path, input: cli.FileOrDash) -> Bool {
+  input.path() is some(from) and io.is_same_file(from, out)
 }
 
 fn find_problems(entries: [Entry], conflicts: [Problem], log_size: Size) -> List<Problem> {
