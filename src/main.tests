@@ -105,6 +105,14 @@ test "input that can't be used leaves the files as they were" with scenarios {
   })
 }
 
+test "a log that comes on standard input isn't replaced by its own CSV" with scenarios {
+  with_tool(() => {
+    expect run_command("decode - -o log", input: there_and_back())
+      == refusal("-: --out would overwrite this input")
+    expect read_file_bytes("log") == there_and_back()
+  })
+}
+
 test "the exit code says which file is at fault, whatever is wrong with it" with scenarios {
   (command, input) = each(("decode", there_and_back()), ("generate", copy plan.bytes))
   unusable = each("nowhere/file", "notes/file", "folder", "denied", "x".repeat(300))

@@ -22,6 +22,17 @@ END
 # A pipe gives the same answer as a file.
 cat demo.tg | "$PROGRAM" decode - | diff demo.csv -
 
+# The log isn't replaced by its CSV when it comes by a redirection or a pipe.
+cp demo.tg only.tg
+code=0
+"$PROGRAM" decode - --out only.tg < only.tg 2> errors || code=$?
+cmp demo.tg only.tg
+[ "$code" = 2 ]
+code=0
+cat only.tg | "$PROGRAM" decode - --out only.tg 2> errors || code=$?
+cmp demo.tg only.tg
+[ "$code" = 2 ]
+
 "$PROGRAM" generate "$plan" --out bad.tg --spacing 0.1 --damage 120
 code=0
 "$PROGRAM" decode bad.tg --out bad.csv 2> errors || code=$?
