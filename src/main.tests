@@ -113,6 +113,39 @@ test "a log that comes on standard input isn't replaced by its own CSV" with sce
   })
 }
 
+// `unread` is what the file has beyond what was piped, as when the recorder is still writing.
+test "no command replaces the file that its input came from, but any other is replaced" (
+  trip: Trip,
+  is_decode: Bool,
+  unread: List<u8>,
+  changed: u16,
+) with scenarios {
+  outcome = trip.make()
+  (command, input) = if is_decode {
+    ("decode", log_of(outcome.records.map(logged => logged.step)))
+  } else {
+    ("generate", copy outcome.plan.bytes)
+  }
+
+  source = input + unread
+  at = changed % input.size
+  with_tool(() => {
+    write_file("source", source)
+    for name in ["source", "./source", "-"] {
+      expect run_command("{command} {name} -o source", input: input)
+        == refusal("{name}: --out would overwrite this input")
+      expect read_file_bytes("source") == source
+    }
+
+    expect run_command("{command} - -o new", input: input) == CommandResult {}
+    for other in [damaged(source, [at]), copy input[..at]] {
+      write_file("other", other)
+      expect run_command("{command} - -o other", input: input) == CommandResult {}
+      expect read_file_bytes("other") == read_file_bytes("new")
+    }
+  })
+}
+
 test "the exit code says which file is at fault, whatever is wrong with it" with scenarios {
   (command, input) = each(("decode", there_and_back()), ("generate", copy plan.bytes))
   unusable = each("nowhere/file", "notes/file", "folder", "denied", "x".repeat(300))
