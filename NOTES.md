@@ -28,5 +28,5 @@
 - If the recorder leaves out one crossing of an equation but records another, samples are still placed correctly, and nothing is reported.
 - In track order, passes over one spot keep the log's order, and rows with no milepost come last.
 - A file with no intact record is refused with exit code 2, and no CSV is written.
-- `--out` replaces its file all at once or not at all, and may not name the input file.
+- `--out` replaces its file all at once or not at all, and may not name the input file. Nor may it name a file that begins with all the bytes that were read, such as the source of a pipe, or a copy of the log.
 - `generate` takes its first sample at the start, and its made-up readings depend only on the spot's distance from there. It refuses a `--damage` that's past the end of the log.

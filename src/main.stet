@@ -52,7 +52,7 @@ fn read_input(input: cli.FileOrDash, out: cli.File?) -> List<u8> {
 
   // The input has been read, so a failure from here on is the output's.
   {
-    if out is some(to) and would_overwrite(to.path(), input) {
+    if out is some(to) and would_overwrite(to.path(), input, bytes) {
       fail Failure.bad_input("{input}: --out would overwrite this input")
     }
   } catch io.Error(e) {
@@ -62,8 +62,19 @@ fn read_input(input: cli.FileOrDash, out: cli.File?) -> List<u8> {
   bytes
 }
 
-fn would_overwrite(out: Path, input: cli.FileOrDash) -> Bool {
-  input.path() is some(from) and io.is_same_file(from, out)
+// A pipe doesn't say which file its bytes came from, so that file is known by what it holds.
+fn would_overwrite(out: Path, input: cli.FileOrDash, bytes: [u8]) -> Bool {
+  (input.path() is some(from) and io.is_same_file(from, out))
+    or (not bytes.is_empty() and file_begins_with(out, bytes))
+}
+
+fn file_begins_with(path: Path, bytes: [u8]) -> Bool {
+  stat = io.stat(path) else return false
+  if stat.kind is not :file or stat.size < bytes.size { return false }
+
+  // An output may be write-only, and then nothing was read from it.
+  file = io.open(path) catch io.Error { reason: :denied, .. } { return false }
+  file.read_exact(0, bytes.size) is some(start) and start == bytes
 }
 
 fn find_problems(entries: [Entry], conflicts: [Problem], log_size: Size) -> List<Problem> {

@@ -1,3 +1,4 @@
+import file_details
 import server/scenarios {
   CommandResult, check_all_or_nothing, main_host, read_file, read_file_bytes, run_command,
   write_file,
@@ -99,6 +100,8 @@ test "input that can't be used leaves the files as they were" with scenarios {
     expect run_command("decode notes -o old.csv")
       == refusal("notes: byte 0: there's no intact record, so this may not be a log")
     expect run_command("decode log -o ./log") == refusal("log: --out would overwrite this input")
+    expect run_command("decode - -o old.csv")
+      == refusal("-: byte 0: there's no intact record, so this may not be a log")
     expect run_command("decode log --order size").exit_code == 2
     expect read_file("old.csv") == "old\n"
     expect run_command("decode log") == CommandResult { stdout: by_track }
@@ -143,6 +146,15 @@ test "no command replaces the file that its input came from, but any other is re
       expect run_command("{command} - -o other", input: input) == CommandResult {}
       expect read_file_bytes("other") == read_file_bytes("new")
     }
+  })
+}
+
+test "an --out that may be written but not read is still replaced" with scenarios {
+  with_tool(() => {
+    write_file("old.csv", "old\n".repeat(100))
+    file_details.chmod("old.csv", 0x80)  // Only its owner may write it, and nobody may read it.
+    expect run_command("decode log -o old.csv") == CommandResult {}
+    expect read_file("old.csv") == by_track
   })
 }
 
