@@ -44,6 +44,25 @@ test "whole records that are missing or repeated are noticed" {
     == ["byte 84: record 2 is here, where record 3 should be"]
 }
 
+test "records that are only repeated or swapped aren't called lost" {
+  whole = five_records()
+  expect messages(concat([whole[..112], whole[28..56], whole[112..]])) == [
+    "byte 112: record 1 is here, where record 4 should be",
+    "byte 140: record 4 is here, where record 2 should be",
+  ]
+  expect messages(concat([whole[..28], whole[56..84], whole[28..56], whole[84..]])) == [
+    "byte 28: record 2 is here, where record 1 should be",
+    "byte 56: record 1 is here, where record 3 should be",
+    "byte 84: record 3 is here, where record 2 should be",
+  ]
+}
+
+test "a joined log's lost records aren't counted from the other log's end" {
+  first = log_of([start(1, 0, :up), end(0, 1, 0, :up)])
+  expect messages(concat([first, five_records()[84..]]))
+    == ["byte 56: the log goes on after its end record"]
+}
+
 test "a log needs both its ends" {
   cut_short = "the log has no end record, so it may have been cut short"
   expect messages(five_records()[..112]) == ["byte 112: {cut_short}"]
