@@ -164,8 +164,10 @@ pub fn locate(records: [Found]) -> (List<Located>, List<Message>) {
   (run, contradictions)
 }
 
-// What's wrong between two intact records. The log's two ends have only one.
-fn damage_between(before: Found?, after: Found?, log_size: Int) -> List<Message> {
+// What's wrong between an intact record and the one before. The log's two ends have only one.
+fn damage_before(records: [Found], index: Int, log_size: Int) -> List<Message> {
+  before = records.get(index - 1)
+  after = records.get(index)
   at = before.map(found => found.at + 28) else 0
   due = before.map(found => Int(found.record.number) + 1) else 0
   has_ended = before is some(found) and found.record.event is :end(_, _)
@@ -178,15 +180,17 @@ fn damage_between(before: Found?, after: Found?, log_size: Int) -> List<Message>
   }
 
   if after?.record is some(record) {
-    lost = record.number - due
-    if lost == 1 { texts.push("1 record is lost") }
-    if lost > 1 { texts.push("{lost.with_commas()} records are lost") }
-    if lost < 0 {
+    jump = record.number - due
+    is_elsewhere = records.any(other => due <= other.record.number < record.number)
+    if jump >= 0 and has_ended {
+      texts.push("the log goes on after its end record")
+    } else if jump < 0 or is_elsewhere {
       texts.push("record {record.number} is here, where record {due} should be")
-    }
-
-    if lost == 0 and has_ended { texts.push("the log goes on after its end record") }
-    if lost == 0 and before is none and record.event is not :start(_, _) {
+    } else if jump == 1 {
+      texts.push("1 record is lost")
+    } else if jump > 1 {
+      texts.push("{jump.with_commas()} records are lost")
+    } else if before is none and record.event is not :start(_, _) {
       texts.push("the log doesn't begin with a start record")
     }
   } else if not has_ended {
@@ -223,7 +227,7 @@ pub fn decode(records: [Found], log_size: Int) -> Decoded {
   (run, contradictions) = locate(records)
   var messages = List<Message>()
   for index in 0..=records.size {
-    messages.append(damage_between(records.get(index - 1), records.get(index), log_size))
+    messages.append(damage_before(records, index, log_size))
     if records.get(index) is some(found) {
       messages.append(contradictions.filter(message => message.at == found.at))
     }

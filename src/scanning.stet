@@ -148,17 +148,28 @@ spec fn is_found_before(entries: [Entry], log_size: Int, i: Int, found: Problem)
   found.at == byte_after_previous(entries, i) and match found.kind {
     :unreadable(size) => size > 0
       and found.at + size == if after is some(entry) { entry.at } else { log_size }
-    :missing(count) => count > 0 and after is some(entry) and entry.record.number == due + count
-    :out_of_order(number, expected) =>
-      after is some(entry) and entry.record.number == number and number < due and expected == due
+    :missing(count) => count > 0
+      and not has_ended
+      and after is some(entry)
+      and entry.record.number == due + count
+      and are_absent(entries, due, due + count)
+    :out_of_order(number, expected) => after is some(entry)
+      and entry.record.number == number
+      and expected == due
+      and (number < due or (not has_ended and not are_absent(entries, due, number)))
     :no_start => before is none
       and after is some(entry)
       and entry.record.number == 0
       and entry.record.event is not :start(_, _)
-    :after_end => has_ended and after is some(entry) and entry.record.number == due
+    :after_end => has_ended and after is some(entry) and entry.record.number >= due
     :no_end => after is none and not has_ended
     :disputed_equation(_) | :off_the_line(_) | :wrong_fix(_, _) | :reversal_without_change => false
   }
+}
+
+// Whether the log has no record with a number from `first` up to `end`, wherever it might be.
+spec fn are_absent(entries: [Entry], first: Int, end: Int) -> Bool {
+  every entry in entries { entry.record.number < first or entry.record.number >= end }
 }
 
 spec fn is_reported(problems: [Problem], at: Int) -> Bool {
