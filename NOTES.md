@@ -2,7 +2,6 @@
 
 ## Open questions
 - **Does the real recorder write an equation last, going down?** FORMAT.md asks for no other record between an equation's and the crossing. If a checkpoint came between them and the equation's record were lost, samples could be marked certain at skipped mileposts until a later fix disagreed.
-- **Should "records are lost" look at the rest of the file?** The count is the jump in numbers from the record just before. After a repeated or misplaced record, it includes records that are elsewhere in the file. That's left so, as they can't be told from a joined log's.
 - **Does the railroad number its sections?** Two places that share a milepost are told apart by a section number, which goes up by one at each equation. The log has to carry the line's own numbers, or two runs would label the same track differently.
 - **Does "indexed by milepost" mean sorted?** It's taken to mean so. `--order log` gives the order of measuring.
 - **Should an uncertain sample still get a milepost?** It gets an estimate, but only on track that the log shows to exist, between two certain locations of one section. Otherwise the cell is empty, since the lost record may have been an equation, and the estimate a skipped milepost.
@@ -17,6 +16,7 @@
 
 ## Other rules
 - Neighboring damaged records are reported as one stretch: its first byte, its size, and the number of records lost, if a later record shows that.
+- A jump in the numbers is only called a loss if none of the skipped numbers is anywhere in the file. Otherwise the message gives the record that's there and the one that should be, as it does for a loss from one of two joined logs. A jump from an end record is reported as a log that goes on after its end.
 - Stray bytes between two consecutive records are reported, but put no location in doubt. Nor does a missing end record.
 - A record whose number is out of order is reported and still decoded, and locations are uncertain from there to the next fix. So a repeated sample gets a second row.
 - A file is taken to be about one line. Two logs that are joined are both decoded, with a report at the join. Nothing is counted on from an end record, even if the next record's number fits.

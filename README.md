@@ -71,7 +71,7 @@ This takes it that a record with a right checksum is as it was written, and that
 
 **For any log at all:**
 - Bytes are read as a record exactly when they're the encoding of one, checksum included. No intact record is passed over, unless it overlaps another.
-- Every gap in the log's bytes or record numbers is listed, at the byte where it begins. All the damage that's listed is there, with the right size and the right jump in numbers.
+- Every gap in the log's bytes or record numbers is listed, at the byte where it begins. All the damage that's listed is there, with the right size and the right jump in numbers. A record that's called lost is nowhere in the file.
 - The decoder uses every equation that an intact record gives and no other contradicts, and only those. No sample gets a milepost that one of those rules out.
 - A record is reported as a contradiction exactly when NOTES.md says so, and doubt reaches exactly as far as it says. An uncertain row's `problem_byte` is the byte of a reported problem.
 - A location, certain or estimated, is exactly as far along the rails from the last fix as the intact distances and reversals since then add up to. An uncertain sample gets that estimate exactly when it lies between two certain locations of its section.

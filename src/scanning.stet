@@ -63,6 +63,25 @@ pub fn is_in_sequence(entries: [Entry], index: Size) -> Bool {
     and not is_after_end(entries, index)
 }
 
+fn sorted_numbers(entries: [Entry]) -> List<u32> {
+  claim result.is_sorted()
+  claim every entry in entries { result.has(entry.record.number) }
+  claim every number in result {
+    any entry in entries { entry.record.number == number }
+  }
+
+  entries.map(entry => entry.record.number).sorted()
+}
+
+// Whether any of the sorted numbers is at least `first`, and below `end`.
+fn has_number_in(numbers: [u32], first: Int, end: Int) -> Bool {
+  claim if numbers.is_sorted() {
+    result == any number in numbers { first <= number < end }
+  }
+
+  numbers.get(numbers.partition_point(number => number < first)) is some(next) and next < end
+}
+
 // Lists what's wrong between the entries of a log that has `log_size` bytes, in the log's order.
 pub fn find_damage(entries: [Entry], log_size: Size) -> List<Problem> {
   // Each gap in the bytes or in the numbering is reported at the byte where it begins.
@@ -96,8 +115,15 @@ pub fn find_damage(entries: [Entry], log_size: Size) -> List<Problem> {
     }
   }
 
+  numbers = sorted_numbers(entries)
   var problems = List<Problem>()
   for index, entry in entries {
+    invariant every i in 0..index {
+      every listed: Problem {
+        if is_found_before(entries, log_size, i, listed) { problems.has(listed) }
+      }
+    }
+
     at = expected_at(entries, index)
     if entry.at > at {
       problems.push(Problem { at, kind: :unreadable(entry.at - at) })
@@ -105,14 +131,15 @@ pub fn find_damage(entries: [Entry], log_size: Size) -> List<Problem> {
 
     found = entry.record.number
     expected = expected_number(entries, index)
-    if found > expected {
+    prove has_number_in(numbers, expected, found) == not are_absent(entries, expected, found)
+    if found >= expected and is_after_end(entries, index) {
+      problems.push(Problem { at, kind: :after_end })
+    } else if found > expected and not has_number_in(numbers, expected, found) {
       problems.push(Problem { at, kind: :missing(found - expected) })
-    } else if found < expected {
+    } else if found != expected {
       problems.push(Problem { at, kind: :out_of_order(found, expected) })
     } else if index == 0 and entry.record.event is not :start(_, _) {
       problems.push(Problem { at, kind: :no_start })
-    } else if is_after_end(entries, index) {
-      problems.push(Problem { at, kind: :after_end })
     }
   }
 
