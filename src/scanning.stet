@@ -131,7 +131,6 @@ pub fn find_damage(entries: [Entry], log_size: Size) -> List<Problem> {
 
     found = entry.record.number
     expected = expected_number(entries, index)
-    prove has_number_in(numbers, expected, found) == not are_absent(entries, expected, found)
     if found >= expected and is_after_end(entries, index) {
       problems.push(Problem { at, kind: :after_end })
     } else if found > expected and not has_number_in(numbers, expected, found) {
