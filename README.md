@@ -46,7 +46,7 @@ trackgeo: bad.tg: byte 112: damaged: 28 bytes can't be read
 trackgeo: bad.tg: byte 112: 1 record is lost
 ```
 
-Problems go to standard error. After a lost record, locations are uncertain until the next *fix*, which is a record that states the location in full: a start, a checkpoint, an equation or an end. An uncertain row's section, milepost and direction are estimates, which leave out whatever the lost records said. They're empty unless the estimate lies between two certain locations of its section, as it could otherwise be a skipped milepost.
+Problems go to standard error. After a lost record, locations are uncertain until the next *fix*, which is a record that states the location in full: a start, a checkpoint, an equation or an end. An uncertain row's section, milepost and direction are estimates, which leave out whatever the lost records said, so **an estimate can be miles off** after a long stretch of damage. They're empty unless the estimate lies between two certain locations of its section, as it could otherwise be a skipped milepost.
 
 ## Making sample logs
 `trackgeo generate PLAN --out FILE` drives a simulated vehicle. `--spacing MILES` sets the distance between samples (0.0002, about a foot), `--checkpoint-every N` the samples between checkpoints (100), and each `--damage BYTE` spoils one byte. A plan has these lines, and `#` begins a comment:
@@ -65,7 +65,7 @@ The proofs are about runs that finish, and don't rule out a crash or running out
 - A location that's marked certain is where the vehicle really was, going the way it really went.
 - A location is uncertain exactly when there's no unbroken series of records back to a fix. Damage is never reported as a contradiction.
 - No sample gets a skipped milepost, even as an estimate, and even if every record of that equation is lost.
-- Two places have the same section and milepost exactly when they're the same spot.
+- Two certain rows have the same section and milepost exactly when they were measured at the same spot.
 
 This takes it that a record with a right checksum is as it was written, and that two neighbors with consecutive numbers were written one after the other, unless the first is an end.
 
@@ -81,11 +81,15 @@ This takes it that a record with a right checksum is as it was written, and that
 The proofs begin at the bytes that were read. They stop where each line of the CSV is handed over to be written, and where each problem is handed over to be worded.
 
 ## What's only tested
-Reading the options and the input, writing the CSV to its file or to standard output, the wording of messages, that no damage is listed twice, that records are laid out as FORMAT.md says, that a usable log is never refused, exit codes 2 and 3, and all of `generate`.
+Reading the options and the input, that `--out` doesn't replace the input, writing the CSV to its file or to standard output, the wording of messages, that no damage is listed twice, that records are laid out as FORMAT.md says, that a usable log is never refused, exit codes 2 and 3, and all of `generate`.
 
 Both commands are compared with a model that moves a vehicle one tick at a time, and a test checks that the model's logs meet the proofs' conditions on a recorder. All that `decode` prints is compared with a slow, plain decoder, on logs that are spoiled, torn, cut short, repeated, joined or have stray bytes, and on those of a faulty recorder.
 
 ## What can go unnoticed
 - Damage is detected by a CRC-32, which misses about one in four billion randomly spoiled records.
-- A recorder that leaves out an equation or a reversal is only caught if a later fix disagrees.
-- So is a join between a log that has lost its end and one that has lost its beginning, if their record numbers happen to run on.
+- The faults below are only caught if the next fix disagrees, and no record is lost before it. Otherwise their samples are marked certain at the wrong place, which may be a skipped milepost.
+  - The recorder leaves out an equation or a reversal.
+  - It writes a checkpoint between an equation's record and the crossing, going down, and the equation's record is lost.
+  - A log that has lost its end is joined to one that has lost its beginning, and their record numbers run on. They always do if a run was written over an older log, and was cut off between two records.
+  - Logs of two different lines are joined, so that one line's equations are applied to the other.
+- `--out` can still replace a log that was changed on its way through a pipe, as by `zcat run.gz | trackgeo decode - --out run.gz`.
