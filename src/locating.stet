@@ -116,6 +116,50 @@ pub fn locate(entries: [Entry]) -> Run {
   claim every i in 0..entries.size { is_on_line(result.line, entries[i], result.locations[i]) }
 
   line = line_of(entries)
+  var (locations, conflicts) = count_on(line, entries)
+
+  spec counts = locations
+  drop_unfounded_estimates(edit locations)
+  prove every i in 0..entries.size {
+    every pose: Pose {
+      if entries[i].record.event is :sample(_)
+          and tape_at(line, entries, i) is some(tape)
+          and is_at(line, tape, pose)
+          and is_known_track(locations, pose.place) {
+        locations[i] is not :unknown(_)
+      }
+    }
+  } by {
+    if counts[i] is :estimated(estimate, _) {
+      prove line.has(pose.place)
+      one_name_for_each_spot(line, pose.place, estimate.place)
+    }
+  }
+
+  Run { line, locations, conflicts }
+}
+
+// Counts each location on from the fix before it, and lists the contradictions that turn up.
+fn count_on(line: Line, entries: [Entry]) -> (List<Location>, List<Problem>) {
+  claim result.0.size == entries.size
+  claim every i in 0..entries.size {
+    is_counted(line, entries, i, result.0[i])
+      and (result.0[i] is :unknown(_)) == (tape_at(line, entries, i) is none)
+      and is_on_line(line, entries[i], result.0[i])
+      and cause_of(result.0[i]) == doubt_at(line, entries, i)
+  }
+
+  claim every i in 0..entries.size {
+    if result.0[i] is :certain(_) { is_unbroken(entries, i) }
+  }
+
+  claim if result.1.is_empty() {
+    every i in 0..entries.size { (result.0[i] is :certain(_)) == is_unbroken(entries, i) }
+  }
+
+  claim result.1.map(found => Int(found.at)) == contradictions_before(line, entries, entries.size)
+  claim every found in result.1 { is_explained(line, entries, found) }
+
   var locations = List<Location>(), conflicts = List<Problem>(), location = Location.unknown(0)
   var unconfirmed_from: Size = 0  // No fix has borne out the locations from this one on.
   for index, entry in entries {
@@ -172,25 +216,7 @@ pub fn locate(entries: [Entry]) -> Run {
     locations.push(location)
   }
 
-  spec counts = locations
-  drop_unfounded_estimates(edit locations)
-  prove every i in 0..entries.size {
-    every pose: Pose {
-      if entries[i].record.event is :sample(_)
-          and tape_at(line, entries, i) is some(tape)
-          and is_at(line, tape, pose)
-          and is_known_track(locations, pose.place) {
-        locations[i] is not :unknown(_)
-      }
-    }
-  } by {
-    if counts[i] is :estimated(estimate, _) {
-      prove line.has(pose.place)
-      one_name_for_each_spot(line, pose.place, estimate.place)
-    }
-  }
-
-  Run { line, locations, conflicts }
+  (locations, conflicts)
 }
 
 fn doubt_from(edit locations: List<Location>, first: Size, cause: Size) {
