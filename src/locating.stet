@@ -4,7 +4,7 @@ part locating_rules, locating_truth
 
 import ./line { Direction, Equation, Line, Place, Pose, can_both_be_true, one_name_for_each_spot }
 import ./problem { Problem }
-import ./record { Event, record_size }
+import ./record { Event, Record, record_size }
 import ./scanning { Entry }
 
 // `cause` is the byte position of the problem that put the location in doubt.
@@ -77,18 +77,28 @@ pub fn locate(entries: [Entry]) -> Run {
   claim is_line_of(entries, result.line)
   claim result.locations.size == entries.size
 
-  // A location, whether it's certain or an estimate, is where the records since the last fix lead.
-  claim every i in 0..entries.size { is_counted(result.line, entries, i, result.locations[i]) }
-
-  // It's only certain if none of those records is lost.
+  // A location that's counted back is certain, and is where the records up to the next fix lead
+  // back to. Any other, whether it's certain or an estimate, is where those since the last fix
+  // lead.
   claim every i in 0..entries.size {
-    if result.locations[i] is :certain(_) { is_unbroken(entries, i) }
+    if is_counted_back(result.line, entries, i) {
+      is_placed_back(result.line, entries, i, result.locations[i])
+    } else {
+      is_counted(result.line, entries, i, result.locations[i])
+    }
+  }
+
+  // It's only certain if an unbroken series of records joins it to a fix.
+  claim every i in 0..entries.size {
+    if result.locations[i] is :certain(_) { is_joined_to_fix(entries, i) }
   }
 
   // Nothing else is in doubt, unless records contradict each other.
   claim if result.conflicts.is_empty() {
     every i in 0..entries.size {
-      (result.locations[i] is :certain(_)) == is_unbroken(entries, i)
+      if not has_wrong_reversal(entries, i) {
+        (result.locations[i] is :certain(_)) == is_joined_to_fix(entries, i)
+      }
     }
   }
 
@@ -99,7 +109,9 @@ pub fn locate(entries: [Entry]) -> Run {
 
   // Doubt reaches exactly as far as NOTES.md says, and names the problem that caused it.
   claim every i in 0..entries.size {
-    cause_of(result.locations[i]) == doubt_at(result.line, entries, i)
+    if not is_counted_back(result.line, entries, i) {
+      cause_of(result.locations[i]) == doubt_at(result.line, entries, i)
+    }
   }
 
   // Every estimate is on track where the vehicle has certainly been.
@@ -117,6 +129,7 @@ pub fn locate(entries: [Entry]) -> Run {
 
   line = line_of(entries)
   var (locations, conflicts) = count_on(line, entries)
+  count_back(line, entries, conflicts, edit locations)
 
   spec counts = locations
   drop_unfounded_estimates(edit locations)
@@ -226,6 +239,60 @@ fn doubt_from(edit locations: List<Location>, first: Size, cause: Size) {
   }
 
   for index in first..locations.size { locations[index] = locations[index].doubted(cause) }
+}
+
+// Places each stretch of entries that runs from a break to a fix, by counting back from that fix.
+fn count_back(line: Line, entries: [Entry], conflicts: [Problem], edit locations: List<Location>) {
+  contradictions = Set.of(conflicts.map(found => found.at))
+  var first: Size = 0  // The entries from this one on have no fix or break among them.
+  for index, entry in entries {
+    if not scanning.is_in_sequence(entries, index) { first = index }
+    fix = entry.record.event.fix() else continue
+
+    // The entries of a stretch all have the same doubt, so the first speaks for the rest.
+    if locations[index] is :certain(_)
+        and locations[first] is :estimated(_, cause) | :unknown(cause)
+        and not contradictions.has(cause)
+        and reversals_agree(entries, first, index, fix.direction) {
+      place_stretch(line, entries, first, index, fix, edit locations)
+    }
+
+    first = index + 1
+  }
+}
+
+// Whether each reversal from `first` up to `end` leads to the next, and the last to `direction`.
+fn reversals_agree(entries: [Entry], first: Size, end: Size, direction: Direction) -> Bool {
+  var expected = direction
+  for index in reverse first..end {
+    :reversal(stated) = entries[index].record.event else continue
+    if stated != expected { return false }
+    expected = stated.opposite()
+  }
+
+  true
+}
+
+// Counts the locations from `first` up to `end` back from `fix`, which is the pose at `end`.
+fn place_stretch(
+  line: Line,
+  entries: [Entry],
+  first: Size,
+  end: Size,
+  fix: Pose,
+  edit locations: List<Location>,
+) {
+  var pose = fix
+  for index in reverse first..end {
+    pose = pose_before(line, entries[index + 1].record, pose)
+    locations[index] = :certain(pose)
+  }
+}
+
+// Undoes a record, which left the vehicle at `pose`. Its distance was rolled before any reversal.
+fn pose_before(line: Line, record: Record, pose: Pose) -> Pose {
+  direction = if record.event is :reversal(_) { pose.direction.opposite() } else { pose.direction }
+  Pose { place: line.roll(pose.place, -direction.signed(record.rolled)), direction }
 }
 
 // The lowest and highest mileposts at which the vehicle is certain to have been, in one section.

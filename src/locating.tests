@@ -78,7 +78,7 @@ test "a crossing that the recorder left out is still placed, if it recorded anot
   expect samples(log) == "3:255 2:195 3:255"
 }
 
-test "doubt lasts from a damaged record to the next fix" {
+test "a sample is only in doubt if damage cuts it off from the fixes on both sides" {
   log = log_of([
     start(1, 0, :up),
     sample(1),
@@ -89,10 +89,14 @@ test "doubt lasts from a damaged record to the next fix" {
     sample(1),
     end(0, 1, 5, :up),
   ])
-  expect samples(damaged(log, [60])) == "1:1 1:2?56 1:3?56 1:5"
-  expect samples(damaged(log, [140])) == "1:1 1:2 1:3 1:4 1:5?140"
-  expect samples(damaged(log, [0])) == "?0 ?0 ?0 ?0 1:5"
-  expect samples(concat([log[..56], log[84..]])) == "1:1 1:2?56 1:3?56 1:5"
+  expect samples(damaged(log, [60])) == "1:1 1:3 1:4 1:5"
+  expect samples(damaged(log, [60, 140])) == "1:1 1:2?56 1:3?56 1:5"
+  expect samples(damaged(log, [140])) == "1:1 1:2 1:3 1:4 1:5"
+  expect samples(damaged(log, [140, 196])) == "1:1 1:2 1:3 1:4 ?140"
+  expect samples(damaged(log, [0])) == "1:1 1:2 1:3 1:4 1:5"
+  expect samples(damaged(log, [0, 140])) == "?0 ?0 ?0 ?0 1:5"
+  expect samples(concat([log[..56], log[84..]])) == "1:1 1:3 1:4 1:5"
+  expect samples(concat([log[..56], log[84..140], log[168..]])) == "1:1 1:2?56 1:3?56 1:5"
   expect samples(concat([log[..56], "stray", log[56..]])) == "1:1 1:2 1:3 1:4 1:5"
 }
 
@@ -107,7 +111,8 @@ test "an estimate doesn't run on into the mileposts that a lost equation skips" 
     sample(8),
     end(0, 3, 272, :up),
   ])
-  expect samples(damaged(log, [56])) == "2:198 ?56 ?56 3:272"
+  expect samples(damaged(log, [56])) == "2:198 3:256 3:264 3:272"
+  expect samples(damaged(log, [56, 140])) == "2:198 ?56 ?56 3:272"
 }
 
 test "a sample isn't counted from another run's end, even if its number fits" {
@@ -116,9 +121,10 @@ test "a sample isn't counted from another run's end, even if its number fits" {
   expect samples(concat([first, damaged(second, [0, 28])])) == "?56"
 }
 
-test "a lost reversal puts what follows in doubt" {
+test "a lost reversal puts what follows in doubt, unless it leads to a fix" {
   log = log_of([start(1, 0, :up), sample(5), reversal(0, :down), sample(2), end(0, 1, 3, :down)])
-  expect samples(damaged(log, [56])) == "1:5 ?56"
+  expect samples(damaged(log, [56])) == "1:5 1:3"
+  expect samples(damaged(log, [56, 112])) == "1:5 ?56"
 }
 
 fn conflicts(log: [u8]) -> List<Text> {

@@ -45,6 +45,23 @@ spec fn is_unbroken(entries: [Entry], i: Int) -> Bool {
   stated_by(entries[i]) is not none or (follows(entries, i) and is_unbroken(entries, i - 1))
 }
 
+// The position of the first fix at or after entry `i`, unless a break comes before it.
+spec fn fix_ahead(entries: [Entry], i: Int) -> Int? {
+  claim if result is some(fix) {
+    0 <= i <= fix < entries.size and stated_by(entries[fix]) is not none
+  }
+
+  decreases entries.size - i
+
+  if not (0 <= i < entries.size) { return none }
+  if stated_by(entries[i]) is not none { return i }
+  if follows(entries, i + 1) { fix_ahead(entries, i + 1) } else { none }
+}
+
+spec fn is_joined_to_fix(entries: [Entry], i: Int) -> Bool {
+  is_unbroken(entries, i) or fix_ahead(entries, i) is not none
+}
+
 // Where a log puts the vehicle, in terms of a tape measure that's laid along the rails. Equations
 // don't affect a tape, so this only has to add and subtract distances.
 spec data Tape { reading: Int, direction: Direction, fix_section: Int }
@@ -89,6 +106,72 @@ spec fn is_at(line: Line, tape: Tape, pose: Pose) -> Bool {
 spec fn is_counted(line: Line, entries: [Entry], i: Int, location: Location) -> Bool {
   (:certain(pose) | :estimated(pose, _)) = location else return true
   tape_at(line, entries, i) is some(tape) and is_at(line, tape, pose)
+}
+
+// Where the records from entry `i` to the fix ahead put the vehicle once entry `i` has been read.
+spec fn tape_back(line: Line, entries: [Entry], i: Int) -> Tape? {
+  decreases entries.size - i
+
+  if not (0 <= i < entries.size) { return none }
+  if stated_by(entries[i]) is not none { return tape_at(line, entries, i) }
+  if not follows(entries, i + 1) { return none }
+
+  tape = try tape_back(line, entries, i + 1)
+  direction = try direction_arriving(entries, i + 1)
+  rolled = entries[i + 1].record.rolled
+  Tape {
+    ..tape,
+    reading: if direction is :up { tape.reading - rolled } else { tape.reading + rolled },
+    direction,
+  }
+}
+
+// Which way the vehicle comes to entry `i`, going by the first reversal or fix from there on.
+spec fn direction_arriving(entries: [Entry], i: Int) -> Direction? {
+  decreases entries.size - i
+
+  if not follows(entries, i) { return none }
+  if stated_by(entries[i]) is some(fix) { return fix.direction }
+  match entries[i].record.event {
+    :reversal(:up) => Direction.down
+    :reversal(:down) => Direction.up
+    else => direction_arriving(entries, i + 1)
+  }
+}
+
+// Whether entry `i` is a reversal that disagrees with the next reversal or fix.
+spec fn is_wrong_reversal(entries: [Entry], i: Int) -> Bool {
+  entries.get(i) is some(entry)
+    and entry.record.event is :reversal(stated)
+    and direction_arriving(entries, i + 1) is some(next)
+    and stated != next
+}
+
+// Whether there's such a reversal anywhere in the stretch that leads to the same fix as entry `i`.
+spec fn has_wrong_reversal(entries: [Entry], i: Int) -> Bool {
+  fix = fix_ahead(entries, i) else return false
+  any j in 0..fix {
+    fix_ahead(entries, j) == fix and is_wrong_reversal(entries, j)
+  }
+}
+
+// Whether counting on leaves entry `i` in a doubt that doesn't name a contradiction.
+spec fn is_cut_off(line: Line, entries: [Entry], i: Int) -> Bool {
+  doubt_at(line, entries, i) is some(cause)
+    and not contradictions_before(line, entries, entries.size).has(cause)
+}
+
+spec fn is_counted_back(line: Line, entries: [Entry], i: Int) -> Bool {
+  is_cut_off(line, entries, i)
+    and fix_ahead(entries, i) is some(fix)
+    and doubt_at(line, entries, fix) is none
+    and not has_wrong_reversal(entries, i)
+}
+
+spec fn is_placed_back(line: Line, entries: [Entry], i: Int, location: Location) -> Bool {
+  location is :certain(pose)
+    and tape_back(line, entries, i) is some(tape)
+    and is_at(line, tape, pose)
 }
 
 // Whether entry `i` contradicts the line, or a count that's free of doubt.
@@ -156,7 +239,8 @@ spec fn cause_of(location: Location) -> Int? {
   }
 }
 
-// The doubt about entry `i`'s location, once the whole log has been read.
+// The doubt about entry `i`'s location, once the whole log has been read, and before any is counted
+// back.
 spec fn doubt_at(line: Line, entries: [Entry], i: Int) -> Int? {
   doubt_leaving(line, entries, i) else doubt_from_ahead(line, entries, i)
 }

@@ -49,9 +49,12 @@ pub proof fn a_faithful_log_is_located_truly(railroad: Line, entries: [Entry], t
     if run.locations[i] is :certain(pose) { pose == truth[i] }
   }
 
-  // Damage is never taken for a contradiction, and only what depends on it is uncertain.
+  // Damage is never taken for a contradiction, and only what it cuts off from every fix is
+  // uncertain.
   claim run.conflicts.is_empty()
-  claim every i in 0..entries.size { (run.locations[i] is :certain(_)) == is_unbroken(entries, i) }
+  claim every i in 0..entries.size {
+    (run.locations[i] is :certain(_)) == is_joined_to_fix(entries, i)
+  }
 
   // Even an estimate is real track, though every record of an equation may be lost.
   claim every location in run.locations {

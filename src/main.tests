@@ -61,17 +61,12 @@ test "decode sorts along the track, or keeps the log's order" with scenarios {
   })
 }
 
-test "a damaged log is still decoded, and exits with 1" with scenarios {
+test "a damaged log is still decoded, and exits with 1 even if every row is certain"
+    with scenarios {
   with_tool(() => {
     expect run_command("decode bad") == CommandResult {
       exit_code: 1,
-      stdout: header + """
-          1,10.45000,uncertain,down,56.500,-0.250,224,196
-          1,10.49999,certain,down,56.500,-0.250,168,
-          2,10.45000,certain,up,56.500,-0.250,84,
-          ,,uncertain,,56.500,-0.250,28,0
-
-          """,
+      stdout: by_track,
       stderr: """
           trackgeo: bad: byte 0: damaged: 28 bytes can't be read
           trackgeo: bad: byte 0: 1 record is lost
@@ -275,7 +270,16 @@ fn possible_uncertain_rows(logged: Logged, track: [Spot], at: Int, cause: Int) -
   rows
 }
 
-test "damage is reported, and makes just what depends on it uncertain" (
+fn leads_to_fix(records: [Logged], harm_to: Map<Int, Harm>, from: Int) -> Bool {
+  for index in from..records.size {
+    if harm_to.has(index) { return false }
+    if records[index].step.event is not (:sample(_) | :reversal(_)) { return true }
+  }
+
+  false
+}
+
+test "damage is reported, and makes just what it cuts off from every fix uncertain" (
   trip: Trip,
   harms: List<(u8, Harm)>,
 ) with scenarios {
@@ -295,7 +299,7 @@ test "damage is reported, and makes just what depends on it uncertain" (
 
     match logged.step.event {
       :sample(_) => allowed.push(
-        if cause is some(at) {
+        if cause is some(at) and not leads_to_fix(records, harm_to, index) {
           possible_uncertain_rows(logged, trip.track(), log.size, at)
         } else {
           [certain_row(logged, trip.track(), log.size)]

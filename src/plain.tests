@@ -129,6 +129,51 @@ fn contradiction(equations: [Equation], counted: Located) -> Text? {
     + "but those before it lead to {name(spot)} going {counted.direction}"
 }
 
+// The positions of the records that lead up to a fix, back to a break. It's none if they go back to
+// another fix.
+fn stretch_before(run: [Located], fix: Int) -> List<Int>? {
+  var stretch = List<Int>()
+  for index in reverse 0..fix {
+    if not follows(run[index].found.record, run[index + 1].found.record) { break }
+    if fix_in(run[index].found.record.event) is not none { return none }
+    stretch.insert(0, index)
+  }
+
+  stretch
+}
+
+// Works out which way the stretch began, and then walks each sample back from the fix by itself.
+fn count_back(equations: [Equation], contradictions: [Message], edit run: List<Located>, fix: Int) {
+  (fix_spot, fix_direction) = fix_in(run[fix].found.record.event) else return
+  stretch = stretch_before(run, fix) else return
+  if run[fix].cause is not none { return }
+
+  records = stretch.map(index => run[index].found.record)
+  turns = records.filter_map(record => if record.event is :reversal(way) { way } else { none })
+  if turns.last() is some(last) and last != fix_direction { return }
+  for index in 1..turns.size {
+    if turns[index - 1] == turns[index] { return }
+  }
+
+  var direction = turns.first().map(way => way.opposite()) else fix_direction
+  var directions = List<Direction>()
+  for record in records {
+    if record.event is :reversal(way) { direction = way }
+    directions.push(direction)
+  }
+
+  for nth, index in stretch {
+    if contradictions.any(message => run[index].cause == message.at) { continue }
+    var spot = fix_spot
+    for leg in reverse nth..stretch.size {
+      ticks = run[stretch[leg] + 1].found.record.rolled
+      spot = walk(equations, spot, directions[leg].opposite(), ticks)
+    }
+
+    run[index] = Located { ..run[index], spot, direction: directions[nth], cause: none }
+  }
+}
+
 // Returns each record's location, and the contradictions.
 pub fn locate(records: [Found]) -> (List<Located>, List<Message>) {
   equations = believed_equations(records)
@@ -151,6 +196,8 @@ pub fn locate(records: [Found]) -> (List<Located>, List<Message>) {
 
     run.push(here)
   }
+
+  for fix in 0..run.size { count_back(equations, contradictions, edit run, fix) }
 
   certain = run.filter(here => here.cause is none).filter_map(here => here.spot)
   for edit here in run {

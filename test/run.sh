@@ -41,7 +41,13 @@ diff - errors <<'END'
 trackgeo: bad.tg: byte 112: damaged: 28 bytes can't be read
 trackgeo: bad.tg: byte 112: 1 record is lost
 END
-grep uncertain bad.csv | cut -d, -f1-4,7- > doubts
+grep -v ',112,$' demo.csv | diff - bad.csv
+
+"$PROGRAM" generate "$plan" --out worse.tg --spacing 0.1 --damage 120 --damage 170
+code=0
+"$PROGRAM" decode worse.tg --out worse.csv 2> errors || code=$?
+[ "$code" = 1 ]
+grep uncertain worse.csv | cut -d, -f1-4,7- > doubts
 echo '2,10.50000,uncertain,up,140,112' | diff - doubts
 
 if [ -c /dev/full ]; then
