@@ -198,6 +198,100 @@ test "a reversal that changes nothing means that another went unrecorded" {
     == ["byte 56: this reversal is to the direction that the vehicle already had"]
 }
 
+test "counting back follows an equation whose crossing the recorder left out" {
+  log = log_of([
+    start(3, 255, :down),
+    sample(0),
+    sample(10),
+    reversal(0, :up),
+    sample(2),
+    crossing(3, skip, :up),
+    end(0, 3, 250, :up),
+  ])
+  expect samples(damaged(log, [0])) == "3:255 2:195 2:197"
+}
+
+test "counting back to an equation's own spot gives the higher section" {
+  down = log_of([start(3, 250, :down), sample(0), crossing(0, skip, :down), end(1, 2, 199, :down)])
+  expect samples(damaged(down, [0])) == "3:250"
+
+  up = log_of([
+    start(2, 199, :up),
+    sample(0),
+    crossing(1, skip, :up),
+    sample(0),
+    end(1, 3, 251, :up),
+  ])
+  expect samples(damaged(up, [0])) == "2:199 3:250"
+  expect samples(damaged(up, [56])) == "2:199 3:250"
+}
+
+test "counting back goes past stray bytes, and stops at every kind of break" {
+  log = log_of([start(1, 0, :up), sample(1), sample(1), sample(1), end(1, 1, 4, :up)])
+  expect samples(concat([log[28..84], "stray", log[84..]])) == "1:1 1:2 1:3"
+  expect samples(concat([log[28..84], log[56..]])) == "?0 ?0 1:2 1:3"
+  expect samples(log_of([sample(1), end(1, 1, 4, :up)])) == "1:3"
+  expect samples(log_of([sample(1), start(1, 4, :up)])) == "1:4"
+
+  goes_on = log_of([start(1, 0, :up), end(1, 1, 1, :up), sample(1), end(1, 1, 51, :up)])
+  expect samples(goes_on) == "1:50" and conflicts(goes_on).is_empty()
+}
+
+test "a reversal that's counted back shows track for an estimate" {
+  log = log_of([
+    start(1, 0, :up),
+    sample(1),
+    sample(5),
+    sample(1),
+    reversal(2, :down),
+    end(9, 1, 0, :down),
+  ])
+  expect samples(damaged(log, [28, 84])) == "1:5?28"
+}
+
+test "a row whose doubt names a contradiction isn't counted back, even after a break" {
+  log = log_of([
+    start(1, 0, :up),
+    checkpoint(1, 1, 2, :up),
+    sample(1),
+    sample(1),
+    sample(1),
+    end(1, 1, 6, :up),
+  ])
+  expect samples(log) == "?28 ?28 ?28"
+  expect samples(damaged(log, [84])) == "?28 ?28"
+}
+
+test "nothing is counted back from a fix that's in doubt" {
+  ruled_out = log_of([sample(0), checkpoint(1, 2, 220, :up), crossing(1, skip, :up)])
+  expect samples(ruled_out) == "?0" and conflicts(ruled_out).size == 1
+
+  // The doubt reaches back to the first checkpoint, unless a fix or a break comes between.
+  later = each(checkpoint(1, 1, 9, :up), reversal(1, :up))
+  first = checkpoint(1, 1, 5, :up)
+  expect samples(log_of([sample(0), first, later])) == "?0"
+  expect samples(log_of([sample(0), first, checkpoint(1, 1, 6, :up), later])) == "1:4"
+  expect samples(damaged(log_of([sample(0), first, sample(1), later]), [56])) == "1:4"
+}
+
+test "reversals that disagree keep their whole stretch from being counted back" {
+  (first, second, last) = (each(Direction.all), each(Direction.all), each(Direction.all))
+  log = log_of([
+    reversal(1, first),
+    sample(1),
+    reversal(2, second),
+    sample(4),
+    checkpoint(8, 1, 100, last),
+    sample(0),
+  ])
+  expect conflicts(log).is_empty()
+  expect samples(log) == match (first, second, last) {
+    (:down, :up, :up) => "1:90 1:92 1:100"
+    (:up, :down, :down) => "1:110 1:108 1:100"
+    else => "?0 ?0 1:100"
+  }
+}
+
 fn check_is_faithful(railroad: Line, entries: [Entry], truth: [Pose]) {
   tested claim is_faithful(railroad, entries, truth)
 }

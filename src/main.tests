@@ -198,6 +198,110 @@ test "a generated log decodes to the run that was planned" with scenarios {
   })
 }
 
+fn spoiled(at: Int, consequence: Str = "1 record is lost") -> Text {
+  "trackgeo: new: byte {at}: damaged: 28 bytes can't be read\n"
+    + "trackgeo: new: byte {at}: {consequence}\n"
+}
+
+// Generates a log from the plan, with a sample each tenth of a mile, and decodes it.
+fn expect_decoded(run_plan: Str, damage: Str, order: Str, rows: Str, stderr: Str) {
+  with_tool(() => {
+    expect run_command("generate - -o new --spacing 0.1 {damage}", input: run_plan)
+      == CommandResult {}
+    expect run_command("decode new --order {order}")
+      == CommandResult { exit_code: 1, stdout: header + rows, stderr }
+  })
+}
+
+test "a log that has lost its start is counted back from its end" with scenarios {
+  run_plan = """
+      start 1 5 up
+      roll 0.25
+      reverse
+      roll 0.2
+      """
+  rows = """
+      1,5.00000,certain,up,56.500,0.000,28,
+      1,5.10000,certain,up,56.442,0.997,56,
+      1,5.20000,certain,up,56.393,2.007,84,
+      1,5.20000,certain,down,56.393,2.007,140,
+      1,5.10000,certain,down,56.442,0.997,168,
+
+      """
+  expect_decoded(run_plan, "--damage 3", "log", rows, spoiled(0))
+}
+
+test "samples are counted back from equations that are crossed either way" with scenarios {
+  run_plan = """
+      equation 10.5 10.4
+      equation 10.6 12
+      start 1 10.35 up
+      roll 0.4
+      reverse
+      roll 0.3
+      reverse
+      roll 0.1
+      """
+  rows = """
+      1,10.35000,certain,up,56.500,0.000,28,
+      1,10.45000,certain,up,56.442,0.997,56,
+      1,10.45000,certain,down,56.442,0.997,364,
+      2,10.45000,certain,up,56.393,2.007,112,
+      2,10.45000,certain,down,56.393,2.007,308,
+      2,10.45000,certain,up,56.393,2.007,448,
+      2,10.55000,certain,up,56.424,2.991,140,
+      2,10.55000,certain,down,56.424,2.991,280,
+      3,12.05000,certain,up,56.495,2.013,196,
+
+      """
+  expect_decoded(run_plan, "--damage 90 --damage 260", "track", rows, spoiled(84) + spoiled(252))
+}
+
+test "a sample between two breaks keeps its estimate, on track that was counted back"
+    with scenarios {
+  run_plan = """
+      start 1 20 up
+      roll 0.45
+      reverse
+      roll 0.45
+      """
+  rows = """
+      1,20.00000,certain,up,56.500,0.000,28,
+      1,20.10000,uncertain,up,56.393,2.007,84,56
+      1,20.40000,certain,up,56.495,2.013,140,
+      1,20.40000,certain,down,56.495,2.013,196,
+      1,20.30000,certain,down,56.424,2.991,224,
+      1,20.20000,certain,down,56.393,2.007,252,
+      1,20.10000,certain,down,56.442,0.997,280,
+      1,20.00000,certain,down,56.500,0.000,308,
+
+      """
+  expect_decoded(run_plan, "--damage 60 --damage 120", "log", rows, spoiled(56) + spoiled(112))
+}
+
+test "samples after a break that no fix follows stay uncertain" with scenarios {
+  run_plan = """
+      equation 3 7
+      equation 7.3 7.1
+      start 3 7.3 down
+      roll 0.8
+      """
+  rows = """
+      2,7.00000,certain,down,56.469,-0.983,196,
+      2,7.10000,certain,down,56.507,-2.012,168,
+      2,7.20000,certain,down,56.578,-2.990,140,
+      3,7.10000,certain,down,56.609,-2.006,84,
+      3,7.20000,certain,down,56.560,-0.996,56,
+      ,,uncertain,,56.390,-0.019,252,224
+      ,,uncertain,,56.432,1.023,280,224
+      ,,uncertain,,56.455,1.975,308,224
+
+      """
+  no_end = spoiled(336, "the log has no end record, so it may have been cut short")
+  stderr = spoiled(28) + spoiled(224) + no_end
+  expect_decoded(run_plan, "--damage 30 --damage 230 --damage 340", "track", rows, stderr)
+}
+
 test "--damage spoils just the bytes that it names" with scenarios {
   with_tool(() => {
     expect run_command("generate - -o a --spacing 0.05", input: plan) == CommandResult {}
