@@ -129,6 +129,12 @@ pub fn locate(entries: [Entry]) -> Run {
 
   line = line_of(entries)
   var (locations, conflicts) = count_on(line, entries)
+
+  // The rest only changes locations that are in doubt, so an undamaged log needn't wait for it.
+  if locations.all(location => location is :certain(_)) {
+    return Run { line, locations, conflicts }
+  }
+
   count_back(line, entries, conflicts, edit locations)
 
   spec counts = locations
