@@ -28,3 +28,17 @@ awk -F, '
   { section = $1; milepost = $2; reading = $5 "," $6 }
   END { if (NR != 5000002 || section != 3 || milepost != 409.6) { print "ended at " $0; exit 1 } }
 ' csv
+
+# This spoils the start and ten other records, and wipes 10,100 in a row. No two of those losses lie
+# between the same fixes, so every row that's left is as it was.
+"$PROGRAM" generate plan --out log --damage 0 $(seq -f '--damage %.0f' 7000 14000000 140000000)
+dd if=/dev/zero of=log bs=28 seek=700000 count=10100 conv=notrunc 2> /dev/null
+
+start=$(date +%s)
+code=0
+"$PROGRAM" decode log --out damaged.csv 2> errors || code=$?
+echo "with damage, they took $(( $(date +%s) - start )) s"
+[ "$code" = 1 ]
+awk -F, '
+  NR == 1 || !($7 % 14000000 == 7000 && $7 < 140000000 || $7 >= 28 * 700000 && $7 < 28 * 710100)
+' csv | cmp - damaged.csv
