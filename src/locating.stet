@@ -1,6 +1,6 @@
 // Works out where the vehicle was at each record, and how far that can be trusted.
 
-part locating_rules, locating_truth
+part locating_lemmas, locating_rules, locating_truth
 
 import ./line { Direction, Equation, Line, Place, Pose, can_both_be_true, one_name_for_each_spot }
 import ./problem { Problem }
@@ -88,9 +88,11 @@ pub fn locate(entries: [Entry]) -> Run {
     }
   }
 
-  // It's only certain if an unbroken series of records joins it to a fix.
+  // It's only certain if no break lies between it and the fix that it's counted from.
   claim every i in 0..entries.size {
-    if result.locations[i] is :certain(_) { is_joined_to_fix(entries, i) }
+    if result.locations[i] is :certain(_) {
+      is_unbroken(entries, i) or is_counted_back(result.line, entries, i)
+    }
   }
 
   // Nothing else is in doubt, unless records contradict each other.
@@ -220,7 +222,7 @@ fn count_on(line: Line, entries: [Entry]) -> (List<Location>, List<Problem>) {
         and line.has(pose.place)
     }
 
-    prove (conflict(line, counted, event) is not none) == is_contradiction(line, entries, index)
+    proof conflict_is_contradiction(line, entries, index, counted)
 
     if conflict(line, counted, event) is some(kind) {
       // Either side may be the wrong one, so the doubt reaches to the fix before and the fix after.
@@ -249,11 +251,37 @@ fn doubt_from(edit locations: List<Location>, first: Size, cause: Size) {
 
 // Places each stretch of entries that runs from a break to a fix, by counting back from that fix.
 fn count_back(line: Line, entries: [Entry], conflicts: [Problem], edit locations: List<Location>) {
-  contradictions = Set.of(conflicts.map(found => found.at))
+  proved require locations.size == entries.size
+  proved require every i in 0..entries.size { cause_of(locations[i]) == doubt_at(line, entries, i) }
+  proved require conflicts.map(found => Int(found.at))
+    == contradictions_before(line, entries, entries.size)
+  claim locations.size == entries.size
+  claim every i in 0..entries.size {
+    is_settled(line, entries, i, (old locations)[i], locations[i])
+  }
+
+  contradictions = Set.of(conflicts.map(found => Int(found.at)))
   var first: Size = 0  // The entries from this one on have no fix or break among them.
   for index, entry in entries {
-    if not scanning.is_in_sequence(entries, index) { first = index }
+    invariant locations.size == entries.size and first <= index
+    invariant not follows(entries, first) or stated_by(entries[first - 1]) is not none
+    invariant every i in first..index {
+      stated_by(entries[i]) is none and (i == first or follows(entries, i))
+    }
+
+    invariant every i in 0..first {
+      is_settled(line, entries, i, (old locations)[i], locations[i])
+    }
+
+    invariant every i in first..entries.size { locations[i] == (old locations)[i] }
+
+    if not scanning.is_in_sequence(entries, index) {
+      proof no_fix_ahead(entries, first, index)
+      first = index
+    }
+
     fix = entry.record.event.fix() else continue
+    proof stretch_is_counted_back_whole(line, entries, first, index)
 
     // The entries of a stretch all have the same doubt, so the first speaks for the rest.
     if locations[index] is :certain(_)
@@ -265,12 +293,25 @@ fn count_back(line: Line, entries: [Entry], conflicts: [Problem], edit locations
 
     first = index + 1
   }
+
+  proof no_fix_ahead(entries, first, entries.size)
 }
 
 // Whether each reversal from `first` up to `end` leads to the next, and the last to `direction`.
 fn reversals_agree(entries: [Entry], first: Size, end: Size, direction: Direction) -> Bool {
+  proved require is_stretch(entries, first, end)
+  proved require stated_by(entries[end]) is some(fix) and fix.direction == direction
+  claim result == every i in first..end { not is_wrong_reversal(entries, i) }
+
   var expected = direction
   for index in reverse first..end {
+    invariant if index > first { direction_arriving(entries, index) == expected }
+    invariant every i in index..end { not is_wrong_reversal(entries, i) }
+
+    prove if entries[index].record.event is :reversal(stated) {
+      is_wrong_reversal(entries, index) == (stated != expected)
+    }
+
     :reversal(stated) = entries[index].record.event else continue
     if stated != expected { return false }
     expected = stated.opposite()
@@ -288,8 +329,26 @@ fn place_stretch(
   fix: Pose,
   edit locations: List<Location>,
 ) {
+  proved require is_stretch(entries, first, end) and stated_by(entries[end]) == fix
+  proved require every i in first..end { not is_wrong_reversal(entries, i) }
+  proved require locations.size == entries.size
+  claim locations.size == entries.size
+  claim every i in 0..entries.size {
+    if first <= i < end {
+      is_placed_back(line, entries, i, locations[i])
+    } else {
+      locations[i] == (old locations)[i]
+    }
+  }
+
   var pose = fix
   for index in reverse first..end {
+    invariant locations.size == entries.size
+    invariant tape_back(line, entries, index) is some(tape) and is_at(line, tape, pose)
+    invariant if index < end { direction_arriving(entries, index + 1) == pose.direction }
+    invariant every i in index..end { is_placed_back(line, entries, i, locations[i]) }
+    invariant every i in 0..entries.size { index <= i < end or locations[i] == (old locations)[i] }
+
     pose = pose_before(line, entries[index + 1].record, pose)
     locations[index] = :certain(pose)
   }

@@ -45,11 +45,16 @@ spec fn is_unbroken(entries: [Entry], i: Int) -> Bool {
   stated_by(entries[i]) is not none or (follows(entries, i) and is_unbroken(entries, i - 1))
 }
 
+// Whether the entries from `first` lead to a fix at `end`, with no break and no other fix.
+spec fn is_stretch(entries: [Entry], first: Int, end: Int) -> Bool {
+  0 <= first <= end < entries.size
+    and stated_by(entries[end]) is not none
+    and every i in first..end { stated_by(entries[i]) is none and follows(entries, i + 1) }
+}
+
 // The position of the first fix at or after entry `i`, unless a break comes before it.
 spec fn fix_ahead(entries: [Entry], i: Int) -> Int? {
-  claim if result is some(fix) {
-    0 <= i <= fix < entries.size and stated_by(entries[fix]) is not none
-  }
+  claim if result is some(fix) { is_stretch(entries, i, fix) }
 
   decreases entries.size - i
 
@@ -172,6 +177,22 @@ spec fn is_placed_back(line: Line, entries: [Entry], i: Int, location: Location)
   location is :certain(pose)
     and tape_back(line, entries, i) is some(tape)
     and is_at(line, tape, pose)
+    and line.has(pose.place)
+}
+
+// Whether counting back made the change that it should to entry `i`'s location, and no other.
+spec fn is_settled(
+  line: Line,
+  entries: [Entry],
+  i: Int,
+  before: Location,
+  after: Location,
+) -> Bool {
+  if is_counted_back(line, entries, i) {
+    is_placed_back(line, entries, i, after)
+  } else {
+    after == before
+  }
 }
 
 // Whether entry `i` contradicts the line, or a count that's free of doubt.

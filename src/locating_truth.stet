@@ -20,6 +20,7 @@ spec fn is_truthful(railroad: Line, entry: Entry, pose: Pose) -> Bool {
     return false
   }
 
+  if entry.record.event is :reversal(direction) and direction != pose.direction { return false }
   railroad.has(pose.place) and (stated_by(entry) is none or stated_by(entry) == pose)
 }
 
@@ -67,11 +68,20 @@ pub proof fn a_faithful_log_is_located_truly(railroad: Line, entries: [Entry], t
     nothing_contradicts(railroad, entries, truth, line, i)
   }
 
+  prove every i in 0..entries.size { not is_wrong_reversal(entries, i) } by {
+    reversal_is_right(railroad, entries, truth, i)
+  }
+
   prove every count in 0..=entries.size { contradictions_before(line, entries, count).is_empty() }
   prove every i in 0..entries.size {
     if run.locations[i] is :certain(pose) { pose == truth[i] }
   } by {
-    tape_is_true(railroad, entries, truth, line, i)
+    if is_counted_back(line, entries, i) {
+      tape_back_is_true(railroad, entries, truth, line, i)
+    } else {
+      tape_is_true(railroad, entries, truth, line, i)
+    }
+
     if run.locations[i] is :certain(pose) {
       one_name_for_each_spot(line, pose.place, truth[i].place)
     }
@@ -113,6 +123,34 @@ proof fn tape_is_true(railroad: Line, entries: [Entry], truth: [Pose], line: Lin
   }
 }
 
+proof fn direction_is_true(railroad: Line, entries: [Entry], truth: [Pose], i: Int) {
+  require is_faithful(railroad, entries, truth)
+  claim if direction_arriving(entries, i) is some(direction) { direction == truth[i - 1].direction }
+  decreases entries.size - i
+
+  if follows(entries, i) { direction_is_true(railroad, entries, truth, i + 1) }
+}
+
+proof fn reversal_is_right(railroad: Line, entries: [Entry], truth: [Pose], i: Int) {
+  require is_faithful(railroad, entries, truth), 0 <= i < entries.size
+  claim not is_wrong_reversal(entries, i)
+
+  direction_is_true(railroad, entries, truth, i + 1)
+}
+
+proof fn tape_back_is_true(railroad: Line, entries: [Entry], truth: [Pose], line: Line, i: Int) {
+  require is_faithful(railroad, entries, truth), is_part_of(line, railroad, entries)
+  require 0 <= i < entries.size
+  claim if tape_back(line, entries, i) is some(tape) { is_at(line, tape, truth[i]) }
+  decreases entries.size - i
+
+  if stated_by(entries[i]) is none and follows(entries, i + 1) {
+    tape_back_is_true(railroad, entries, truth, line, i + 1)
+    direction_is_true(railroad, entries, truth, i + 1)
+    step_is_known(railroad, entries, truth, line, i + 1)
+  }
+}
+
 proof fn nothing_contradicts(railroad: Line, entries: [Entry], truth: [Pose], line: Line, i: Int) {
   require is_faithful(railroad, entries, truth), is_part_of(line, railroad, entries)
   require 0 <= i < entries.size
@@ -138,9 +176,17 @@ pub proof fn every_doubt_is_reported(entries: [Entry], log_size: Size, i: Size) 
     (any found in damage { found.at == cause }) or any found in run.conflicts { found.at == cause }
   }
 
+  prove cause_of(run.locations[i]) is none
+    or cause_of(run.locations[i]) == doubt_at(run.line, entries, i)
   doubt_leaving_has_cause(run.line, entries, i)
   doubt_from_ahead_has_cause(run.line, entries, i)
   contradictions_are_listed(run.line, entries, entries.size)
+
+  prove every j in 0..entries.size {
+    if is_contradiction(run.line, entries, j) {
+      any found in run.conflicts { found.at == entries[j].at }
+    }
+  }
 
   prove if stated_by(entries[0]) is none {
     any found in damage { found.at == 0 }

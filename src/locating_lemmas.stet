@@ -1,0 +1,64 @@
+// Steps in the proofs of locating's own claims.
+part of locating
+
+// Comparing a record with the counted location finds just the contradictions that NOTES.md lists.
+proof fn conflict_is_contradiction(line: Line, entries: [Entry], i: Int, counted: Location) {
+  require 0 <= i < entries.size, cause_of(counted) == doubt_arriving(line, entries, i)
+  require if counted is :certain(pose) {
+    tape_arriving(line, entries, i) is some(tape)
+      and is_at(line, tape, pose)
+      and line.has(pose.place)
+  }
+
+  claim (conflict(line, counted, entries[i].record.event) is not none)
+    == is_contradiction(line, entries, i)
+
+  if counted is :certain(pose)
+      and stated_by(entries[i]) is some(fix)
+      and line.has(fix.place)
+      and tape_arriving(line, entries, i) is some(tape)
+      and is_at(line, tape, fix) {
+    one_name_for_each_spot(line, pose.place, fix.place)
+  }
+}
+
+// Entries that run into a break, or the end of the log, have no fix to be counted back from.
+proof fn no_fix_ahead(entries: [Entry], first: Int, end: Int) {
+  require 0 <= first <= end <= entries.size, not follows(entries, end)
+  require every i in first..end { stated_by(entries[i]) is none }
+  claim every i in first..end { fix_ahead(entries, i) is none }
+}
+
+// The entries of a stretch have the same fix ahead, and the same doubt.
+proof fn stretch_is_alike(line: Line, entries: [Entry], first: Int, end: Int) {
+  require is_stretch(entries, first, end)
+  claim every i in first..=end { fix_ahead(entries, i) == end }
+  claim every i in first..end { doubt_at(line, entries, i) == doubt_at(line, entries, first) }
+  decreases end - first
+
+  if first < end {
+    stretch_is_alike(line, entries, first + 1, end)
+    prove if first + 1 < end {
+      doubt_at(line, entries, first) == doubt_at(line, entries, first + 1)
+    }
+  }
+}
+
+// So a stretch that goes back as far as it can is counted back whole, or not at all.
+proof fn stretch_is_counted_back_whole(line: Line, entries: [Entry], first: Int, end: Int) {
+  require is_stretch(entries, first, end)
+  require not follows(entries, first) or stated_by(entries[first - 1]) is not none
+  claim not is_counted_back(line, entries, end)
+  claim every i in first..end {
+    is_counted_back(line, entries, i)
+      == (is_cut_off(line, entries, first)
+        and doubt_at(line, entries, end) is none
+        and every j in first..end { not is_wrong_reversal(entries, j) })
+  }
+
+  stretch_is_alike(line, entries, first, end)
+  prove every j in 0..first { fix_ahead(entries, j) != end }
+  prove every i in first..end {
+    has_wrong_reversal(entries, i) == any j in first..end { is_wrong_reversal(entries, j) }
+  }
+}
