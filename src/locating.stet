@@ -191,12 +191,7 @@ fn count_on(line: Line, entries: [Entry]) -> (List<Location>, List<Problem>) {
       (locations[i] is :unknown(_)) == (tape_at(line, entries, i) is none)
     }
 
-    invariant every i in 0..index {
-      if locations[i] is :certain(_) { is_unbroken(entries, i) }
-    }
-
     invariant every i in 0..index { is_on_line(line, entries[i], locations[i]) }
-    invariant every found in conflicts { is_explained(line, entries, found) }
     invariant cause_of(location) == doubt_leaving(line, entries, index - 1)
     invariant every i in 0..unconfirmed_from {
       cause_of(locations[i]) == doubt_at(line, entries, i)
@@ -215,7 +210,6 @@ fn count_on(line: Line, entries: [Entry]) -> (List<Location>, List<Problem>) {
 
     counted = location.rolled(line, entry.record.rolled)
     location = counted.after(event)
-    prove cause_of(counted) == doubt_arriving(line, entries, index)
     prove if counted is :certain(pose) {
       tape_arriving(line, entries, index) is some(tape)
         and is_at(line, tape, pose)
@@ -294,7 +288,7 @@ fn count_back(line: Line, entries: [Entry], conflicts: [Problem], edit locations
     first = index + 1
   }
 
-  proof no_fix_ahead(entries, first, entries.size)
+  proof no_fix_ahead(entries, first, entries.size)  // So what's left is rightly as it was.
 }
 
 // Whether each reversal from `first` up to `end` leads to the next, and the last to `direction`.
@@ -306,11 +300,6 @@ fn reversals_agree(entries: [Entry], first: Size, end: Size, direction: Directio
   var expected = direction
   for index in reverse first..end {
     invariant if index > first { direction_arriving(entries, index) == expected }
-    invariant every i in index..end { not is_wrong_reversal(entries, i) }
-
-    prove if entries[index].record.event is :reversal(stated) {
-      is_wrong_reversal(entries, index) == (stated != expected)
-    }
 
     :reversal(stated) = entries[index].record.event else continue
     if stated != expected { return false }
@@ -343,11 +332,8 @@ fn place_stretch(
 
   var pose = fix
   for index in reverse first..end {
-    invariant locations.size == entries.size
     invariant tape_back(line, entries, index) is some(tape) and is_at(line, tape, pose)
-    invariant if index < end { direction_arriving(entries, index + 1) == pose.direction }
     invariant every i in index..end { is_placed_back(line, entries, i, locations[i]) }
-    invariant every i in 0..entries.size { index <= i < end or locations[i] == (old locations)[i] }
 
     pose = pose_before(line, entries[index + 1].record, pose)
     locations[index] = :certain(pose)

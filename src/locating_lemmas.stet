@@ -36,12 +36,7 @@ proof fn stretch_is_alike(line: Line, entries: [Entry], first: Int, end: Int) {
   claim every i in first..end { doubt_at(line, entries, i) == doubt_at(line, entries, first) }
   decreases end - first
 
-  if first < end {
-    stretch_is_alike(line, entries, first + 1, end)
-    prove if first + 1 < end {
-      doubt_at(line, entries, first) == doubt_at(line, entries, first + 1)
-    }
-  }
+  if first < end { stretch_is_alike(line, entries, first + 1, end) }
 }
 
 // So a stretch that goes back as far as it can is counted back whole, or not at all.
@@ -57,8 +52,4 @@ proof fn stretch_is_counted_back_whole(line: Line, entries: [Entry], first: Int,
   }
 
   stretch_is_alike(line, entries, first, end)
-  prove every j in 0..first { fix_ahead(entries, j) != end }
-  prove every i in first..end {
-    has_wrong_reversal(entries, i) == any j in first..end { is_wrong_reversal(entries, j) }
-  }
 }

@@ -68,9 +68,8 @@ pub proof fn a_faithful_log_is_located_truly(railroad: Line, entries: [Entry], t
     nothing_contradicts(railroad, entries, truth, line, i)
   }
 
-  prove every i in 0..entries.size { not is_wrong_reversal(entries, i) } by {
-    reversal_is_right(railroad, entries, truth, i)
-  }
+  // Each reversal states the true direction, so none keeps its stretch from being counted back.
+  prove every i in 0..entries.size { not is_wrong_reversal(entries, i) }
 
   prove every count in 0..=entries.size { contradictions_before(line, entries, count).is_empty() }
   prove every i in 0..entries.size {
@@ -131,13 +130,6 @@ proof fn direction_is_true(railroad: Line, entries: [Entry], truth: [Pose], i: I
   if follows(entries, i) { direction_is_true(railroad, entries, truth, i + 1) }
 }
 
-proof fn reversal_is_right(railroad: Line, entries: [Entry], truth: [Pose], i: Int) {
-  require is_faithful(railroad, entries, truth), 0 <= i < entries.size
-  claim not is_wrong_reversal(entries, i)
-
-  direction_is_true(railroad, entries, truth, i + 1)
-}
-
 proof fn tape_back_is_true(railroad: Line, entries: [Entry], truth: [Pose], line: Line, i: Int) {
   require is_faithful(railroad, entries, truth), is_part_of(line, railroad, entries)
   require 0 <= i < entries.size
@@ -147,6 +139,8 @@ proof fn tape_back_is_true(railroad: Line, entries: [Entry], truth: [Pose], line
   if stated_by(entries[i]) is none and follows(entries, i + 1) {
     tape_back_is_true(railroad, entries, truth, line, i + 1)
     direction_is_true(railroad, entries, truth, i + 1)
+
+    // So the tape retraces the vehicle's step.
     step_is_known(railroad, entries, truth, line, i + 1)
   }
 }
@@ -176,8 +170,6 @@ pub proof fn every_doubt_is_reported(entries: [Entry], log_size: Size, i: Size) 
     (any found in damage { found.at == cause }) or any found in run.conflicts { found.at == cause }
   }
 
-  prove cause_of(run.locations[i]) is none
-    or cause_of(run.locations[i]) == doubt_at(run.line, entries, i)
   doubt_leaving_has_cause(run.line, entries, i)
   doubt_from_ahead_has_cause(run.line, entries, i)
   contradictions_are_listed(run.line, entries, entries.size)
@@ -186,10 +178,6 @@ pub proof fn every_doubt_is_reported(entries: [Entry], log_size: Size, i: Size) 
     if is_contradiction(run.line, entries, j) {
       any found in run.conflicts { found.at == entries[j].at }
     }
-  }
-
-  prove if stated_by(entries[0]) is none {
-    any found in damage { found.at == 0 }
   }
 }
 
