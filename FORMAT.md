@@ -33,6 +33,6 @@ A log is a series of 28-byte records, with nothing before or between them. Numbe
 - Begin with a start, whose distance is 0, and finish with an end.
 - Write a reversal at each spot where the direction changes.
 - Write an equation **every time** the vehicle passes from one section to another, in either direction, before any other record in the new section. Its distance takes the vehicle to the equation's spot, and its fields are the same whichever way it's crossed. Going down, it has to be the **last** record at that spot, after any sample, checkpoint or reversal there. A checkpoint between it and the crossing would hide its loss.
-- Write a checkpoint now and then, with the location that the recorder has counted its way to. It isn't a correction, and has to agree exactly with the distances before it. Checkpoints are optional, but they limit how many samples one damaged record can put in doubt.
+- Write a checkpoint now and then, with the location that the recorder has counted its way to. It isn't a correction, and has to agree exactly with the distances before it. Checkpoints are optional, but they limit how many samples damage can put in doubt.
 
 A start, an equation, a checkpoint and an end each state the location and direction in full. They're called *fixes*.

@@ -46,7 +46,13 @@ trackgeo: bad.tg: byte 112: damaged: 28 bytes can't be read
 trackgeo: bad.tg: byte 112: 1 record is lost
 ```
 
-Problems go to standard error. After a lost record, locations are uncertain until the next *fix*, which is a record that states the location in full: a start, a checkpoint, an equation or an end. An uncertain row's section, milepost and direction are estimates, which leave out whatever the lost records said, so **an estimate can be miles off** after a long stretch of damage. They're empty unless the estimate lies between two certain locations of its section, as it could otherwise be a skipped milepost.
+Problems go to standard error, and the exit code is 1 even if every row is certain, as it is here.
+
+Locations are counted from a *fix*, which is a record that states the location in full: a start, a checkpoint, an equation or an end. Counting on from the last fix stops at a *break*: a record that's lost or out of order, a missing start, or an end that the log goes on after. The samples after a break are counted back from the next fix instead, through any reversals and equations, and are certain too. A sample is uncertain if:
+- It lies between two breaks with no fix between them, or after a break that no fix follows. Add `--damage 170` above to see one.
+- Records contradict each other. Counting back never lifts the doubt from a contradiction, and never begins at a fix that's in doubt. If a reversal between a break and the next fix disagrees with the next reversal or with that fix, nothing in that stretch is counted back.
+
+An uncertain row's section, milepost and direction are estimates, which are counted on from the fix before. They leave out whatever the lost records said, so **an estimate can be miles off** after a long stretch of damage. They're empty unless the estimate lies between two certain locations of its section, whether counted on or back, as it could otherwise be a skipped milepost.
 
 ## Making sample logs
 `trackgeo generate PLAN --out FILE` drives a simulated vehicle. `--spacing MILES` sets the distance between samples (0.0002, about a foot), `--checkpoint-every N` the samples between checkpoints (100), and each `--damage BYTE` spoils one byte. A plan has these lines, and `#` begins a comment:
@@ -87,9 +93,10 @@ Both commands are compared with a model that moves a vehicle one tick at a time,
 
 ## What can go unnoticed
 - Damage is detected by a CRC-32, which misses about one in four billion randomly spoiled records.
-- The faults below are only caught if the next fix disagrees, and no record is lost before it. Otherwise their samples are marked certain at the wrong place, which may be a skipped milepost.
-  - The recorder leaves out an equation or a reversal.
+- The faults below are only caught if the next fix disagrees, and no break lies between it and the fix before. Otherwise their samples can be marked certain at the wrong place, which may be a skipped milepost. That includes samples that are counted back, since a break leaves no earlier fix to check them against.
+  - The recorder leaves out an equation or a reversal, or gets a distance or a fix wrong.
   - It writes a checkpoint between an equation's record and the crossing, going down, and the equation's record is lost.
   - A log that has lost its end is joined to one that has lost its beginning, and their record numbers run on. They always do if a run was written over an older log, and was cut off between two records.
   - Logs of two different lines are joined, so that one line's equations are applied to the other.
+- If the recorder writes a sample between an equation's record and the crossing, going down, and every record of that equation is lost, the sample is counted back into the lower section. It's then marked certain at the equation's back milepost.
 - `--out` can still replace a log that was changed on its way through a pipe, as by `zcat run.gz | trackgeo decode - --out run.gz`.
