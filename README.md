@@ -68,8 +68,8 @@ An uncertain row's section, milepost and direction are estimates, which are coun
 The proofs are about runs that finish, and don't rule out a crash or running out of memory.
 
 **If the recorder follows FORMAT.md,** then on the real railroad, whichever records are lost or repeated:
-- A location that's marked certain is where the vehicle really was, going the way it really went.
-- A location is uncertain exactly when there's no unbroken series of records back to a fix. Damage is never reported as a contradiction.
+- A location that's marked certain is where the vehicle really was, going the way it really went, whether it was counted on or back.
+- A location is uncertain exactly when no unbroken series of records joins it to a fix, before or after it. Damage is never reported as a contradiction.
 - No sample gets a skipped milepost, even as an estimate, and even if every record of that equation is lost.
 - Two certain rows have the same section and milepost exactly when they were measured at the same spot.
 
@@ -80,7 +80,8 @@ This takes it that a record with a right checksum is as it was written, and that
 - Every gap in the log's bytes or record numbers is listed, at the byte where it begins. All the damage that's listed is there, with the right size and the right jump in numbers. A record that's called lost is nowhere in the file.
 - The decoder uses every equation that an intact record gives and no other contradicts, and only those. No sample gets a milepost that one of those rules out.
 - A record is reported as a contradiction exactly when NOTES.md says so, and doubt reaches exactly as far as it says. An uncertain row's `problem_byte` is the byte of a reported problem.
-- A location, certain or estimated, is exactly as far along the rails from the last fix as the intact distances and reversals since then add up to. An uncertain sample gets that estimate exactly when it lies between two certain locations of its section.
+- A location is counted back exactly when NOTES.md says so. It's then certain, and exactly as far along the rails from the next fix as the distances and reversals up to that fix add up to.
+- Any other location, certain or estimated, is exactly as far along the rails from the last fix as the intact distances and reversals since then add up to. An uncertain sample gets that estimate exactly when it lies between two certain locations of its section.
 - The CSV is the header and then one row for each sample that was found, in the order that was asked for. Each cell shows that sample's own reading, byte, location and certainty.
 - When `decode` finishes its CSV, that was made from the log that it read, it has reported each problem in the log's order, and it exits with 0 exactly when there were none.
 
