@@ -11,6 +11,9 @@ None.
 5. Unless records contradict each other, a sample is uncertain exactly when no unbroken series of records joins it to a fix, before or after it.
 6. Every intact sample gets exactly one row, with the gauge and cant that were measured.
 7. Counting back changes nothing in how an undamaged log decodes, and makes it no slower.
+8. Every sample that's over a limit, certain or not, is counted in exactly one defect of that kind, and no other sample is.
+9. Every place in the list of defects is where a certain sample was really measured, and a certain defect's length is the true distance along the rails, whatever mileposts are skipped or used twice.
+10. `decode` and `generate` do none of the work of finding defects, so it changes neither their answers nor their speed.
 
 ## Other rules
 - A *break* is a record that's lost or out of order, a missing start, or an end record that the log goes on after. Nothing is counted across one, either on or back.
@@ -33,6 +36,9 @@ None.
 - Estimates after a fix that an equation rules out are counted as if the vehicle had rolled that far past the equation.
 - If the recorder leaves out one crossing of an equation but records another, samples are still placed correctly, and nothing is reported.
 - In track order, passes over one spot keep the log's order, and rows with no milepost come last.
+- A record that's out of order begins a new pass, so a repeated sample isn't compared with its original for twist. Stray bytes don't end a pass, and nor does a contradiction, unless it's a reversal.
+- Two certain defects tie if they begin at the same place, whichever passes measured them there.
+- Limits, `--base` and `--join` are judged by their value, as `--spacing` is, so `56.5000` counts as having one decimal. `--tight` may equal `--wide`, and `--base` has no effect without `--twist`.
 - A file with no intact record is refused with exit code 2, and no CSV is written.
 - `--out` replaces its file all at once or not at all, and may not name the input file. Nor may it name a file that begins with all the bytes that were read, such as the source of a pipe, or a copy of the log.
 - `generate` takes its first sample at the start, and its made-up readings depend only on the spot's distance from there. It refuses a `--damage` that's past the end of the log.
