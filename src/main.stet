@@ -1,7 +1,7 @@
 import cli
 import io
 import system
-import ./locating
+import ./locating { Run }
 import ./planning { Plan }
 import ./problem { Problem }
 import ./recording
@@ -88,16 +88,16 @@ fn report_problem(input: cli.FileOrDash, problem: Problem) {
   Log.line("trackgeo: {input}: {system.unquoted_line(problem.message())}")
 }
 
-fn decode(input: cli.FileOrDash, options: Decode) -> u8 {
-  // The CSV is made from the records of the log that was read, and from their locations.
-  claim before report.write_csv(entries, locations, order, _) {
-    (last read_input returned log and entries == scanning.find_entries(log))
-      and locations == locating.locate(entries).locations
-      and order == options.order
-  }
+// A log that has been read, and whose problems have been reported.
+type LocatedLog { entries: List<Entry>, run: Run, exit_code: u8 }
 
+// The problems are reported before any CSV is written, so that they're seen even if its reader
+// stops early.
+fn read_log(input: cli.FileOrDash, out: cli.File?) -> LocatedLog {
+  // These are the records of the log that was read, and their locations.
   claim if succeeds {
-    report.write_csv.calls.size == 1 and report.write_csv never failed
+    (last read_input returned bytes and result.entries == scanning.find_entries(bytes))
+      and identical(result.run, locating.locate(result.entries))
   }
 
   // Each of that log's problems is reported in turn, and the exit code says if there were any.
@@ -106,37 +106,59 @@ fn decode(input: cli.FileOrDash, options: Decode) -> u8 {
   }
 
   claim before find_problems(entries, conflicts, log_size) {
-    (last read_input returned log
-        and entries == scanning.find_entries(log)
-        and log_size == log.size)
+    (last read_input returned bytes
+        and entries == scanning.find_entries(bytes)
+        and log_size == bytes.size)
       and conflicts == locating.locate(entries).conflicts
   }
 
   claim if succeeds {
     last find_problems returned problems
       and report_problem.calls.size == problems.size
-      and result == if problems.is_empty() { 0 } else { 1 }
+      and result.exit_code == if problems.is_empty() { 0 } else { 1 }
   }
 
-  log = read_input(input, options.out)
-  entries = scanning.find_entries(log)
+  bytes = read_input(input, out)
+  entries = scanning.find_entries(bytes)
   if entries.is_empty() {
     fail Failure.bad_input("{input}: byte 0: there's no intact record, so this may not be a log")
   }
 
   run = locating.locate(entries)
-  problems = find_problems(entries, run.conflicts, log.size)
-
-  // These come first, so that they're seen even if the CSV's reader stops early.
+  problems = find_problems(entries, run.conflicts, bytes.size)
   for problem in problems { report_problem(input, problem) }
 
+  exit_code: u8 = if problems.is_empty() { 0 } else { exit_log_has_problems }
+  LocatedLog { entries, run, exit_code }
+}
+
+fn decode(input: cli.FileOrDash, options: Decode) -> u8 {
+  // The CSV is made from the records of the log that was read, and from their locations.
+  claim before report.write_csv(entries, locations, order, _) {
+    (last read_input returned bytes and entries == scanning.find_entries(bytes))
+      and locations == locating.locate(entries).locations
+      and order == options.order
+  }
+
+  claim if succeeds {
+    report.write_csv.calls.size == 1 and report.write_csv never failed
+  }
+
+  // Nothing else is reported, and the exit code says if there were any problems.
+  claim if succeeds {
+    last find_problems returned problems
+      and report_problem.calls.size == problems.size
+      and result == if problems.is_empty() { 0 } else { 1 }
+  }
+
+  log = read_log(input, options.out)
   io.save_or_print(options.out?.path(), add => {
-    report.write_csv(entries, run.locations, options.order, add)
+    report.write_csv(log.entries, log.run.locations, options.order, add)
   }) catch e {
     fail Failure.write_failed("can't write the CSV: {e}")
   }
 
-  if problems.is_empty() { 0 } else { exit_log_has_problems }
+  log.exit_code
 }
 
 fn read_plan(input: cli.FileOrDash, out: cli.File) -> Plan {
