@@ -171,6 +171,20 @@ pub fn Line.roll(self, from: Place, distance: Int) -> Place {
   Place { section, milepost }
 }
 
+// Returns how far up the line `to` is from `from`, along the rails. That can't be told if an
+// equation between them isn't known.
+pub fn Line.distance(self, from: Place, to: Place) -> Int? {
+  require from.section <= to.section
+
+  var distance = to.milepost - from.milepost
+  for section in from.section..to.section {
+    end = try @equations.get(section)
+    distance += Int(end.back) - end.ahead
+  }
+
+  distance
+}
+
 // What a tape measure that's laid along the rails reads at this place. Unlike mileposts, it never
 // jumps.
 pub spec fn Line.along(self, place: Place) -> Int { place.milepost + @correction(place.section) }

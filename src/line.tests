@@ -21,6 +21,22 @@ test "an equation's own spot has one name from either side" {
   expect line.roll(at(2, 91), -1) == repeat.place()
 }
 
+test "a distance leaves out skipped mileposts, and counts repeated ones twice" {
+  line = Line.of([repeat, skip])
+  expect line.distance(at(1, 95), at(1, 99)) == 4
+  expect line.distance(at(1, 95), at(2, 95)) == 10
+  expect line.distance(at(2, 199), at(3, 250)) == 1
+  expect line.distance(at(1, 0), at(3, 340)) == 300
+}
+
+test "there's no distance across an equation that's unknown or disputed" {
+  line = Line.of(each([skip], [skip, repeat, Equation { ..repeat, ahead: 91 }]))
+  expect line.distance(at(1, 95), at(2, 95)) is none
+  expect line.distance(at(1, 95), at(3, 250)) is none
+  expect line.distance(at(2, 95), at(3, 250)) == 105
+  expect line.distance(at(2, 95), at(4_000_000_000, 0)) is none
+}
+
 test "a milepost outside its section isn't on the line" {
   line = Line.of([repeat, skip])
   expect [at(1, 99), at(2, 90), at(2, 199), at(3, 250)].all(place => line.has(place))
