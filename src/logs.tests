@@ -10,8 +10,8 @@ pub fn start(section: u32, milepost: i32, direction: Direction) -> Step {
   Step { rolled: 0, event: :start(Position { section, milepost }, direction) }
 }
 
-pub fn sample(rolled: u32) -> Step {
-  Step { rolled, event: :sample(Reading { gauge: 56_500, cant: -250 }) }
+pub fn sample(rolled: u32, gauge: i32 = 56_500, cant: i32 = -250) -> Step {
+  Step { rolled, event: :sample(Reading { gauge, cant }) }
 }
 
 pub fn reversal(rolled: u32, direction: Direction) -> Step {

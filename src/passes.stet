@@ -24,3 +24,54 @@ pub fn progress_of(entries: [Entry]) -> List<Progress> {
 
   progress
 }
+
+// Returns each entry's twist, which is 0 if it isn't a sample.
+pub fn twists(entries: [Entry], progress: [Progress], base: Int) -> List<Int> {
+  require progress.size == entries.size, base >= 0
+
+  left = rises(entries, progress, base, :left)
+  right = rises(entries, progress, base, :right)
+  List.filled_by(entries.size, index => max(left[index], right[index]))
+}
+
+type Rail = left | right
+
+// How far this rail is above the other, if the entry is a sample.
+fn Rail.height(self, entry: Entry) -> Int? {
+  :sample(reading) = entry.record.event else return none
+  if self is :left { Int(reading.cant) } else { -Int(reading.cant) }
+}
+
+fn is_within(base: Int, earlier: Progress, later: Progress) -> Bool {
+  earlier.rolled_to(later) is some(rolled) and rolled <= base
+}
+
+// A sample at which a rail is higher than at any that's been seen since.
+type Peak { index: Size, height: Int }
+
+// Returns how much higher the rail gets within `base` of each sample. A sample joins the peaks once
+// and leaves once, so a longer base takes no more time.
+fn rises(entries: [Entry], progress: [Progress], base: Int, rail: Rail) -> List<Int> {
+  var found = List.filled(entries.size, 0), peaks = Deque<Peak>(), next: Size = 0
+  for index, entry in entries {
+    own = rail.height(entry) else continue
+    while next < entries.size
+        and (next <= index or is_within(base, progress[index], progress[next])) {
+      if rail.height(entries[next]) is some(height) {
+        while peaks.last() is some(peak) and peak.height <= height { peaks.pop_back() }
+        peaks.push_back(Peak { index: next, height })
+      }
+
+      next += 1
+    }
+
+    while peaks[0].index < index
+        and not is_within(base, progress[peaks[0].index], progress[index]) {
+      peaks.pop_front()
+    }
+
+    found[index] = peaks[0].height - own
+  }
+
+  found
+}
