@@ -1,25 +1,48 @@
 import cli
 import io
 import system
+import ./defect_report
+import ./defects { Limits }
 import ./locating { Run }
 import ./planning { Plan }
 import ./problem { Problem }
 import ./recording
 import ./report
 import ./scanning { Entry }
-import ./units { Miles }
+import ./units { Inches, Miles }
 
 // Turns a rail measuring vehicle's log into CSV by milepost.
 data Options { command: Command }
 
 type Command =
-  | decode(log: cli.FileOrDash, Decode)       // write a row of CSV for each sample in a log
-  | generate(plan: cli.FileOrDash, Generate)  // make a sample log from a plan
+  | decode(log: cli.FileOrDash, Decode)              // write a row of CSV for each sample in a log
+  | defects(log: cli.FileOrDash, Defects, Criteria)  // write a row of CSV for each defect in a log
+  | generate(plan: cli.FileOrDash, Generate)         // make a sample log from a plan
 
 data Decode {
   out: cli.File?,                // write the CSV here, and not to standard output
   order: report.Order = :track,  // sort the rows along the track, or keep the log's order
 }
+
+data Defects {
+  out: cli.File?,  // write the CSV here, and not to standard output
+}
+
+// These are apart from `out`, since the compiler can't trace a file through a record's `where`.
+data Criteria {
+  wide: Limit?,              // list gauge that's above this
+  tight: Limit?,             // list gauge that's below this
+  cant: Limit?,              // list cant that's above this, either way
+  twist: Limit?,             // list cant that changes by more than this within the base
+  base: Distance = 0.01174,  // how far apart two samples may be for twist
+  join: Distance = 0.001,    // how far apart two neighbors in one defect may be
+}
+  where wide is not none or tight is not none or cant is not none or twist is not none,
+    "give at least one of --wide, --tight, --cant and --twist",
+    not (tight is some(low) and wide is some(high) and low > high), "--tight is above --wide"
+
+type Limit = Inches where it >= 0, "can't be negative"
+type Distance = Miles where it >= 0, "can't be negative"
 
 data Generate {
   out: cli.File,                                  // write the log here
@@ -32,6 +55,16 @@ type Spacing = Miles where 0.00001 <= it <= 42_949.67295, "has to be from 0.0000
 
 Options is cli.Cli { command as "COMMAND" }
 Decode is cli.Cli { out as "-o --out FILE", order as "--order" }
+Defects is cli.Cli { out as "-o --out FILE" }
+
+Criteria is cli.Cli {
+  wide as "--wide INCHES",
+  tight as "--tight INCHES",
+  cant as "--cant INCHES",
+  twist as "--twist INCHES",
+  base as "--base MILES",
+  join as "--join MILES"
+}
 
 Generate is cli.Cli {
   out as "-o --out FILE",
@@ -161,6 +194,29 @@ fn decode(input: cli.FileOrDash, options: Decode) -> u8 {
   log.exit_code
 }
 
+fn Criteria.limits(self) -> Limits {
+  Limits {
+    wide: @wide?.units,
+    tight: @tight?.units,
+    cant: @cant?.units,
+    twist: @twist?.units,
+    base: @base.units,
+    join: @join.units,
+  }
+}
+
+fn list_defects(input: cli.FileOrDash, options: Defects, limits: Limits) -> u8 {
+  log = read_log(input, options.out)
+  found = defects.find(log.entries, log.run, limits)
+  io.save_or_print(options.out?.path(), add => {
+    defect_report.write_csv(log.entries, log.run.locations, found, add)
+  }) catch e {
+    fail Failure.write_failed("can't write the CSV: {e}")
+  }
+
+  log.exit_code
+}
+
 fn read_plan(input: cli.FileOrDash, out: cli.File) -> Plan {
   text = read_input(input, out).utf8_lossy()
   Plan.parse(text) catch e {
@@ -211,6 +267,7 @@ fn main() -> u8 {
   {
     match options.command {
       :decode(log, decode_options) => decode(log, decode_options)
+      :defects(log, defects_options, given) => list_defects(log, defects_options, given.limits())
       :generate(plan, generate_options) => generate(plan, generate_options)
     }
   } catch failure {

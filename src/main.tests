@@ -544,3 +544,126 @@ test "damaged, repeated and joined logs give exactly the rows and messages in th
   expect_as_plain_decoder(log, records)
   if not is_join_hidden { expect_true_locations(trip.track(), records, intact) }
 }
+
+const defects_header = "kind,location,from_section,from_milepost,to_section,to_milepost,length_mi,"
+  + "samples,worst_in,worst_section,worst_milepost,byte,problem_byte\n"
+
+test "defects are merged across passes, and measured across equations" with scenarios {
+  run_plan =
+    "equation 10.004 9.987\nequation 10.021 12\nstart 1 10 up\nroll 0.045\nreverse\nroll 0.03"
+  with_tool(() => {
+    expect run_command("generate - --out line.tg", input: run_plan) == CommandResult {}
+    expect run_command("defects line.tg --wide 56.59") == CommandResult {
+      stdout: defects_header + """
+          wide,certain,1,10.00200,2,9.98760,0.00260,14,56.609,2,9.98720,644,
+          wide,certain,2,10.00420,2,10.00560,0.00140,16,56.599,2,10.00440,3080,
+          wide,certain,2,10.02020,3,12.00180,0.00260,28,56.647,3,12.00040,5488,
+
+          """,
+    }
+
+    expect run_command("defects line.tg --tight 56.37 --wide 56.59 --join 0.0146")
+      == CommandResult {
+        stdout: defects_header + """
+            wide,certain,1,10.00200,2,9.98760,0.00260,14,56.609,2,9.98720,644,
+            tight,certain,2,9.99540,2,9.99640,0.00100,6,56.346,2,9.99580,1848,
+            wide,certain,2,10.00420,3,12.00180,0.01860,44,56.647,3,12.00040,5488,
+
+            """,
+      }
+
+    expect run_command("defects line.tg --twist 0.21 --cant 0.45") == CommandResult {
+      stdout: defects_header + """
+          twist,certain,2,9.98800,3,12.00140,0.03440,60,0.227,2,9.98860,840,
+          cant,certain,3,12.00660,3,12.00700,0.00040,5,0.470,3,12.00700,6440,
+
+          """,
+    }
+
+    expect run_command("defects line.tg --wide 56.647 --tight 56.346 --cant 0.47 --twist 0.227")
+      == CommandResult { stdout: defects_header }
+  })
+}
+
+test "a damaged log's uncertain defects come last, and have no place" with scenarios {
+  options = "--spacing 0.001 --checkpoint-every 4 --damage 170 --damage 760 --damage 870"
+  with_tool(() => {
+    expect run_command(
+      "generate - -o new {options}",
+      input: "equation 5.004 6\nstart 1 5 up\nroll 0.03",
+    ) == CommandResult {}
+    expect run_command("defects new --wide 56.58 --twist 0.083 --base 0.002") == CommandResult {
+      exit_code: 1,
+      stdout: defects_header + """
+          wide,certain,1,5.00200,1,5.00300,0.00100,2,56.601,1,5.00300,112,
+          wide,certain,2,6.00000,2,6.00000,0.00000,1,56.607,2,6.00000,196,
+          twist,certain,2,6.00200,2,6.00500,0.00300,4,0.085,2,6.00200,252,
+          twist,certain,2,6.00900,2,6.01200,0.00300,4,0.085,2,6.00900,504,
+          wide,certain,2,6.02000,2,6.02000,0.00000,1,56.582,2,6.02000,896,
+          twist,certain,2,6.02400,2,6.02600,0.00200,2,0.084,2,6.02400,1036,
+          twist,uncertain,,,,,0.00200,2,0.084,,,784,756
+          wide,uncertain,,,,,0.00200,3,56.595,,,812,756
+
+          """,
+      stderr: spoiled(168) + spoiled(756) + spoiled(868),
+    }
+  })
+}
+
+test "defects refuses bad limits, and writes nothing" with scenarios {
+  options = each(
+    "",
+    "--join 0.01",
+    "--tight 56.501 --wide 56.5",
+    "--wide 56.5001",
+    "--wide wide",
+    "--wide -1",
+    "--tight -0.001",
+    "--cant -1",
+    "--twist -1",
+    "--cant 1 --base -0.00001",
+    "--cant 1 --base 0.000001",
+    "--cant 1 --join -1",
+    "--cant 1 --join 0.000001",
+  )
+  with_tool(() => {
+    result = run_command("defects log {options}")
+    expect result.exit_code == 2 and result.stdout == "" and result.stderr.lines().size == 1
+    expect run_command("defects log -o old.csv {options}") == result
+    expect read_file("old.csv") == "old\n"
+  })
+}
+
+test "defects takes the smallest and the largest values" with scenarios {
+  (inches, miles_apart) = ("9223372036854775.807", "92233720368547.75807")
+  with_tool(() => {
+    expect run_command("defects log --tight 56.5 --wide 56.5000 --twist 0 --base 0 --join 0")
+      == CommandResult { stdout: defects_header }
+    expect run_command(
+      "defects log --tight {inches} --twist {inches} --base {miles_apart} --join {miles_apart}"
+    )
+      == CommandResult {
+        stdout: defects_header
+          + "tight,certain,1,10.45000,2,10.45000,0.10000,4,56.500,1,10.45000,28,\n",
+      }
+  })
+}
+
+test "defects reads, reports, saves and exits as decode does" with scenarios {
+  log = each("log", "bad", "notes", "none", "-")
+  out = each("old.csv", "log", "./bad", "nowhere/file")
+  var results = List<(CommandResult, Bool)>()
+  for command in ["decode", "defects --cant 0"] {
+    with_tool(() => {
+      printed = run_command("{command} {log}", input: there_and_back()).stdout
+      result = run_command("{command} {log} -o {out}", input: there_and_back())
+      results.push((result, read_file(out) == printed))
+    })
+  }
+
+  expect results[0] == results[1]
+}
+
+test "whatever fails, the list of defects is the old one or the new one" with scenarios {
+  with_tool(() => check_all_or_nothing("defects log --cant 0 -o old.csv"))
+}

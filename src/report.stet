@@ -93,7 +93,7 @@ fn row(at: Size, reading: Reading, location: Location) -> Text {
   }
 }
 
-fn place_cells(place: Place) -> Text { "{place.section},{Miles.units(place.milepost)}" }
+pub fn place_cells(place: Place) -> Text { "{place.section},{Miles.units(place.milepost)}" }
 
 // A row, a column at a time, as README.md describes it.
 spec fn row_text(at: Int, reading: Reading, location: Location) -> [u8] {
@@ -164,4 +164,4 @@ pub fn write_csv<E>(entries: [Entry], locations: [Location], order: Order, add: 
 }
 
 // A claim can't name a callback's calls, so all output has to go through here.
-fn write_line<E>(text: [u8], add: fn([u8]) fails E) { add(text) }
+pub fn write_line<E>(text: [u8], add: fn([u8]) fails E) { add(text) }
