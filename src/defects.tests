@@ -47,6 +47,21 @@ test "the reach is measured along the rails, whatever the mileposts say" {
   expect found_in(log, all_wide(104)) == ["wide 1-6 +116 x4 56500@1"]
 }
 
+test "twist reaches as far as the greater of the base and the join, and no other kind does" {
+  log = log_of([
+    start(1, 0, :up),
+    sample(0, cant: 5),
+    sample(0, cant: 0),
+    sample(4, cant: 5),
+    sample(0, cant: 0),
+  ])
+  expect found_in(log, Limits { twist: 0, base: 3, join: 3 })
+    == ["twist 1-2 +0 x2 5@1", "twist 3-4 +0 x2 5@3"]
+  expect found_in(log, Limits { twist: 0, base: 4, join: 0 }) == ["twist 1-4 +4 x4 5@1"]
+  expect found_in(log, Limits { twist: 0, base: 0, join: 4 }) == ["twist 1-4 +4 x4 5@1"]
+  expect found_in(log, Limits { cant: 0, base: 4, join: 0 }).size == 2
+}
+
 test "a defect doesn't span an equation that's lost or disputed" {
   below = [start(2, 198, :up), sample(0), checkpoint(1, 2, 199, :up), crossing(1, skip, :up)]
   above = [checkpoint(0, 3, 250, :up), checkpoint(0, 3, 250, :up), sample(0)]

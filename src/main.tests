@@ -9,7 +9,8 @@ import ./logs { checkpoint, crossing, damaged, end, log_of, reversal, sample, st
 import ./mishaps { Harm, Mishaps, Written, harmed, pieces_of }
 import ./model { Logged, Spot, Trip, miles }
 import ./plain { Found }
-import ./record { Record }
+import ./plain_defects
+import ./record { Reading, Record }
 
 const header = "section,milepost,location,direction,gauge_in,cant_in,byte,problem_byte\n"
 
@@ -666,4 +667,120 @@ test "defects reads, reports, saves and exits as decode does" with scenarios {
 
 test "whatever fails, the list of defects is the old one or the new one" with scenarios {
   with_tool(() => check_all_or_nothing("defects log --cant 0 -o old.csv"))
+}
+
+// Gauges and cants, which are small so that they often tie, or are just at a limit.
+type Readings = List<(plain_defects.Amount, model.Milepost)> where it.size >= 3
+
+fn with_reading(record: Record, readings: Readings) -> Record {
+  if record.event is not :sample(_) { return record }
+  (gauge, cant) = readings[record.number % readings.size]
+  Record { ..record, event: :sample(Reading { gauge: i32(gauge), cant: i32(cant) }) }
+}
+
+fn expect_as_plain_list(log: [u8], records: [Found], criteria: plain_defects.Criteria) {
+  with_tool(() => {
+    result = run_command("defects - {criteria.options()}", input: log)
+    if criteria.are_refused() or records.is_empty() {
+      expect result.exit_code == 2 and result.stdout == ""
+    } else {
+      stdout = defects_header + plain_defects.rows(records, criteria)
+      expect result == CommandResult { ..run_command("decode -", input: log), stdout }
+    }
+  })
+}
+
+test "damaged, repeated and joined logs have exactly the defects that the plain list has" (
+  trip: Trip,
+  mishaps: Mishaps,
+  joined: (Trip, Mishaps)?,
+  readings: Readings,
+  criteria: plain_defects.Criteria,
+) with scenarios {
+  var pieces = pieces_of(trip, 1, mishaps)
+  if joined is some((second, its_mishaps)) {
+    pieces.append(pieces_of(Trip { ..second, sections: trip.sections }, 2, its_mishaps))
+  }
+
+  var log = List<u8>(), records = List<Found>()
+  for edit piece in pieces {
+    if edit piece is :intact(written) {
+      written.record = with_reading(written.record, readings)
+      records.push(Found { at: log.size, record: written.record })
+    }
+
+    log.append(piece.bytes())
+  }
+
+  expect_as_plain_list(log, records, criteria)
+}
+
+test "a faulty recorder's log has exactly the defects that the plain list has" (
+  trip: Trip,
+  faults: Faults,
+  readings: Readings,
+  criteria: plain_defects.Criteria,
+) with scenarios {
+  var records = List<Found>()
+  for index, record in written_with(trip.make().records.map(logged => logged.step), faults) {
+    records.push(Found { at: 28 * index, record: with_reading(record, readings) })
+  }
+
+  expect_as_plain_list(records.flat_map(found => found.record.encode()), records, criteria)
+}
+
+// The model's gauge is the sample's position on the track, so it says where a crew should go.
+test "a crew is sent to where the bad samples really are, whichever records are lost" (
+  trip: Trip,
+  lost: List<i8>,
+  limit: plain_defects.Amount,
+  join: plain_defects.Amount,
+) with scenarios {
+  records = trip.make().records
+  whole = log_of(records.map(logged => logged.step))
+  var log = copy whole[..28], bad_spots = List<Int>()
+  for index in 1..records.size {
+    if lost.any(at => Int(at).floor_mod(records.size) == index) { continue }
+    log.extend(whole[28 * index..28 * (index + 1)])
+    if records[index].step.event is :sample(_) and records[index].spot > limit {
+      bad_spots.push(records[index].spot)
+    }
+  }
+
+  names = trip.track().map(spot => "{spot.section},{miles(spot.milepost)}")
+  with_tool(() => {
+    result = run_command("defects - --wide {plain.inches(limit)} --join {miles(join)}", input: log)
+    var counted = 0
+    for row in result.stdout.lines()[1..] {
+      cells = row.split(',').list()
+      counted += cells[7].to_int() else panic("it's a count")
+      spots = [2, 4, 9].map(at => names.find("{cells[at]},{cells[at + 1]}"))
+      if cells[1] == "uncertain" {
+        expect [2, 3, 4, 5, 9, 10].all(at => cells[at] == "")
+        continue
+      }
+
+      [some(from), some(to), some(worst)] = spots else panic("{row} names a place that isn't there")
+      expect bad_spots.has(from) and bad_spots.has(to)
+      expect cells[6] == miles(to - from)
+      expect worst == to and cells[8] == plain.inches(worst)
+    }
+
+    expect counted == bad_spots.size
+  })
+}
+
+test "no series of records stops the list of defects, or loses a sample from it" (
+  first: Record,
+  rest: List<Record>,
+) with scenarios {
+  records: List<Record> = [first] + rest
+  log = log_of(records.map(record => logs.Step { rolled: record.rolled, event: record.event }))
+  with_tool(() => {
+    result = run_command("defects - --tight 9999999 --cant 0 --twist 0 --base 99999", input: log)
+    expect result.exit_code == if result.stderr.is_empty() { 0 } else { 1 }
+    rows = result.stdout.lines().filter(row => row.starts_with("tight,"))
+    expect rows.sum(row => row.split(',').get(7)?.to_int() else panic("it's a count"))
+      == records.count(record => record.event is :sample(_))
+  })
 }

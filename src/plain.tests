@@ -16,7 +16,7 @@ fn clash(a: Equation, b: Equation) -> Bool {
   (a.section == b.section and a != b) or (a.section + 1 == b.section and a.ahead >= b.back)
 }
 
-fn believed_equations(records: [Found]) -> List<Equation> {
+pub fn believed_equations(records: [Found]) -> List<Equation> {
   var all = List<Equation>()
   for found in records {
     if found.record.event is :equation(equation, _) { all.push_unique(equation) }
@@ -29,7 +29,7 @@ fn spot_of(equation: Equation) -> Spot {
   Spot { section: Int(equation.section) + 1, milepost: equation.ahead }
 }
 
-fn walk(equations: [Equation], from: Spot, direction: Direction, ticks: Int) -> Spot {
+pub fn walk(equations: [Equation], from: Spot, direction: Direction, ticks: Int) -> Spot {
   var spot = from
   for _ in 0..ticks {
     if direction is :up {
@@ -74,7 +74,7 @@ fn fix_in(event: Event) -> (Spot, Direction)? {
   }
 }
 
-fn follows(before: Record, after: Record) -> Bool {
+pub fn follows(before: Record, after: Record) -> Bool {
   after.number == before.number + 1 and before.event is not :end(_, _)
 }
 
@@ -247,7 +247,7 @@ fn damage_before(records: [Found], index: Int, log_size: Int) -> List<Message> {
   texts.map(text => Message { at, text })
 }
 
-fn inches(thousandths: Int) -> Text {
+pub fn inches(thousandths: Int) -> Text {
   size = thousandths.abs()
   "{if thousandths < 0 { "-" } else { "" }}{size / 1000}.{(size % 1000).zero_pad(3)}"
 }
