@@ -1,0 +1,40 @@
+#!/bin/sh
+# Lists the defects of a run of 1,000 miles, which is five million samples.
+set -eu
+
+cat > plan <<'END'
+equation 100.5 100.1
+equation 250 260
+start 1 0 up
+roll 900
+reverse
+roll 100
+END
+"$PROGRAM" generate plan --out log
+
+# Work that grew with the base or the reach would take hours here.
+list() {
+  start=$(date +%s)
+  timeout 120 "$PROGRAM" defects log --out csv "$@"
+  echo "$* took $(( $(date +%s) - start )) s"
+}
+
+# With every sample over the limits and within reach, each kind has one defect, 900 miles long.
+list --wide 0 --twist 0 --base 2000 --join 2000
+cut -d, -f1-8 csv > found
+diff - found <<'END'
+kind,location,from_section,from_milepost,to_section,to_milepost,length_mi,samples
+wide,certain,1,0.00000,3,909.60000,900.00000,5000001
+twist,certain,1,0.00000,3,909.60000,900.00000,5000001
+END
+
+# With no reach there are millions of defects, which count just the rows that are over each limit.
+list --wide 56.5 --tight 56.5 --cant 0 --twist 0 --base 0.0002 --join 0
+awk -F, '
+  { count[$1] += $8 }
+  END { print count["wide"], count["tight"], count["cant"] }
+' csv > counted
+"$PROGRAM" decode log | awk -F, '
+  NR > 1 { wide += $5 > 56.5; tight += $5 < 56.5; cant += $6 != 0 }
+  END { print wide, tight, cant }
+' | diff - counted
