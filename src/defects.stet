@@ -1,8 +1,10 @@
 // Finds the samples that are over a limit, and groups them into defects.
 
+part defects_lemmas, defects_rules
+
 import ./line { Place }
 import ./locating { Location, Run }
-import ./passes { Progress }
+import ./passes { Progress, is_progress_of }
 import ./scanning { Entry }
 
 pub type Kind = wide | tight | cant | twist
@@ -45,24 +47,57 @@ fn Limits.reach(self, kind: Kind) -> Amount {
 // gauge, its signed cant or its twist.
 pub data Exceedance { index: Size, value: Int }
 
-// `from` and `to` are the positions of its end samples among the log's entries.
-pub data Defect { kind: Kind, from: Size, to: Size, length: Int, samples: Size, worst: Exceedance }
+// `from` and `to` are the positions of its end samples among the log's entries. `members` are the
+// samples that it counts.
+pub data Defect {
+  kind: Kind,
+  from: Size,
+  to: Size,
+  length: Int,
+  samples: Size,
+  worst: Exceedance,
+  members: ProofOnly<List<Exceedance>>,
+}
 
 // Returns the defects in the order of their rows.
 pub fn find(entries: [Entry], run: Run, limits: Limits) -> List<Defect> {
   require run.locations.size == entries.size
 
-  progress = passes.progress_of(entries)
-  var defects = List<Defect>()
-  for kind in Kind.all {
-    var over = exceedances(entries, progress, limits, kind)
-
-    // The sort is stable, so uncertain samples stay in the log's order.
-    over.sort_by(sample => track_order(run.locations[sample.index], 0))
-    defects.append(group(run, progress, kind, limits.reach(kind), over))
+  // A sample is counted in one defect of each kind whose limit it's over, and in no other.
+  claim every kind: Kind {
+    every i in 0..entries.size {
+      times_counted(result, kind, i) == if is_over(entries, limits, kind, i) { 1 } else { 0 }
+    }
   }
 
-  // So is this one, so ties stay in the order of their kinds.
+  // Each defect has the samples that it should, and all that it says of them is true.
+  claim every defect in result { is_defect(entries, run, limits, defect) }
+  claim every j in 0..result.size {
+    every i in 0..j { may_precede(run, result[i], result[j]) }
+  }
+
+  progress = passes.progress_of(entries)
+  var defects = List<Defect>()
+  for nth, kind in Kind.all {
+    invariant every other: Kind {
+      every i in 0..entries.size {
+        times_counted(defects, other, i)
+          == if Int(other) < nth and is_over(entries, limits, other, i) { 1 } else { 0 }
+      }
+    }
+
+    invariant every defect in defects {
+      Int(defect.kind) < nth and is_defect(entries, run, limits, defect)
+    }
+
+    invariant every j in 0..defects.size {
+      every i in 0..j { Int(defects[i].kind) <= Int(defects[j].kind) }
+    }
+
+    defects.append(find_kind(entries, run, progress, limits, kind))
+  }
+
+  // The sort is stable, so ties stay in the order of their kinds.
   defects.sort_by(defect => track_order(run.locations[defect.from], defect.worst.index))
   defects
 }
@@ -78,6 +113,61 @@ pub fn certain_place(location: Location) -> Place? {
   if location is :certain(pose) { pose.place } else { none }
 }
 
+fn find_kind(
+  entries: [Entry],
+  run: Run,
+  progress: [Progress],
+  limits: Limits,
+  kind: Kind,
+) -> List<Defect> {
+  proved require run.locations.size == entries.size and is_progress_of(entries, progress)
+  claim every defect in result {
+    defect.kind == kind and is_defect(entries, run, limits, defect)
+  }
+
+  claim every other: Kind {
+    every i in 0..entries.size {
+      times_counted(result, other, i)
+        == if other == kind and is_over(entries, limits, kind, i) { 1 } else { 0 }
+    }
+  }
+
+  var over = exceedances(entries, progress, limits, kind)
+
+  // The sort is stable, so uncertain samples stay in the log's order.
+  over.sort_by(sample => track_order(run.locations[sample.index], 0))
+  prove are_exceedances(entries, limits, kind, over)
+  prove is_in_grouping_order(run, over)
+
+  var defects = List<Defect>(), first: Size = 0
+  while first < over.size {
+    invariant first <= over.size
+    invariant every defect in defects {
+      defect.kind == kind and is_defect(entries, run, limits, defect)
+    }
+
+    invariant every other: Kind {
+      every i in 0..entries.size {
+        times_counted(defects, other, i)
+          == if other == kind { over[..first].count(sample => sample.index == i) } else { 0 }
+      }
+    }
+
+    defect = first_defect(entries, run, progress, limits, kind, over[first..])
+    proof is_whole_defect(entries, run, limits, over, first, defect)
+    first += defect.samples
+    defects.push(defect)
+  }
+
+  prove every i in 0..entries.size {
+    over.count(sample => sample.index == i) == if is_over(entries, limits, kind, i) { 1 } else { 0 }
+  } by {
+    is_listed_once(run, over, i)
+  }
+
+  defects
+}
+
 // The samples that are over this kind's limit, in the log's order.
 fn exceedances(
   entries: [Entry],
@@ -85,11 +175,31 @@ fn exceedances(
   limits: Limits,
   kind: Kind,
 ) -> List<Exceedance> {
+  proved require is_progress_of(entries, progress)
+  claim are_exceedances(entries, limits, kind, result)
+  claim every j in 0..result.size {
+    every i in 0..j { result[i].index < result[j].index }
+  }
+
   limit = limits.on(kind) else return []
   twists = if kind is :twist { passes.twists(entries, progress, limits.base) } else { [] }
 
   var over = List<Exceedance>()
   for index, entry in entries {
+    invariant every sample in over {
+      sample.index < index and is_exceedance(entries, limits, kind, sample)
+    }
+
+    invariant every i in 0..index {
+      if is_over(entries, limits, kind, i) {
+        any sample in over { sample.index == i }
+      }
+    }
+
+    invariant every j in 0..over.size {
+      every i in 0..j { over[i].index < over[j].index }
+    }
+
     :sample(reading) = entry.record.event else continue
     value: Int = match kind {
       :wide | :tight => reading.gauge
@@ -103,26 +213,48 @@ fn exceedances(
   over
 }
 
-// Cuts the samples into defects, wherever two neighbors aren't within reach of each other.
-fn group(
+// Makes a defect of the first sample and those after it, as far as each is within reach of the
+// last.
+fn first_defect(
+  entries: [Entry],
   run: Run,
   progress: [Progress],
+  limits: Limits,
   kind: Kind,
-  reach: Int,
   over: [Exceedance],
-) -> List<Defect> {
-  var defects = List<Defect>()
-  for sample in over {
-    if edit defects.last() is some(defect)
-        and distance(run, progress, defect.to, sample.index) is some(gap)
-        and gap <= reach {
-      defect.extend(sample, gap)
-    } else {
-      defects.push(Defect.of(kind, sample))
-    }
+) -> Defect {
+  proved require run.locations.size == entries.size and is_progress_of(entries, progress)
+  proved require not over.is_empty() and is_in_grouping_order(run, over)
+  proved require every sample in over { is_exceedance(entries, limits, kind, sample) }
+  claim result.kind == kind
+    and 1 <= result.samples <= over.size
+    and result.members == over[..result.samples]
+  claim is_summed_up(entries, run, limits, result)
+  claim every k in 1..result.samples {
+    is_in_reach(entries, run, limits, kind, over[k - 1].index, over[k].index)
   }
 
-  defects
+  claim if over.get(result.samples) is some(next) {
+    not is_in_reach(entries, run, limits, kind, result.to, next.index)
+  }
+
+  var defect = Defect.of(kind, over[0])
+  while over.get(defect.samples) is some(next)
+      and distance(run, progress, defect.to, next.index) is some(gap)
+      and gap <= limits.reach(kind) {
+    invariant defect.kind == kind
+      and 1 <= defect.samples <= over.size
+      and defect.members == over[..defect.samples]
+    invariant is_summed_up(entries, run, limits, defect)
+    invariant every k in 1..defect.samples {
+      is_in_reach(entries, run, limits, kind, over[k - 1].index, over[k].index)
+    }
+
+    proof distances_add_up(entries, run, defect.from, defect.to, next.index)
+    defect.extend(next, gap)
+  }
+
+  defect
 }
 
 // Returns none for two entries that can't be in one defect, however great the reach.
@@ -135,13 +267,22 @@ fn distance(run: Run, progress: [Progress], from: Size, to: Size) -> Int? {
 }
 
 fn Defect.of(kind: Kind, sample: Exceedance) -> Defect {
-  Defect { kind, from: sample.index, to: sample.index, length: 0, samples: 1, worst: sample }
+  Defect {
+    kind,
+    from: sample.index,
+    to: sample.index,
+    length: 0,
+    samples: 1,
+    worst: sample,
+    members: proof_only([sample]),
+  }
 }
 
 fn Defect.extend(edit self, sample: Exceedance, gap: Int) {
   @to = sample.index
   @length += gap
   @samples += 1
+  @members = proof_only(@members + [sample])
 
   // Samples come in track order, so one that ties may be earlier in the log.
   (severity, worst) = (@kind.severity(sample.value), @kind.severity(@worst.value))

@@ -175,6 +175,8 @@ pub fn Line.roll(self, from: Place, distance: Int) -> Place {
 // equation between them isn't known.
 pub fn Line.distance(self, from: Place, to: Place) -> Int? {
   require from.section <= to.section
+  claim (result is not none) == @joins(from.section, to.section)
+  claim if result is some(found) { found == @along(to) - @along(from) }
 
   var distance = to.milepost - from.milepost
   for section in from.section..to.section {

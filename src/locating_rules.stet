@@ -31,7 +31,7 @@ spec fn stated_by(entry: Entry) -> Pose? {
 }
 
 // Whether entry `i` is the record that was written next after the entry before it.
-spec fn follows(entries: [Entry], i: Int) -> Bool {
+pub spec fn follows(entries: [Entry], i: Int) -> Bool {
   0 < i < entries.size
     and entries[i].record.number == entries[i - 1].record.number + 1
     and entries[i - 1].record.event is not :end(_, _)

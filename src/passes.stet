@@ -1,6 +1,9 @@
 // Cuts a log into passes, and measures twist along each. A pass is a series of records with no
 // reversal or break among them, so the distances in it are known even where its locations aren't.
 
+part passes_lemmas, passes_rules
+
+import ./locating { follows }
 import ./scanning { Entry }
 
 // How far the run had got at one entry. Only two odometer readings of one pass can be compared.
@@ -12,8 +15,21 @@ pub fn Progress.rolled_to(self, later: Progress) -> Int? {
 
 // There's an item for each entry.
 pub fn progress_of(entries: [Entry]) -> List<Progress> {
+  claim is_progress_of(entries, result)
+
   var progress = List<Progress>(), here = Progress { pass: 0, odometer: 0 }
   for index, entry in entries {
+    invariant progress.size == index
+    invariant if index > 0 { here == progress[index - 1] }
+    invariant here.odometer == rolled_before(entries, index)
+    invariant every i in 0..index { progress[i].odometer == rolled_before(entries, i + 1) }
+    invariant is_in_order(progress)
+    invariant every j in 0..index {
+      every i in 0..=j {
+        (progress[i].pass == progress[j].pass) == is_one_pass(entries, i, j)
+      }
+    }
+
     if entry.record.event is :reversal(_) or not scanning.is_in_sequence(entries, index) {
       here.pass += 1
     }
@@ -27,10 +43,17 @@ pub fn progress_of(entries: [Entry]) -> List<Progress> {
 
 // Returns each entry's twist, which is 0 if it isn't a sample.
 pub fn twists(entries: [Entry], progress: [Progress], base: Int) -> List<Int> {
-  require progress.size == entries.size, base >= 0
+  require base >= 0
+  proved require is_progress_of(entries, progress)
+  claim result.size == entries.size
+  claim every i in 0..entries.size { result[i] == twist_at(entries, base, i) }
 
   left = rises(entries, progress, base, :left)
   right = rises(entries, progress, base, :right)
+  prove every i in 0..entries.size { max(left[i], right[i]) == twist_at(entries, base, i) } by {
+    twist_is_greater_rise(entries, progress, base, i, left[i], right[i])
+  }
+
   List.filled_by(entries.size, index => max(left[index], right[index]))
 }
 
@@ -52,13 +75,47 @@ type Peak { index: Size, height: Int }
 // Returns how much higher the rail gets within `base` of each sample. A sample joins the peaks once
 // and leaves once, so a longer base takes no more time.
 fn rises(entries: [Entry], progress: [Progress], base: Int, rail: Rail) -> List<Int> {
+  proved require progress.size == entries.size and is_in_order(progress) and base >= 0
+  claim result.size == entries.size
+  claim every i in 0..entries.size { is_rise(entries, progress, base, rail, i, result[i]) }
+
   var found = List.filled(entries.size, 0), peaks = Deque<Peak>(), next: Size = 0
   for index, entry in entries {
+    invariant found.size == entries.size and next <= entries.size
+    invariant every i in 0..index { is_rise(entries, progress, base, rail, i, found[i]) }
+    invariant every i in index..entries.size { found[i] == 0 }
+    invariant every k in index..next { is_near(progress, base, index, k) }
+    invariant are_peaks(entries, rail, next, peaks.items())
+    invariant every k in 0..next {
+      if k >= index or is_near(progress, base, index, k) {
+        is_topped(entries, rail, k, peaks.items())
+      }
+    }
+
     own = rail.height(entry) else continue
     while next < entries.size
         and (next <= index or is_within(base, progress[index], progress[next])) {
+      invariant next <= entries.size
+      invariant every k in index..next { is_near(progress, base, index, k) }
+      invariant are_peaks(entries, rail, next, peaks.items())
+      invariant every k in 0..next {
+        if k >= index or is_near(progress, base, index, k) {
+          is_topped(entries, rail, k, peaks.items())
+        }
+      }
+
       if rail.height(entries[next]) is some(height) {
-        while peaks.last() is some(peak) and peak.height <= height { peaks.pop_back() }
+        while peaks.last() is some(peak) and peak.height <= height {
+          invariant are_peaks(entries, rail, next, peaks.items())
+          invariant every k in 0..next {
+            if k >= index or is_near(progress, base, index, k) {
+              is_topped(entries, rail, k, peaks.items() + [Peak { index: next, height }])
+            }
+          }
+
+          peaks.pop_back()
+        }
+
         peaks.push_back(Peak { index: next, height })
       }
 
@@ -67,6 +124,13 @@ fn rises(entries: [Entry], progress: [Progress], base: Int, rail: Rail) -> List<
 
     while peaks[0].index < index
         and not is_within(base, progress[peaks[0].index], progress[index]) {
+      invariant are_peaks(entries, rail, next, peaks.items())
+      invariant every k in 0..next {
+        if k >= index or is_near(progress, base, index, k) {
+          is_topped(entries, rail, k, peaks.items())
+        }
+      }
+
       peaks.pop_front()
     }
 
