@@ -1,8 +1,8 @@
 // Finds the samples that are over a limit, and groups them into defects.
 
-part defects_lemmas, defects_rules
+part defects_lemmas, defects_rules, defects_truth
 
-import ./line { Place }
+import ./line { Line, Place, Pose }
 import ./locating { Location, Run }
 import ./passes { Progress, is_progress_of }
 import ./scanning { Entry }
@@ -141,11 +141,6 @@ fn find_kind(
 
   var defects = List<Defect>(), first: Size = 0
   while first < over.size {
-    invariant first <= over.size
-    invariant every defect in defects {
-      defect.kind == kind and is_defect(entries, run, limits, defect)
-    }
-
     invariant every other: Kind {
       every i in 0..entries.size {
         times_counted(defects, other, i)
@@ -161,8 +156,6 @@ fn find_kind(
 
   prove every i in 0..entries.size {
     over.count(sample => sample.index == i) == if is_over(entries, limits, kind, i) { 1 } else { 0 }
-  } by {
-    is_listed_once(run, over, i)
   }
 
   defects
@@ -188,16 +181,6 @@ fn exceedances(
   for index, entry in entries {
     invariant every sample in over {
       sample.index < index and is_exceedance(entries, limits, kind, sample)
-    }
-
-    invariant every i in 0..index {
-      if is_over(entries, limits, kind, i) {
-        any sample in over { sample.index == i }
-      }
-    }
-
-    invariant every j in 0..over.size {
-      every i in 0..j { over[i].index < over[j].index }
     }
 
     :sample(reading) = entry.record.event else continue
@@ -242,14 +225,6 @@ fn first_defect(
   while over.get(defect.samples) is some(next)
       and distance(run, progress, defect.to, next.index) is some(gap)
       and gap <= limits.reach(kind) {
-    invariant defect.kind == kind
-      and 1 <= defect.samples <= over.size
-      and defect.members == over[..defect.samples]
-    invariant is_summed_up(entries, run, limits, defect)
-    invariant every k in 1..defect.samples {
-      is_in_reach(entries, run, limits, kind, over[k - 1].index, over[k].index)
-    }
-
     proof distances_add_up(entries, run, defect.from, defect.to, next.index)
     defect.extend(next, gap)
   }

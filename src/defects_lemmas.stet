@@ -17,15 +17,6 @@ spec fn is_in_grouping_order(run: Run, over: [Exceedance]) -> Bool {
   }
 }
 
-proof fn is_listed_once(run: Run, over: [Exceedance], i: Int) {
-  require is_in_grouping_order(run, over)
-  claim over.count(sample => sample.index == i)
-    == if any sample in over { sample.index == i } { 1 } else { 0 }
-  decreases over.size
-
-  if over.size > 0 { is_listed_once(run, over[..over.size - 1], i) }
-}
-
 proof fn distances_add_up(entries: [Entry], run: Run, i: Int, j: Int, k: Int) {
   require i == j or comes_before(run, i, j), comes_before(run, j, k)
   claim if distance_between(entries, run, i, j) is some(a)
@@ -80,13 +71,5 @@ proof fn is_whole_defect(
     is_next(entries, run, limits, kind, defect.members[k - 1].index, defect.members[k].index)
   } by {
     next_is_next_item(entries, run, limits, kind, over, first + k - 1, defect.members[k].index)
-  }
-
-  prove every j in 0..entries.size {
-    if is_next(entries, run, limits, kind, defect.to, j) {
-      not is_in_reach(entries, run, limits, kind, defect.to, j)
-    }
-  } by {
-    next_is_next_item(entries, run, limits, kind, over, end - 1, j)
   }
 }

@@ -203,6 +203,13 @@ pub spec fn Line.joins(self, a: Int, b: Int) -> Bool {
   every section in min(a, b)..max(a, b) { @equations.has(section) }
 }
 
+// Whether each equation that's known is one of the railroad's.
+pub spec fn Line.is_part_of(self, railroad: Line) -> Bool {
+  every section: Int {
+    if @equation_ending(section) is some(known) { railroad.equation_ending(section) == known }
+  }
+}
+
 // Two places have the same section and milepost exactly when they're the same spot on the rails.
 pub proof fn one_name_for_each_spot(line: Line, a: Place, b: Place) {
   require line.has(a), line.has(b), line.joins(a.section, b.section)
@@ -231,4 +238,14 @@ pub proof fn backing_up_returns(line: Line, start: Place, distance: i32) {
   claim line.roll(line.roll(start, distance), -Int(distance)) == start
 
   one_name_for_each_spot(line, line.roll(line.roll(start, distance), -Int(distance)), start)
+}
+
+// Equations that aren't known make no difference to a distance that doesn't cross them.
+pub proof fn known_distances_are_real(line: Line, railroad: Line, low: Int, high: Int) {
+  require 0 <= low <= high, line.joins(low, high), line.is_part_of(railroad)
+  claim line.correction(high) - line.correction(low)
+    == railroad.correction(high) - railroad.correction(low)
+  decreases high - low
+
+  if low < high { known_distances_are_real(line, railroad, low, high - 1) }
 }

@@ -57,6 +57,9 @@ pub proof fn a_faithful_log_is_located_truly(railroad: Line, entries: [Entry], t
     (run.locations[i] is :certain(_)) == is_joined_to_fix(entries, i)
   }
 
+  // Every equation that's used is a real one.
+  claim run.line.is_part_of(railroad)
+
   // Even an estimate is real track, though every record of an equation may be lost.
   claim every location in run.locations {
     if location is :certain(pose) | :estimated(pose, _) { railroad.has(pose.place) }

@@ -206,6 +206,24 @@ fn Criteria.limits(self) -> Limits {
 }
 
 fn list_defects(input: cli.FileOrDash, options: Defects, limits: Limits) -> u8 {
+  // The CSV lists the defects of the log that was read.
+  claim before defect_report.write_csv(entries, locations, listed, _) {
+    (last read_input returned bytes and entries == scanning.find_entries(bytes))
+      and locations == locating.locate(entries).locations
+      and listed == defects.find(entries, locating.locate(entries), limits)
+  }
+
+  claim if succeeds {
+    defect_report.write_csv.calls.size == 1 and defect_report.write_csv never failed
+  }
+
+  // Nothing but the log's problems is reported, and they alone decide the exit code.
+  claim if succeeds {
+    last find_problems returned problems
+      and report_problem.calls.size == problems.size
+      and result == if problems.is_empty() { 0 } else { 1 }
+  }
+
   log = read_log(input, options.out)
   found = defects.find(log.entries, log.run, limits)
   io.save_or_print(options.out?.path(), add => {

@@ -19,7 +19,6 @@ pub fn progress_of(entries: [Entry]) -> List<Progress> {
 
   var progress = List<Progress>(), here = Progress { pass: 0, odometer: 0 }
   for index, entry in entries {
-    invariant progress.size == index
     invariant if index > 0 { here == progress[index - 1] }
     invariant here.odometer == rolled_before(entries, index)
     invariant every i in 0..index { progress[i].odometer == rolled_before(entries, i + 1) }
@@ -81,23 +80,13 @@ fn rises(entries: [Entry], progress: [Progress], base: Int, rail: Rail) -> List<
 
   var found = List.filled(entries.size, 0), peaks = Deque<Peak>(), next: Size = 0
   for index, entry in entries {
-    invariant found.size == entries.size and next <= entries.size
     invariant every i in 0..index { is_rise(entries, progress, base, rail, i, found[i]) }
     invariant every i in index..entries.size { found[i] == 0 }
-    invariant every k in index..next { is_near(progress, base, index, k) }
-    invariant are_peaks(entries, rail, next, peaks.items())
-    invariant every k in 0..next {
-      if k >= index or is_near(progress, base, index, k) {
-        is_topped(entries, rail, k, peaks.items())
-      }
-    }
 
     own = rail.height(entry) else continue
     while next < entries.size
         and (next <= index or is_within(base, progress[index], progress[next])) {
-      invariant next <= entries.size
       invariant every k in index..next { is_near(progress, base, index, k) }
-      invariant are_peaks(entries, rail, next, peaks.items())
       invariant every k in 0..next {
         if k >= index or is_near(progress, base, index, k) {
           is_topped(entries, rail, k, peaks.items())

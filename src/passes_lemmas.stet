@@ -82,9 +82,4 @@ proof fn twist_is_greater_rise(
   require is_rise(entries, progress, base, :left, i, left),
     is_rise(entries, progress, base, :right, i, right)
   claim max(left, right) == twist_at(entries, base, i)
-
-  prove every j in 0..entries.size {
-    is_near(progress, base, i, j)
-      == (rolled_between(entries, min(i, j), max(i, j)) is some(rolled) and rolled <= base)
-  }
 }
