@@ -635,6 +635,28 @@ test "defects refuses bad limits, and writes nothing" with scenarios {
   })
 }
 
+test "the base is 0.01174 mile and the join 0.001, unless they're given" with scenarios {
+  log = log_of([
+    start(1, 0, :up),
+    sample(0, cant: 0),
+    sample(1174, cant: 1),
+    sample(1175, gauge: 57_001, cant: 2),
+    sample(100, gauge: 57_001, cant: 2),
+    sample(101, gauge: 57_001, cant: 2),
+    end(0, 1, 2550, :up),
+  ])
+  with_tool(() => {
+    expect run_command("defects - --wide 57 --twist 0", input: log) == CommandResult {
+      stdout: defects_header + """
+          twist,certain,1,0.00000,1,0.01174,0.01174,2,0.001,1,0.00000,28,
+          wide,certain,1,0.02349,1,0.02449,0.00100,2,57.001,1,0.02349,84,
+          wide,certain,1,0.02550,1,0.02550,0.00000,1,57.001,1,0.02550,140,
+
+          """,
+    }
+  })
+}
+
 test "defects takes the smallest and the largest values" with scenarios {
   (inches, miles_apart) = ("9223372036854775.807", "92233720368547.75807")
   with_tool(() => {
