@@ -1,6 +1,6 @@
 # trackgeo
 
-Decodes a rail measuring vehicle's binary log into CSV by milepost. Locations stay right through reversals, and through chainage equations, where mileposts are skipped or used twice. [FORMAT.md](FORMAT.md) defines the log.
+Decodes a rail measuring vehicle's binary log into CSV by milepost, and lists the track's defects for a crew. Locations stay right through reversals, and through chainage equations, where mileposts are skipped or used twice. [FORMAT.md](FORMAT.md) defines the log.
 
 Build it with `stet release -o out/trackgeo`. Then make a sample log, and decode it:
 
@@ -54,6 +54,50 @@ Locations are counted from a *fix*, which is a record that states the location i
 
 An uncertain row's section, milepost and direction are estimates, which are counted on from the fix before. They leave out whatever the lost records said, so **an estimate can be miles off** after a long stretch of damage. They're empty unless the estimate lies between two certain locations of its section, whether counted on or back, as it could otherwise be a skipped milepost.
 
+## Listing defects
+`trackgeo defects LOG [--out FILE]` writes a row for each stretch of track that's over a limit. It reads the log, reports damage, treats `--out` and exits just as `decode` does. Finding defects doesn't change the exit code.
+
+    out/trackgeo defects demo.tg --tight 56.45 --cant 2.5 --join 0.1
+
+```
+kind,location,from_section,from_milepost,to_section,to_milepost,length_mi,samples,worst_in,worst_section,worst_milepost,byte,problem_byte
+tight,certain,1,10.45000,2,10.55000,0.20000,7,56.393,2,10.45000,112,
+cant,certain,2,10.55000,2,10.55000,0.00000,2,2.991,2,10.55000,140,
+```
+
+The tight track runs from 10.45 to 10.55 and is 0.2 mile long, since a tenth of a mile is numbered twice there. Its seven samples come from three passes.
+
+Only the kinds that are given are checked, and a sample that's exactly at a limit isn't over it.
+
+| Option | Means |
+|-|-|
+| `--wide INCHES` | A sample is over the limit if its gauge is above this |
+| `--tight INCHES` | Its gauge is below this |
+| `--cant INCHES` | Its cant, ignoring the sign, is above this |
+| `--twist INCHES` | Its twist is above this |
+| `--base MILES` | How far twist looks. The default is 0.01174, about 62 feet |
+| `--join MILES` | The *reach*: how far apart two neighbors in one defect may be. The default is 0.001. For twist, the reach is the base if that's greater |
+
+Inches have at most three decimals, miles at most five, and none may be negative. A bad value, no limit at all, or `--tight` above `--wide` is refused with exit code 2.
+
+A *pass* is a series of records with no reversal or break among them. It runs on through equations, and may hold uncertain samples. A sample's *twist* is the largest difference between its cant and that of any sample of its pass that's no more than the base before or after it, by the distance rolled. With no such sample, it's 0. So **twist isn't measured across a break** or a reversal, and track that twists just where records were lost can be missing from the list.
+
+Each kind is grouped separately:
+- Certain samples that are over the limit are taken from all passes, in track order. Neighbors belong to one defect if they're within reach along the rails. So a defect can span equations, but never one that's missing from the log or that another contradicts.
+- Uncertain ones never join certain ones. They're taken in the log's order, and neighbors belong to one defect if they're in one pass, and within reach by the distance rolled.
+
+| Column | Holds |
+|-|-|
+| kind | `wide`, `tight`, `cant` or `twist` |
+| location | `certain` or `uncertain`. An uncertain defect has no sections or mileposts, since an estimate can be miles off |
+| from_section, from_milepost, to_section, to_milepost | Its first and last samples, in track order |
+| length_mi | The distance between its end samples, measured as for grouping |
+| samples | How many of its samples are over the limit. A repeated record counts again |
+| worst_in | The gauge, signed cant or twist of the sample that's furthest over the limit. A tie goes to the first in the log |
+| worst_section, worst_milepost, byte, problem_byte | That sample's place, byte and problem, as `decode` gives them |
+
+Certain defects come first, in track order of their from, and uncertain ones follow by `byte`. Ties go by kind, in the order above. 1,000 miles takes about two seconds and 550 to 750 MB, whatever the base and the reach. Limits that give ten million rows take under ten seconds and 1.4 GB.
+
 ## Making sample logs
 `trackgeo generate PLAN --out FILE` drives a simulated vehicle. `--spacing MILES` sets the distance between samples (0.0002, about a foot), `--checkpoint-every N` the samples between checkpoints (100), and each `--damage BYTE` spoils one byte. A plan has these lines, and `#` begins a comment:
 
@@ -72,6 +116,7 @@ The proofs are about runs that finish, and don't rule out a crash or running out
 - A location is uncertain exactly when no unbroken series of records joins it to a fix, before or after it. Damage is never reported as a contradiction.
 - No sample gets a skipped milepost, even as an estimate, and even if every record of that equation is lost.
 - Two certain rows have the same section and milepost exactly when they were measured at the same spot.
+- Every place in the list of defects is where a certain sample was really measured, and a certain defect's length is the true distance along the rails between its ends.
 
 This takes it that a record with a right checksum is as it was written, and that two neighbors with consecutive numbers were written one after the other, unless the first is an end.
 
@@ -83,14 +128,16 @@ This takes it that a record with a right checksum is as it was written, and that
 - A location is counted back exactly when NOTES.md says so. It's then certain, and exactly as far along the rails from the next fix as the distances and reversals up to that fix add up to.
 - Any other location, certain or estimated, is exactly as far along the rails from the last fix as the intact distances and reversals since then add up to. An uncertain sample gets that estimate exactly when it lies between two certain locations of its section.
 - The CSV is the header and then one row for each sample that was found, in the order that was asked for. Each cell shows that sample's own reading, byte, location and certainty.
-- When `decode` finishes its CSV, that was made from the log that it read, it has reported each problem in the log's order, and it exits with 0 exactly when there were none.
+- Every sample that's over a limit is counted in exactly one defect of that kind, and no other sample is. Twist, the grouping, each defect's ends, length, count and worst sample, and the order of the defects are as described above.
+- The CSV of defects is the header and then one row for each, with that defect's own figures. It never shows an estimate.
+- When `decode` or `defects` finishes its CSV, that was made from the log that it read, it has reported each problem in the log's order, and it exits with 0 exactly when there were none.
 
 The proofs begin at the bytes that were read. They stop where each line of the CSV is handed over to be written, and where each problem is handed over to be worded.
 
 ## What's only tested
-Reading the options and the input, that `--out` doesn't replace the input, writing the CSV to its file or to standard output, the wording of messages, that no damage is listed twice, that records are laid out as FORMAT.md says, that a usable log is never refused, exit codes 2 and 3, and all of `generate`.
+Reading the options, including the limits and their defaults, reading the input, that `--out` doesn't replace the input, writing the CSV to its file or to standard output, the wording of messages, that no damage is listed twice, that records are laid out as FORMAT.md says, that a usable log is never refused, exit codes 2 and 3, and all of `generate`.
 
-Both commands are compared with a model that moves a vehicle one tick at a time, and a test checks that the model's logs meet the proofs' conditions on a recorder. All that `decode` prints is compared with a slow, plain decoder, on logs that are spoiled, torn, cut short, repeated, joined or have stray bytes, and on those of a faulty recorder.
+All three commands are compared with a model that moves a vehicle one tick at a time, and a test checks that the model's logs meet the proofs' conditions on a recorder. All that `decode` prints is compared with a slow, plain decoder, on logs that are spoiled, torn, cut short, repeated, joined or have stray bytes, and on those of a faulty recorder. All that `defects` prints is compared with a slow, plain list on the same kinds of log. Scripts run `decode` and `defects` on 1,000 miles.
 
 ## What can go unnoticed
 - Damage is detected by a CRC-32, which misses about one in four billion randomly spoiled records.
@@ -100,4 +147,5 @@ Both commands are compared with a model that moves a vehicle one tick at a time,
   - A log that has lost its end is joined to one that has lost its beginning, and their record numbers run on. They always do if a run was written over an older log, and was cut off between two records.
   - Logs of two different lines are joined, so that one line's equations are applied to the other.
 - If the recorder writes a sample between an equation's record and the crossing, going down, and every record of that equation is lost, the sample is counted back into the lower section. It's then marked certain at the equation's back milepost.
+- The list of defects takes its places from the decoder, so those faults can put a defect in the wrong place or give it the wrong length.
 - `--out` can still replace a log that was changed on its way through a pipe, as by `zcat run.gz | trackgeo decode - --out run.gz`.

@@ -19,6 +19,13 @@ section,milepost,location,direction
 3,12.05000,certain,up
 END
 
+"$PROGRAM" defects demo.tg --tight 56.45 --cant 2.5 --join 0.1 --out defects.csv
+diff - defects.csv <<'END'
+kind,location,from_section,from_milepost,to_section,to_milepost,length_mi,samples,worst_in,worst_section,worst_milepost,byte,problem_byte
+tight,certain,1,10.45000,2,10.55000,0.20000,7,56.393,2,10.45000,112,
+cant,certain,2,10.55000,2,10.55000,0.00000,2,2.991,2,10.55000,140,
+END
+
 # A pipe gives the same answer as a file.
 cat demo.tg | "$PROGRAM" decode - | diff demo.csv -
 
