@@ -127,30 +127,6 @@ type LocatedLog { entries: List<Entry>, run: Run, exit_code: u8 }
 // The problems are reported before any CSV is written, so that they're seen even if its reader
 // stops early.
 fn read_log(input: cli.FileOrDash, out: cli.File?) -> LocatedLog {
-  // These are the records of the log that was read, and their locations.
-  claim if succeeds {
-    (last read_input returned bytes and result.entries == scanning.find_entries(bytes))
-      and identical(result.run, locating.locate(result.entries))
-  }
-
-  // Each of that log's problems is reported in turn, and the exit code says if there were any.
-  claim before report_problem(_, problem) {
-    last find_problems returned problems and problems.get(report_problem.calls.size) == problem
-  }
-
-  claim before find_problems(entries, conflicts, log_size) {
-    (last read_input returned bytes
-        and entries == scanning.find_entries(bytes)
-        and log_size == bytes.size)
-      and conflicts == locating.locate(entries).conflicts
-  }
-
-  claim if succeeds {
-    last find_problems returned problems
-      and report_problem.calls.size == problems.size
-      and result.exit_code == if problems.is_empty() { 0 } else { 1 }
-  }
-
   bytes = read_input(input, out)
   entries = scanning.find_entries(bytes)
   if entries.is_empty() {
@@ -168,7 +144,7 @@ fn read_log(input: cli.FileOrDash, out: cli.File?) -> LocatedLog {
 fn decode(input: cli.FileOrDash, options: Decode) -> u8 {
   // The CSV is made from the records of the log that was read, and from their locations.
   claim before report.write_csv(entries, locations, order, _) {
-    (last read_input returned bytes and entries == scanning.find_entries(bytes))
+    (last read_input returned log and entries == scanning.find_entries(log))
       and locations == locating.locate(entries).locations
       and order == options.order
   }
@@ -177,7 +153,18 @@ fn decode(input: cli.FileOrDash, options: Decode) -> u8 {
     report.write_csv.calls.size == 1 and report.write_csv never failed
   }
 
-  // Nothing else is reported, and the exit code says if there were any problems.
+  // Each of that log's problems is reported in turn, and the exit code says if there were any.
+  claim before report_problem(_, problem) {
+    last find_problems returned problems and problems.get(report_problem.calls.size) == problem
+  }
+
+  claim before find_problems(entries, conflicts, log_size) {
+    (last read_input returned log
+        and entries == scanning.find_entries(log)
+        and log_size == log.size)
+      and conflicts == locating.locate(entries).conflicts
+  }
+
   claim if succeeds {
     last find_problems returned problems
       and report_problem.calls.size == problems.size
@@ -208,7 +195,7 @@ fn Criteria.limits(self) -> Limits {
 fn list_defects(input: cli.FileOrDash, options: Defects, limits: Limits) -> u8 {
   // The CSV lists the defects of the log that was read.
   claim before defect_report.write_csv(entries, locations, listed, _) {
-    (last read_input returned bytes and entries == scanning.find_entries(bytes))
+    (last read_input returned log and entries == scanning.find_entries(log))
       and locations == locating.locate(entries).locations
       and listed == defects.find(entries, locating.locate(entries), limits)
   }
@@ -217,7 +204,18 @@ fn list_defects(input: cli.FileOrDash, options: Defects, limits: Limits) -> u8 {
     defect_report.write_csv.calls.size == 1 and defect_report.write_csv never failed
   }
 
-  // Nothing but the log's problems is reported, and they alone decide the exit code.
+  // Each of that log's problems is reported in turn, and the exit code says if there were any.
+  claim before report_problem(_, problem) {
+    last find_problems returned problems and problems.get(report_problem.calls.size) == problem
+  }
+
+  claim before find_problems(entries, conflicts, log_size) {
+    (last read_input returned log
+        and entries == scanning.find_entries(log)
+        and log_size == log.size)
+      and conflicts == locating.locate(entries).conflicts
+  }
+
   claim if succeeds {
     last find_problems returned problems
       and report_problem.calls.size == problems.size
