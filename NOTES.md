@@ -1,7 +1,7 @@
 # Notes
 
 ## Open questions
-None.
+- **May a work limit be at a spot where no certain sample was measured?** The ticket for `--margin` puts each limit the whole margin from the defect, but rule 9 allows only the places of certain samples, and the ticket doesn't lift it. So rule 9 is kept, and a limit that would fall between two samples moves back to the one on the defect's side. At a sample a foot that costs less than a foot, but it costs more where samples are sparse, lost or uncertain, and a margin that's less than the spacing can give nothing. A spot between two certain locations of one section is known to be real track, so rule 9 could safely be relaxed that far.
 
 ## Rules that must always hold
 1. A sample that's marked certain is where it was really measured, whether it was counted on or back, and however often the vehicle reversed or crossed an equation.
@@ -12,8 +12,11 @@ None.
 6. Every intact sample gets exactly one row, with the gauge and cant that were measured.
 7. Counting back changes nothing in how an undamaged log decodes, and makes it no slower.
 8. Every sample that's over a limit, certain or not, is counted in exactly one defect of that kind, and no other sample is.
-9. Every place in the list of defects is where a certain sample was really measured, and a certain defect's length is the true distance along the rails, whatever mileposts are skipped or used twice.
+9. Every place in the list of defects, work limits included, is where a certain sample was really measured, and a certain defect's length is the true distance along the rails, whatever mileposts are skipped or used twice.
 10. `decode` and `generate` do none of the work of finding defects, so it changes neither their answers nor their speed.
+11. A certain defect's work limits take in the whole defect, and reach no further than the margin from either end.
+12. The margin changes no other cell, no message about the log and no exit code.
+13. A 1,000-mile log's defects are listed in seconds, whatever the margin.
 
 ## Other rules
 - A *break* is a record that's lost or out of order, a missing start, or an end record that the log goes on after. Nothing is counted across one, either on or back.
@@ -38,7 +41,8 @@ None.
 - In track order, passes over one spot keep the log's order, and rows with no milepost come last.
 - A record that's out of order begins a new pass, so a repeated sample isn't compared with its original for twist. Stray bytes don't end a pass, and nor does a contradiction, unless it's a reversal.
 - Two certain defects tie if they begin at the same place, whichever passes measured them there.
-- Limits, `--base` and `--join` are judged by their value, as `--spacing` is, so `56.5000` counts as having one decimal. `--tight` may equal `--wide`, and `--base` has no effect without `--twist`.
+- A work limit is the place of the furthest certain sample, from any pass, that's within the margin along the rails. It reaches over lost and uncertain samples, but never across an equation that's missing or contradicted. Each end is worked out alone, and a margin that's cut short isn't reported.
+- Limits, `--base`, `--join` and `--margin` are judged by their value, as `--spacing` is, so `56.5000` counts as having one decimal. `--tight` may equal `--wide`, and `--base` has no effect without `--twist`.
 - A file with no intact record is refused with exit code 2, and no CSV is written.
 - `--out` replaces its file all at once or not at all, and may not name the input file. Nor may it name a file that begins with all the bytes that were read, such as the source of a pipe, or a copy of the log.
 - `generate` takes its first sample at the start, and its made-up readings depend only on the spot's distance from there. It refuses a `--damage` that's past the end of the log.
