@@ -103,7 +103,7 @@ pub fn find(entries: [Entry], run: Run, limits: Limits) -> List<Defect> {
 }
 
 // Certain locations go in track order. Uncertain ones follow, in the order of `rank`.
-fn track_order(location: Location, rank: Int) -> (Bool, Int, Int) {
+pub fn track_order(location: Location, rank: Int) -> (Bool, Int, Int) {
   place = certain_place(location) else return (true, rank, 0)
   (false, place.section, place.milepost)
 }
