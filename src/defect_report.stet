@@ -6,12 +6,15 @@ import ./locating { Location }
 import ./report { write_line }
 import ./scanning { Entry }
 import ./units { Inches, Miles }
+import ./work_limits { WorkLimits }
 
 const header = "kind,location,from_section,from_milepost,to_section,to_milepost,length_mi,samples,"
-  + "worst_in,worst_section,worst_milepost,byte,problem_byte\n"
+  + "worst_in,worst_section,worst_milepost,byte,problem_byte"
 
-fn row(entries: [Entry], locations: [Location], defect: Defect) -> Text {
-  claim result == row_text(entries, locations, defect)
+const work_header = ",work_from_section,work_from_milepost,work_to_section,work_to_milepost"
+
+fn row(entries: [Entry], locations: [Location], defect: Defect, work: WorkLimits?) -> Text {
+  claim result == row_text(entries, locations, defect, work)
 
   worst = defect.worst
   (certainty, cause) = match locations[worst.index] {
@@ -22,7 +25,14 @@ fn row(entries: [Entry], locations: [Location], defect: Defect) -> Text {
   "{defect.kind},{certainty},{place_cells(locations[defect.from])},"
     + "{place_cells(locations[defect.to])},{Miles.units(defect.length)},{defect.samples},"
     + "{Inches.units(worst.value)},{place_cells(locations[worst.index])},"
-    + "{entries[worst.index].at},{cause}\n"
+    + "{entries[worst.index].at},{cause}{work_cells(locations, work)}\n"
+}
+
+fn work_cells(locations: [Location], work: WorkLimits?) -> Text {
+  claim result == work_text(locations, work)
+
+  limits = work else return ""
+  ",{place_cells(locations[limits.from])},{place_cells(locations[limits.to])}"
 }
 
 fn place_cells(location: Location) -> Text {
@@ -31,7 +41,12 @@ fn place_cells(location: Location) -> Text {
 }
 
 // A row, a column at a time, as README.md describes it.
-spec fn row_text(entries: [Entry], locations: [Location], defect: Defect) -> [u8]? {
+spec fn row_text(
+  entries: [Entry],
+  locations: [Location],
+  defect: Defect,
+  work: WorkLimits?,
+) -> [u8]? {
   kind = match defect.kind {
     :wide => "wide".bytes
     :tight => "tight".bytes
@@ -48,7 +63,24 @@ spec fn row_text(entries: [Entry], locations: [Location], defect: Defect) -> [u8
   size = fixed_point_text(defect.length, 5) + "," + signed_decimal(defect.samples)
   worst = fixed_point_text(defect.worst.value, 3) + "," + place_text(locations, defect.worst.index)
   bytes = signed_decimal((try entries.get(defect.worst.index)).at) + "," + problem_byte
-  kind + "," + certainty + "," + ends + "," + size + "," + worst + "," + bytes + "\n"
+  kind
+    + ","
+    + certainty
+    + ","
+    + ends
+    + ","
+    + size
+    + ","
+    + worst
+    + ","
+    + bytes
+    + work_text(locations, work)
+    + "\n"
+}
+
+spec fn work_text(locations: [Location], work: WorkLimits?) -> [u8] {
+  limits = work else return "".bytes
+  ",".bytes + place_text(locations, limits.from) + "," + place_text(locations, limits.to)
 }
 
 spec fn place_text(locations: [Location], i: Int) -> [u8] {
@@ -57,27 +89,47 @@ spec fn place_text(locations: [Location], i: Int) -> [u8] {
 }
 
 // Line `number` of the CSV, counting from 0.
-spec fn line_text(entries: [Entry], locations: [Location], found: [Defect], number: Int) -> [u8]? {
+spec fn line_text(
+  entries: [Entry],
+  locations: [Location],
+  found: [Defect],
+  work: [WorkLimits]?,
+  number: Int,
+) -> [u8]? {
   if number == 0 {
+    work_columns = if work is none {
+      "".bytes
+    } else {
+      ",work_from_section,work_from_milepost,work_to_section,work_to_milepost".bytes
+    }
+
     return "kind,location,from_section,from_milepost,to_section,to_milepost,length_mi,samples,".bytes
-      + "worst_in,worst_section,worst_milepost,byte,problem_byte\n"
+      + "worst_in,worst_section,worst_milepost,byte,problem_byte"
+      + work_columns
+      + "\n"
   }
 
-  row_text(entries, locations, try found.get(number - 1))
+  defect = try found.get(number - 1)
+  limits = work else return row_text(entries, locations, defect, none)
+  row_text(entries, locations, defect, try limits.get(number - 1))
 }
 
+// If a margin was given, `work` has each defect's work limits.
 pub fn write_csv<E>(
   entries: [Entry],
   locations: [Location],
   found: [Defect],
+  work: [WorkLimits]?,
   add: fn([u8]) fails E,
 ) {
   claim before write_line(text, _) {
-    line_text(entries, locations, found, write_line.calls.size) == text
+    line_text(entries, locations, found, work, write_line.calls.size) == text
   }
 
   claim if succeeds { write_line.calls.size == 1 + found.size }
 
-  write_line(header, add)
-  for defect in found { write_line(row(entries, locations, defect), add) }
+  write_line(if work is none { "{header}\n" } else { "{header}{work_header}\n" }, add)
+  for nth, defect in found {
+    write_line(row(entries, locations, defect, work.map(limits => limits[nth])), add)
+  }
 }

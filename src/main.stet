@@ -10,6 +10,7 @@ import ./recording
 import ./report
 import ./scanning { Entry }
 import ./units { Inches, Miles }
+import ./work_limits
 
 // Turns a rail measuring vehicle's log into CSV by milepost.
 data Options { command: Command }
@@ -25,7 +26,8 @@ data Decode {
 }
 
 data Defects {
-  out: cli.File?,  // write the CSV here, and not to standard output
+  out: cli.File?,     // write the CSV here, and not to standard output
+  margin: Distance?,  // add work limits, up to this far beyond each end of a defect
 }
 
 // These are apart from `out`, since the compiler can't trace a file through a record's `where`.
@@ -55,7 +57,7 @@ type Spacing = Miles where 0.00001 <= it <= 42_949.67295, "has to be from 0.0000
 
 Options is cli.Cli { command as "COMMAND" }
 Decode is cli.Cli { out as "-o --out FILE", order as "--order" }
-Defects is cli.Cli { out as "-o --out FILE" }
+Defects is cli.Cli { out as "-o --out FILE", margin as "--margin MILES" }
 
 Criteria is cli.Cli {
   wide as "--wide INCHES",
@@ -193,11 +195,16 @@ fn Criteria.limits(self) -> Limits {
 }
 
 fn list_defects(input: cli.FileOrDash, options: Defects, limits: Limits) -> u8 {
-  // The CSV lists the defects of the log that was read.
-  claim before defect_report.write_csv(entries, locations, listed, _) {
+  // The CSV lists the defects of the log that was read, and their work limits if there's a margin.
+  claim before defect_report.write_csv(entries, locations, listed, listed_work, _) {
     (last read_input returned log and entries == scanning.find_entries(log))
       and locations == locating.locate(entries).locations
       and listed == defects.find(entries, locating.locate(entries), limits)
+      and match options.margin {
+        none => listed_work is none
+        some(margin) =>
+          listed_work == work_limits.find(entries, locating.locate(entries), listed, margin.units)
+      }
   }
 
   claim if succeeds {
@@ -224,8 +231,9 @@ fn list_defects(input: cli.FileOrDash, options: Defects, limits: Limits) -> u8 {
 
   log = read_log(input, options.out)
   found = defects.find(log.entries, log.run, limits)
+  work = options.margin.map(margin => work_limits.find(log.entries, log.run, found, margin.units))
   io.save_or_print(options.out?.path(), add => {
-    defect_report.write_csv(log.entries, log.run.locations, found, add)
+    defect_report.write_csv(log.entries, log.run.locations, found, work, add)
   }) catch e {
     fail Failure.write_failed("can't write the CSV: {e}")
   }

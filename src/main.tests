@@ -611,6 +611,95 @@ test "a damaged log's uncertain defects come last, and have no place" with scena
   })
 }
 
+const work_header = defects_header.trim_end()
+  + ",work_from_section,work_from_milepost,work_to_section,work_to_milepost\n"
+
+const yard_plan = "equation 7.05 7.02\nstart 1 7 up\nroll 0.1\nreverse\nroll 0.03\n"
+
+test "a margin adds each defect's work limits to its row" with scenarios {
+  with_tool(() => {
+    expect run_command("generate - --out yard.tg", input: yard_plan) == CommandResult {}
+    expect run_command("defects yard.tg --wide 56.6 --tight 56.37 --margin 0.002")
+      == CommandResult {
+        stdout: work_header + """
+            wide,certain,1,7.00300,1,7.00440,0.00140,8,56.609,1,7.00420,616,,1,7.00100,1,7.00640
+            tight,certain,1,7.01240,1,7.01340,0.00100,6,56.346,1,7.01280,1820,,1,7.01040,1,7.01540
+            wide,certain,1,7.03740,1,7.03960,0.00220,12,56.647,1,7.03840,5432,,1,7.03540,1,7.04160
+            wide,certain,2,7.02340,2,7.02560,0.00220,12,56.626,2,7.02520,7840,,2,7.02140,2,7.02760
+            tight,certain,2,7.03380,2,7.03460,0.00080,5,56.363,2,7.03380,9072,,2,7.03180,2,7.03660
+            tight,certain,2,7.05040,2,7.05060,0.00020,4,56.368,2,7.05060,11452,,2,7.04840,2,7.05260
+            wide,certain,2,7.05880,2,7.06100,0.00220,24,56.629,2,7.05940,12684,,2,7.05680,2,7.06300
+
+            """,
+      }
+
+    expect run_command("defects yard.tg --tight 56.37 --margin 0.01") == CommandResult {
+      stdout: work_header + """
+          tight,certain,1,7.01240,1,7.01340,0.00100,6,56.346,1,7.01280,1820,,1,7.00240,1,7.02340
+          tight,certain,2,7.03380,2,7.03460,0.00080,5,56.363,2,7.03380,9072,,2,7.02380,2,7.04460
+          tight,certain,2,7.05040,2,7.05060,0.00020,4,56.368,2,7.05060,11452,,2,7.04040,2,7.06060
+
+          """,
+    }
+
+    expect run_command("defects yard.tg --wide 56.64 --margin 0") == CommandResult {
+      stdout: work_header + """
+          wide,certain,1,7.03820,1,7.03880,0.00060,4,56.647,1,7.03840,5432,,1,7.03820,1,7.03880
+
+          """,
+    }
+
+    expect run_command("defects yard.tg --wide 60 --margin 0.01")
+      == CommandResult { stdout: work_header }
+  })
+}
+
+test "an uncertain defect has no work limits" with scenarios {
+  options = "--checkpoint-every 50 --damage 5000 --damage 5600"
+  with_tool(() => {
+    expect run_command("generate - --out hurt.tg {options}", input: yard_plan) == CommandResult {}
+    expect run_command("defects hurt.tg --wide 56.62 --margin 0.001") == CommandResult {
+      exit_code: 1,
+      stdout: work_header + """
+          wide,certain,2,7.02460,2,7.02520,0.00060,4,56.626,2,7.02520,7924,,2,7.02360,2,7.02620
+          wide,certain,2,7.05920,2,7.06060,0.00140,16,56.629,2,7.05940,12796,,2,7.05820,2,7.06160
+          wide,uncertain,,,,,0.00120,7,56.647,,,5488,4984,,,,
+
+          """,
+      stderr: (spoiled(4984) + spoiled(5600)).replace(": new:", ": hurt.tg:"),
+    }
+  })
+}
+
+test "as much of a margin is given as the samples allow, and overlaps keep their rows"
+    with scenarios {
+  (margin, limits) = each(
+    ("0.00019", "1,7.01240,1,7.01340 2,7.03380,2,7.03460 2,7.05040,2,7.05060"),
+    ("0.00039", "1,7.01220,1,7.01360 2,7.03360,2,7.03480 2,7.05020,2,7.05080"),
+    ("0.04", "1,7.00000,2,7.02340 1,7.02380,2,7.07000 1,7.04040,2,7.07000"),
+    ("92233720368547.75807", "1,7.00000,2,7.07000 1,7.00000,2,7.07000 1,7.00000,2,7.07000"),
+  )
+  with_tool(() => {
+    expect run_command("generate - --out yard.tg", input: yard_plan) == CommandResult {}
+    rows = run_command("defects yard.tg --tight 56.37").stdout.lines()[1..].map(row => "{row}")
+    var stdout = work_header
+    for nth, cells in limits.words().list() { stdout.add("{rows[nth]},{cells}\n") }
+    expect run_command("defects yard.tg --tight 56.37 --margin {margin}")
+      == CommandResult { stdout }
+  })
+}
+
+test "a margin is read as a join is" with scenarios {
+  value =
+    each("0.000001", "-0.00001", "far", "92233720368547.75808", "0.0100000", "1e2", "+1", ".5")
+  with_tool(() => {
+    join = run_command("defects log --cant 1 --join {value}")
+    margin = run_command("defects log --cant 1 --margin {value}")
+    expect margin.exit_code == join.exit_code
+    expect margin.stderr == join.stderr.replace("--join", "--margin")
+  })
+}
+
 test "defects refuses bad limits, and writes nothing" with scenarios {
   options = each(
     "",
@@ -626,6 +715,9 @@ test "defects refuses bad limits, and writes nothing" with scenarios {
     "--cant 1 --base 0.000001",
     "--cant 1 --join -1",
     "--cant 1 --join 0.000001",
+    "--margin 0.01",
+    "--wide 56.6 --margin -1",
+    "--wide 56.6 --margin 0.000001",
   )
   with_tool(() => {
     result = run_command("defects log {options}")
