@@ -798,7 +798,8 @@ fn expect_as_plain_list(log: [u8], records: [Found], criteria: plain_defects.Cri
     if criteria.are_refused() or records.is_empty() {
       expect result.exit_code == 2 and result.stdout == ""
     } else {
-      stdout = defects_header + plain_defects.rows(records, criteria)
+      columns = if criteria.margin is none { defects_header } else { work_header }
+      stdout = columns + plain_defects.rows(records, criteria)
       expect result == CommandResult { ..run_command("decode -", input: log), stdout }
     }
   })
@@ -884,6 +885,44 @@ test "a crew is sent to where the bad samples really are, whichever records are 
   })
 }
 
+test "work limits are real track around the defect, whichever records are lost" (
+  trip: Trip,
+  lost: List<i8>,
+  margin: plain_defects.Amount,
+) with scenarios {
+  records = trip.make().records
+  whole = log_of(records.map(logged => logged.step))
+  var log = copy whole[..28], measured = List<Int>()
+  for index in 1..records.size {
+    if lost.any(at => Int(at).floor_mod(records.size) == index) { continue }
+    log.extend(whole[28 * index..28 * (index + 1)])
+    if records[index].step.event is :sample(_) { measured.push(records[index].spot) }
+  }
+
+  names = trip.track().map(spot => "{spot.section},{miles(spot.milepost)}")
+  with_tool(() => {
+    result = run_command("defects - --cant 0 --join 0 --margin {miles(margin)}", input: log)
+    for row in result.stdout.lines()[1..] {
+      cells = row.split(',').list()
+      if cells[1] == "uncertain" {
+        expect cells[13..] == ["", "", "", ""]
+        continue
+      }
+
+      spots = [13, 2, 4, 15].map(at => names.find("{cells[at]},{cells[at + 1]}"))
+      [some(work_from), some(from), some(to), some(work_to)] =
+        spots else panic("{row} names a place that isn't there")
+      expect measured.has(work_from) and measured.has(work_to)
+      expect from - margin <= work_from <= from and to <= work_to <= to + margin
+      if lost.is_empty() {
+        expect not measured.any(
+          spot => from - margin <= spot < work_from or work_to < spot <= to + margin
+        )
+      }
+    }
+  })
+}
+
 test "no series of records stops the list of defects, or loses a sample from it" (
   first: Record,
   rest: List<Record>,
@@ -896,5 +935,20 @@ test "no series of records stops the list of defects, or loses a sample from it"
     rows = result.stdout.lines().filter(row => row.starts_with("tight,"))
     expect rows.sum(row => row.split(',').get(7)?.to_int() else panic("it's a count"))
       == records.count(record => record.event is :sample(_))
+  })
+}
+
+test "whatever the records say, a margin changes no other cell, message or exit code" (
+  first: Record,
+  rest: List<Record>,
+  margin: u32,
+) with scenarios {
+  records: List<Record> = [first] + rest
+  log = log_of(records.map(record => logs.Step { rolled: record.rolled, event: record.event }))
+  command = "defects - --tight 0 --cant 0"
+  with_tool(() => {
+    result = run_command("{command} --margin {Miles.units(margin)}", input: log)
+    stdout = result.stdout.lines().map(row => row.split(',').list()[..13].join(",") + "\n").join("")
+    expect CommandResult { ..result, stdout } == run_command(command, input: log)
   })
 }

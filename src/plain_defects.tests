@@ -1,14 +1,14 @@
 // A slow and obvious list of defects, written from README.md, to compare the program with. It tries
 // every pair of samples for twist, and measures along the rails by walking them a tick at a time.
 
-import ./line { Equation }
+import ./line { Direction, Equation }
 import ./model { Spot, miles }
 import ./plain { Found, Located, inches }
 
 pub type Amount = Int where 0 <= it <= 12
 
 // `limits` are those for wide, tight, cant and twist.
-pub data Criteria { limits: [Amount?; 4], base: Amount, join: Amount }
+pub data Criteria { limits: [Amount?; 4], base: Amount, join: Amount, margin: Amount? }
 
 const kinds: List<Text> = ["wide", "tight", "cant", "twist"]
 
@@ -18,6 +18,7 @@ pub fn Criteria.options(self) -> Text {
     if @limits[nth] is some(limit) { options.add(" --{kind} {inches(limit)}") }
   }
 
+  if @margin is some(margin) { options.add(" --margin {miles(margin)}") }
   options
 }
 
@@ -92,15 +93,36 @@ fn distance(run: [Located], equations: [Equation], a: Over, b: Over, limit: Int)
 
 fn cells(spot: Spot?) -> Text { spot.map(at => "{at.section},{miles(at.milepost)}") else "," }
 
+// Walks the margin from one end of a defect, and returns the last certain sample's spot on the way.
+fn work_limit(
+  run: [Located],
+  equations: [Equation],
+  end: Spot?,
+  way: Direction,
+  margin: Int,
+) -> Spot? {
+  var spot = try end, limit = spot
+  for _ in 0..margin {
+    spot = plain.walk(equations, spot, way, 1)
+    if run.any(
+      here => here.found.record.event is :sample(_) and here.cause is none and here.spot == spot
+    ) {
+      limit = spot
+    }
+  }
+
+  limit
+}
+
 // Rows are sorted by `position`, and then by `kind`.
 data Row { position: (Int, Int, Int), kind: Int, text: Text }
 
-fn row(run: [Located], equations: [Equation], kind: Int, defect: [Over]) -> Row {
+fn row(run: [Located], equations: [Equation], kind: Int, defect: [Over], margin: Int?) -> Row {
   (from, to) = (defect[0], defect[defect.size - 1])
   length = distance(run, equations, from, to, 1_000_000) else panic("a defect's ends are joined")
   worst = defect.sorted_by(sample => (-sample.excess, sample.index))[0]
   here = run[worst.index]
-  texts: List<Text> = [
+  var texts: List<Text> = [
     kinds[kind],
     if here.cause is none { "certain" } else { "uncertain" },
     cells(from.spot),
@@ -112,6 +134,11 @@ fn row(run: [Located], equations: [Equation], kind: Int, defect: [Over]) -> Row 
     "{here.found.at}",
     here.cause.map(at => "{at}") else "",
   ]
+  if margin is some(ticks) {
+    texts.push(cells(work_limit(run, equations, from.spot, :down, ticks)))
+    texts.push(cells(work_limit(run, equations, to.spot, :up, ticks)))
+  }
+
   position = from.spot.map(at => (0, at.section, at.milepost)) else (1, here.found.at, 0)
   Row { position, kind, text: texts.join(",") + "\n" }
 }
@@ -138,7 +165,7 @@ pub fn rows(records: [Found], criteria: Criteria) -> Text {
       for end in 1..=samples.size {
         if end == samples.size
             or distance(run, equations, samples[end - 1], samples[end], reach) is none {
-          all.push(row(run, equations, nth, samples[first..end]))
+          all.push(row(run, equations, nth, samples[first..end], criteria.margin))
           first = end
         }
       }
