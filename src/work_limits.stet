@@ -17,9 +17,10 @@ pub fn find(entries: [Entry], run: Run, found: [Defect], margin: Amount) -> List
   require run.locations.size == entries.size
 
   marks = marks_of(entries, run)
+  positions = positions_of(marks, entries.size)
   found.map(defect => WorkLimits {
-    from: furthest_before(run, marks, defect.from, margin),
-    to: furthest_after(run, marks, defect.to, margin),
+    from: positions[defect.from].map(at => furthest_before(marks, at, margin)) else defect.from,
+    to: positions[defect.to].map(at => furthest_after(marks, at, margin)) else defect.to,
   })
 }
 
@@ -69,19 +70,17 @@ fn place_of(run: Run, index: Size) -> Place {
   certain_place(run.locations[index]) else panic("only certain samples are marked")
 }
 
-// The position of the first mark at this sample's place, unless the sample is uncertain.
-fn find_mark(run: Run, marks: [Mark], index: Size) -> Size? {
-  if run.locations[index] is not :certain(_) { return none }
-  wanted = track_order(run.locations[index], 0)
-  marks.partition_point(mark => track_order(run.locations[mark.index], 0) < wanted)
+// Each entry's position among the marks, if it has one.
+fn positions_of(marks: [Mark], entry_count: Size) -> List<Size?> {
+  var positions: List<Size?> = List.filled(entry_count, none)
+  for at, mark in marks { positions[mark.index] = at }
+  positions
 }
 
-fn furthest_before(run: Run, marks: [Mark], index: Size, margin: Amount) -> Size {
-  at = find_mark(run, marks, index) else return index
+fn furthest_before(marks: [Mark], at: Size, margin: Amount) -> Size {
   marks[marks[..at].partition_point(mark => not mark.is_within(margin, marks[at]))].index
 }
 
-fn furthest_after(run: Run, marks: [Mark], index: Size, margin: Amount) -> Size {
-  at = find_mark(run, marks, index) else return index
+fn furthest_after(marks: [Mark], at: Size, margin: Amount) -> Size {
   marks[at + marks[at + 1..].partition_point(mark => marks[at].is_within(margin, mark))].index
 }

@@ -38,3 +38,21 @@ awk -F, '
   NR > 1 { wide += $5 > 56.5; tight += $5 < 56.5; cant += $6 != 0 }
   END { print wide, tight, cant }
 ' | diff - counted
+
+# Work that grew with the margin would take hours too, with 200,000 equations and even more defects.
+# Each section is numbered from 0 to 0.005, so every limit is at an end of the run, or just the
+# margin from its defect.
+awk 'BEGIN { for (i = 0; i < 200000; i++) print "equation 0.005 0" }' > plan
+printf 'start 1 0 up\nroll 1000\n' >> plan
+"$PROGRAM" generate plan --out log
+list --wide 56.6 --join 0 --margin 300
+awk -F, '
+  function ticks(section, milepost) { return (section - 1) * 500 + int(milepost * 100000 + 0.5) }
+  NR > 1 {
+    from = ticks($3, $4) - 30000000
+    to = ticks($5, $6) + 30000000
+    wrong += ticks($14, $15) != (from < 0 ? 0 : from)
+    wrong += ticks($16, $17) != (to > 100000000 ? 100000000 : to)
+  }
+  END { exit wrong > 0 || NR < 200000 }
+' csv
