@@ -66,7 +66,7 @@ spec fn is_next(entries: [Entry], run: Run, limits: Limits, kind: Kind, i: Int, 
 
 // Certain samples are measured along the rails, through known equations only. Uncertain ones are
 // measured by the distance rolled in one pass.
-spec fn distance_between(entries: [Entry], run: Run, i: Int, j: Int) -> Int? {
+pub spec fn distance_between(entries: [Entry], run: Run, i: Int, j: Int) -> Int? {
   match (place_at(run.locations, i), place_at(run.locations, j)) {
     (some(a), some(b)) => if run.line.joins(a.section, b.section) {
       run.line.along(b) - run.line.along(a)

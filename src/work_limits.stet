@@ -3,8 +3,10 @@
 // A limit is always the place of a certain sample. Anywhere else may lie beyond an equation that
 // the log doesn't give, and so be a skipped milepost, or the name of other track.
 
-import ./defects { Amount, Defect, certain_place, track_order }
-import ./line { Place }
+part work_limits_lemmas, work_limits_rules
+
+import ./defects { Amount, Defect, certain_place, distance_between, place_at, track_order }
+import ./line { Direction, Place }
 import ./locating { Run }
 import ./scanning { Entry }
 
@@ -15,6 +17,12 @@ pub data WorkLimits { from: Size, to: Size }
 // Returns each defect's work limits. `margin` is in ticks.
 pub fn find(entries: [Entry], run: Run, found: [Defect], margin: Amount) -> List<WorkLimits> {
   require run.locations.size == entries.size
+  proved require is_on_line(run)
+  claim result.size == found.size
+  claim every nth in 0..found.size {
+    is_limit(entries, run, margin, :down, found[nth].from, result[nth].from)
+      and is_limit(entries, run, margin, :up, found[nth].to, result[nth].to)
+  }
 
   marks = marks_of(entries, run)
   positions = positions_of(marks, entries.size)
@@ -34,6 +42,16 @@ fn Mark.is_within(self, margin: Int, later: Mark) -> Bool {
 
 // The positions of the certain samples, in track order.
 fn certain_samples(entries: [Entry], run: Run) -> List<Size> {
+  proved require run.locations.size == entries.size
+  claim every i in result { is_certain_sample(entries, run, i) }
+  claim every i in 0..entries.size {
+    if is_certain_sample(entries, run, i) { result.has(i) }
+  }
+
+  claim every j in 0..result.size {
+    every i in 0..j { is_in_track_order(run, result[i], result[j]) }
+  }
+
   var samples = List<Size>()
   for index, entry in entries {
     if entry.record.event is :sample(_) and run.locations[index] is :certain(_) {
@@ -48,12 +66,24 @@ fn certain_samples(entries: [Entry], run: Run) -> List<Size> {
 // The track is measured once, so a limit takes no longer to find however many samples and equations
 // the margin takes in.
 fn marks_of(entries: [Entry], run: Run) -> List<Mark> {
+  proved require run.locations.size == entries.size and is_on_line(run)
+  claim are_marks(entries, run, result)
+
+  samples = certain_samples(entries, run)
   var marks = List<Mark>()
-  for index in certain_samples(entries, run) {
-    marks.push(match marks.last() {
-      none => Mark { index, tape: 0, reading: 0 }
-      some(last) => last.followed_by(run, index)
-    })
+  for at, index in samples {
+    invariant marks.size == at and every i in 0..at { marks[i].index == samples[i] }
+    invariant every j in 0..at {
+      every i in 0..=j { is_measured(entries, run, marks[i], marks[j]) }
+    }
+
+    mark = marks.last().map(last => last.followed_by(run, index))
+      else Mark { index, tape: 0, reading: 0 }
+    prove every i in 0..at { is_measured(entries, run, marks[i], mark) } by {
+      measurements_add_up(entries, run, marks[i], marks[at - 1], mark)
+    }
+
+    marks.push(mark)
   }
 
   marks
@@ -72,6 +102,14 @@ fn place_of(run: Run, index: Size) -> Place {
 
 // Each entry's position among the marks, if it has one.
 fn positions_of(marks: [Mark], entry_count: Size) -> List<Size?> {
+  claim result.size == entry_count
+  claim every i in 0..entry_count {
+    match result[i] {
+      some(at) => at < marks.size and marks[at].index == i
+      none => every mark in marks { mark.index != i }
+    }
+  }
+
   var positions: List<Size?> = List.filled(entry_count, none)
   for at, mark in marks { positions[mark.index] = at }
   positions
