@@ -3,7 +3,7 @@
 part of defects
 
 // Whether entry `i` is a certain sample, and was really measured at its place.
-spec fn is_true_sample(entries: [Entry], run: Run, truth: [Pose], i: Int) -> Bool {
+pub spec fn is_true_sample(entries: [Entry], run: Run, truth: [Pose], i: Int) -> Bool {
   entries.get(i) is some(entry)
     and entry.record.event is :sample(_)
     and truth.get(i) is some(pose)

@@ -3,10 +3,10 @@
 // A limit is always the place of a certain sample. Anywhere else may lie beyond an equation that
 // the log doesn't give, and so be a skipped milepost, or the name of other track.
 
-part work_limits_lemmas, work_limits_rules
+part work_limits_lemmas, work_limits_rules, work_limits_truth
 
-import ./defects { Amount, Defect, certain_place, distance_between, place_at, track_order }
-import ./line { Direction, Place }
+import ./defects { Amount, Defect, Limits, certain_place, distance_between, place_at, track_order }
+import ./line { Direction, Line, Place, Pose }
 import ./locating { Run }
 import ./scanning { Entry }
 

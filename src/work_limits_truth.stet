@@ -1,0 +1,82 @@
+// What follows from `find`'s claims on the real railroad, whichever of a faithful recorder's
+// records are lost or repeated: a crew's order names real track, covers all of the bad track, and
+// takes no more than the margin of the good.
+part of work_limits
+
+spec fn are_true_limits(
+  railroad: Line,
+  entries: [Entry],
+  run: Run,
+  truth: [Pose],
+  margin: Int,
+  defect: Defect,
+  work: WorkLimits,
+) -> Bool {
+  if place_at(run.locations, defect.worst.index) is none {
+    return place_at(run.locations, work.from) is none and place_at(run.locations, work.to) is none
+  }
+
+  [work.from, defect.from, defect.to, work.to].all(
+    i => defects.is_true_sample(entries, run, truth, i)
+  )
+    and 0 <= true_distance(railroad, truth, work.from, defect.from) <= margin
+    and 0 <= true_distance(railroad, truth, defect.to, work.to) <= margin
+}
+
+// What a tape would read from where entry `i` was really written up to where entry `j` was.
+spec fn true_distance(railroad: Line, truth: [Pose], i: Int, j: Int) -> Int {
+  railroad.along(truth[j].place) - railroad.along(truth[i].place)
+}
+
+pub proof fn a_faithful_logs_work_limits_are_true(
+  railroad: Line,
+  entries: [Entry],
+  truth: [Pose],
+  limits: Limits,
+  margin: Amount,
+) {
+  require locating.is_faithful(railroad, entries, truth)
+  require locating.locate(entries) returns _
+
+  spec run = locating.locate(entries)
+
+  require defects.find(entries, run, limits) returns _
+
+  spec found = defects.find(entries, run, limits)
+
+  require find(entries, run, found, margin) returns _
+
+  spec work = find(entries, run, found, margin)
+  claim every nth in 0..found.size {
+    are_true_limits(railroad, entries, run, truth, margin, found[nth], work[nth])
+  }
+
+  locating.a_faithful_log_is_located_truly(railroad, entries, truth)
+  defects.a_faithful_logs_defects_are_true(railroad, entries, truth, limits)
+  prove every nth in 0..found.size {
+    are_true_limits(railroad, entries, run, truth, margin, found[nth], work[nth])
+  } by {
+    known_distance_is_true(railroad, run, found[nth].from, work[nth].from)
+    known_distance_is_true(railroad, run, found[nth].to, work[nth].to)
+  }
+}
+
+proof fn known_distance_is_true(railroad: Line, run: Run, i: Int, j: Int) {
+  require run.line.is_part_of(railroad)
+  claim if place_at(run.locations, i) is some(a)
+      and place_at(run.locations, j) is some(b)
+      and run.line.joins(a.section, b.section) {
+    run.line.along(b) - run.line.along(a) == railroad.along(b) - railroad.along(a)
+  }
+
+  if place_at(run.locations, i) is some(a)
+      and place_at(run.locations, j) is some(b)
+      and run.line.joins(a.section, b.section) {
+    line.known_distances_are_real(
+      run.line,
+      railroad,
+      min(a.section, b.section),
+      max(a.section, b.section),
+    )
+  }
+}
