@@ -73,6 +73,8 @@ fn marks_of(entries: [Entry], run: Run) -> List<Mark> {
   var marks = List<Mark>()
   for at, index in samples {
     invariant marks.size == at and every i in 0..at { marks[i].index == samples[i] }
+
+    // Any two marks can be compared, and not just neighbors, which is what the searches rely on.
     invariant every j in 0..at {
       every i in 0..=j { is_measured(entries, run, marks[i], marks[j]) }
     }
