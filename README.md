@@ -98,6 +98,26 @@ Each kind is grouped separately:
 
 Certain defects come first, in track order of their from, and uncertain ones follow by `byte`. Ties go by kind, in the order above. 1,000 miles takes about two seconds and 550 to 750 MB, whatever the base and the reach. Limits that give ten million rows take under ten seconds and 1.4 GB.
 
+### Work limits
+A crew's order covers a margin at each end of the bad track. `--margin MILES` adds four cells to the header and to every row, which say where the work begins and ends:
+
+    out/trackgeo defects demo.tg --tight 56.45 --cant 2.5 --join 0.1 --margin 0.2
+
+```
+kind,location,from_section,from_milepost,to_section,to_milepost,length_mi,samples,worst_in,worst_section,worst_milepost,byte,problem_byte,work_from_section,work_from_milepost,work_to_section,work_to_milepost
+tight,certain,1,10.45000,2,10.55000,0.20000,7,56.393,2,10.45000,112,,1,10.35000,3,12.05000
+cant,certain,2,10.55000,2,10.55000,0.00000,2,2.991,2,10.55000,140,,1,10.45000,3,12.05000
+```
+
+The work limits begin the margin before the defect's from, and end the margin after its to. That's measured along the rails, so the cant's limits begin at 10.45 in section 1, which is 0.2 mile before 10.55 in section 2.
+
+Like every place in the list, a work limit is where a certain sample was measured. It's the furthest one, from any pass, that's within the margin. So **a work limit can fall short of the margin**, and nothing is reported when it does:
+- It stops at the last sample, since the log says nothing of the track beyond. The other three limits above are only 0.1 mile from their defects for that reason.
+- It doesn't cross an equation that's missing from the log, or that another contradicts.
+- If the margin ends between two certain samples, the limit is the one on the defect's side. At a sample a foot that costs less than a foot, but it costs more where samples are sparse, lost or uncertain.
+
+With `--margin 0` the limits are the defect's own from and to, and an uncertain defect leaves all four cells empty. The margin doesn't group defects, so two whose limits overlap keep their own rows and their order. Its value is read as that of `--join` is, and one of the four limits still has to be given. On 1,000 miles it adds about half a second and up to 150 MB, whatever its size, or about three seconds for ten million rows.
+
 ## Making sample logs
 `trackgeo generate PLAN --out FILE` drives a simulated vehicle. `--spacing MILES` sets the distance between samples (0.0002, about a foot), `--checkpoint-every N` the samples between checkpoints (100), and each `--damage BYTE` spoils one byte. A plan has these lines, and `#` begins a comment:
 
@@ -117,6 +137,7 @@ The proofs are about runs that finish, and don't rule out a crash or running out
 - No sample gets a skipped milepost, even as an estimate, and even if every record of that equation is lost.
 - Two certain rows have the same section and milepost exactly when they were measured at the same spot.
 - Every place in the list of defects is where a certain sample was really measured, and a certain defect's length is the true distance along the rails between its ends.
+- That goes for work limits too. They take in the whole of a certain defect, and truly reach no further than the margin from either end.
 
 This takes it that a record with a right checksum is as it was written, and that two neighbors with consecutive numbers were written one after the other, unless the first is an end.
 
@@ -129,13 +150,14 @@ This takes it that a record with a right checksum is as it was written, and that
 - Any other location, certain or estimated, is exactly as far along the rails from the last fix as the intact distances and reversals since then add up to. An uncertain sample gets that estimate exactly when it lies between two certain locations of its section.
 - The CSV is the header and then one row for each sample that was found, in the order that was asked for. Each cell shows that sample's own reading, byte, location and certainty.
 - Every sample that's over a limit is counted in exactly one defect of that kind, and no other sample is. Twist, the grouping, each defect's ends, length, count and worst sample, and the order of the defects are as described above.
-- The CSV of defects is the header and then one row for each, with that defect's own figures. It never shows an estimate.
+- A certain defect's work limits are the furthest certain samples within the margin of its ends, along the rails and through known equations only. An uncertain defect has none.
+- The CSV of defects is the header and then one row for each, with that defect's own figures, and its work limits if there's a margin. The margin changes no other cell. The CSV never shows an estimate.
 - When `decode` or `defects` finishes its CSV, that was made from the log that it read, it has reported each problem in the log's order, and it exits with 0 exactly when there were none.
 
 The proofs begin at the bytes that were read. They stop where each line of the CSV is handed over to be written, and where each problem is handed over to be worded.
 
 ## What's only tested
-Reading the options, including the limits and their defaults, reading the input, that `--out` doesn't replace the input, writing the CSV to its file or to standard output, the wording of messages, that no damage is listed twice, that records are laid out as FORMAT.md says, that a usable log is never refused, exit codes 2 and 3, and all of `generate`.
+Reading the options, including the limits, their defaults and the margin, reading the input, that `--out` doesn't replace the input, writing the CSV to its file or to standard output, the wording of messages, that no damage is listed twice, that records are laid out as FORMAT.md says, that a usable log is never refused, exit codes 2 and 3, and all of `generate`.
 
 All three commands are compared with a model that moves a vehicle one tick at a time, and a test checks that the model's logs meet the proofs' conditions on a recorder. All that `decode` prints is compared with a slow, plain decoder, on logs that are spoiled, torn, cut short, repeated, joined or have stray bytes, and on those of a faulty recorder. All that `defects` prints is compared with a slow, plain list on the same kinds of log. Scripts run `decode` and `defects` on 1,000 miles.
 
