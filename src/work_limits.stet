@@ -1,7 +1,7 @@
 // Works out how much track a crew takes for each defect: the defect, and a margin at each end.
 //
-// A limit is always the place of a certain sample. Anywhere else may lie beyond an equation that
-// the log doesn't give, and so be a skipped milepost, or the name of other track.
+// A limit is always the place of a certain sample, as rule 9 in NOTES.md requires. Counting on past
+// the samples could cross an equation that the log doesn't give, and name a skipped milepost.
 
 part work_limits_lemmas, work_limits_rules, work_limits_truth
 
