@@ -131,30 +131,42 @@ With `--margin 0` the limits are the defect's own from and to, and an uncertain 
 ## What's proved
 The proofs are about runs that finish, and don't rule out a crash or running out of memory.
 
-**If the recorder follows FORMAT.md,** then on the real railroad, whichever records are lost or repeated:
+**On the real railroad,** whichever records are lost or repeated:
 - A location that's marked certain is where the vehicle really was, going the way it really went, whether it was counted on or back.
 - A location is uncertain exactly when no unbroken series of records joins it to a fix, before or after it. Damage is never reported as a contradiction.
 - No sample gets a skipped milepost, even as an estimate, and even if every record of that equation is lost.
 - Two certain rows have the same section and milepost exactly when they were measured at the same spot.
-- Every place in the list of defects is where a certain sample was really measured, and a certain defect's length is the true distance along the rails between its ends.
-- That goes for work limits too. They take in the whole of a certain defect, and truly reach no further than the margin from either end.
+- Every place in the list of defects, work limits included, is where a certain sample was really measured.
+- A certain defect's length is the true distance along the rails between its ends.
+- A certain defect's work limits take in all of it, and reach no further than the margin from either end. They may fall short of the margin.
 
-This takes it that a record with a right checksum is as it was written, and that two neighbors with consecutive numbers were written one after the other, unless the first is an end.
+Those proofs assume three things. "What can go unnoticed", below, says what happens otherwise.
+- The recorder follows FORMAT.md, and **every location, distance, direction and equation that it writes is true.** A wrong starting milepost or a slipping wheel isn't covered. Checkpoints don't catch either, since they only repeat the recorder's own count.
+- A record with a right checksum is as it was written.
+- Two neighboring records with consecutive numbers were written one after the other, unless the first is an end.
 
-**For any log at all:**
-- Bytes are read as a record exactly when they're the encoding of one, checksum included. No intact record is passed over, unless it overlaps another.
-- Every gap in the log's bytes or record numbers is listed, at the byte where it begins. All the damage that's listed is there, with the right size and the right jump in numbers. A record that's called lost is nowhere in the file.
-- The decoder uses every equation that an intact record gives and no other contradicts, and only those. No sample gets a milepost that one of those rules out.
-- A record is reported as a contradiction exactly when NOTES.md says so, and doubt reaches exactly as far as it says. An uncertain row's `problem_byte` is the byte of a reported problem.
-- A location is counted back exactly when NOTES.md says so. It's then certain, and exactly as far along the rails from the next fix as the distances and reversals up to that fix add up to.
-- Any other location, certain or estimated, is exactly as far along the rails from the last fix as the intact distances and reversals since then add up to. An uncertain sample gets that estimate exactly when it lies between two certain locations of its section.
-- The CSV is the header and then one row for each sample that was found, in the order that was asked for. Each cell shows that sample's own reading, byte, location and certainty.
-- Every sample that's over a limit is counted in exactly one defect of that kind, and no other sample is. Twist, the grouping, each defect's ends, length, count and worst sample, and the order of the defects are as described above.
+**For any log at all,** the answers follow from what its records say, true or not. Here, "along the rails" goes by the equations that the log gives.
+
+Damage and contradictions:
+- Bytes are read as a record exactly when they make a whole, valid one, checksum included. No intact record is passed over, unless it overlaps another.
+- Every gap in the log's bytes or record numbers is reported, at the byte where it begins. All the damage that's reported is there, with the right size and the right jump in numbers. A record that's called lost is nowhere in the file.
+- An intact record is reported as a contradiction exactly when it disagrees with the log's equations, or with a certain location or direction that was counted on to it. The doubt from a break or a contradiction reaches exactly as far as [NOTES.md](NOTES.md) says.
+- An uncertain row's `problem_byte` is the byte of a reported problem.
+
+Locations:
+- The decoder uses every equation that an intact record gives and no other contradicts, and only those. No sample gets a milepost that those equations rule out.
+- A location is counted back exactly when NOTES.md says so. It's then certain, and is where the distances and reversals lead back to from the next fix, along the rails.
+- Any other location, certain or estimated, is where the intact distances and reversals lead from the fix before.
+- An uncertain sample shows its estimate exactly when that lies between two certain locations of its section.
+
+Output:
+- `decode` writes the header and then one row for each intact sample, in the order that was asked for. The row shows that sample's own readings, byte, location and certainty.
+- Every sample that's over a limit is counted in exactly one defect of that kind, and no other sample is. Twist, the grouping, each defect's ends, length, count and worst sample, and the order of the defects are as "Listing defects" says.
 - A certain defect's work limits are the furthest certain samples within the margin of its ends, along the rails and through known equations only. An uncertain defect has none.
-- The CSV of defects is the header and then one row for each, with that defect's own figures, and its work limits if there's a margin. The margin changes no other cell. The CSV never shows an estimate.
-- When `decode` or `defects` finishes its CSV, that was made from the log that it read, it has reported each problem in the log's order, and it exits with 0 exactly when there were none.
+- `defects` writes the header and then one row for each defect, with its own figures, and its work limits if there's a margin. The margin changes no other cell, and no cell shows an estimate.
+- If either command finishes its CSV, that CSV comes from the log that it read, and each problem was reported, in the log's order. The exit code is then 0 exactly when there were no problems.
 
-The proofs begin at the bytes that were read. They stop where each line of the CSV is handed over to be written, and where each problem is handed over to be worded.
+The proofs begin once the options and the log's bytes have been read. They end once the CSV's lines, the list of problems and the exit code are decided.
 
 ## What's only tested
 Reading the options, including the limits, their defaults and the margin, reading the input, that `--out` doesn't replace the input, writing the CSV to its file or to standard output, the wording of messages, that no damage is listed twice, that records are laid out as FORMAT.md says, that a usable log is never refused, exit codes 2 and 3, and all of `generate`.
