@@ -611,6 +611,32 @@ test "a damaged log's uncertain defects come last, and have no place" with scena
   })
 }
 
+test "a twist is listed though the vehicle backs a tick in the middle of it" with scenarios {
+  run_plan = "start 1 7 up\nroll 0.0061\nreverse\nroll 0.00001\nreverse\nroll 0.00591\n"
+  with_tool(() => {
+    expect run_command("generate - -o new", input: run_plan) == CommandResult {}
+    expect run_command("defects new --twist 0.15") == CommandResult {
+      stdout: defects_header + "twist,certain,1,7.00540,1,7.00938,0.00398,4,0.152,1,7.00560,812,\n",
+    }
+  })
+}
+
+test "a twist is listed though a record is lost in the middle of it" with scenarios {
+  run_plan = "equation 7.004 9\nstart 1 7 up\nroll 0.012\n"
+  with_tool(() => {
+    expect run_command("generate - -o new --damage 900", input: run_plan) == CommandResult {}
+    expect run_command("defects new --twist 0.15 --wide 56.6") == CommandResult {
+      exit_code: 1,
+      stdout: defects_header + """
+          twist,certain,1,7.00000,2,9.00540,0.00940,5,0.153,2,9.00160,840,
+          wide,certain,1,7.00300,2,9.00040,0.00140,8,56.609,2,9.00020,644,
+
+          """,
+      stderr: spoiled(896),
+    }
+  })
+}
+
 const work_header = defects_header.trim_end()
   + ",work_from_section,work_from_milepost,work_to_section,work_to_milepost\n"
 
