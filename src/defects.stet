@@ -70,6 +70,15 @@ pub fn find(entries: [Entry], run: Run, limits: Limits) -> List<Defect> {
     }
   }
 
+  // No twist between certain samples goes unlisted, whatever the vehicle did between them.
+  claim every i in 0..entries.size {
+    every j in 0..entries.size {
+      if are_twisted(entries, run, limits, i, j) {
+        times_counted(result, :twist, i) == 1 and times_counted(result, :twist, j) == 1
+      }
+    }
+  }
+
   // Each defect has the samples that it should, and all that it says of them is true.
   claim every defect in result { is_defect(entries, run, limits, defect) }
   claim every j in 0..result.size {

@@ -78,6 +78,19 @@ pub spec fn distance_between(entries: [Entry], run: Run, i: Int, j: Int) -> Int?
   }
 }
 
+// Whether two certain samples are within the base along known rails, and their cants differ by more
+// than the limit.
+spec fn are_twisted(entries: [Entry], run: Run, limits: Limits, i: Int, j: Int) -> Bool {
+  a = passes.cant_at(entries, i) else return false
+  b = passes.cant_at(entries, j) else return false
+  low = place_at(run.locations, i) else return false
+  high = place_at(run.locations, j) else return false
+  limit = limits.twist else return false
+  run.line.joins(low.section, high.section)
+    and 0 <= run.line.along(high) - run.line.along(low) <= limits.base
+    and (a - b > limit or b - a > limit)
+}
+
 spec fn is_in_reach(
   entries: [Entry],
   run: Run,

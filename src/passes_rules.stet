@@ -20,7 +20,7 @@ pub spec fn rolled_between(entries: [Entry], i: Int, j: Int) -> Int? {
   rolled_before(entries, j + 1) - rolled_before(entries, i + 1)
 }
 
-spec fn cant_at(entries: [Entry], i: Int) -> Int? {
+pub spec fn cant_at(entries: [Entry], i: Int) -> Int? {
   :sample(reading) = (try entries.get(i)).record.event else return none
   Int(reading.cant)
 }

@@ -42,11 +42,25 @@ fn rolled_between(run: [Located], a: Int, b: Int) -> Int? {
   rolled
 }
 
-fn twist(run: [Located], index: Int, cant: Int, base: Int) -> Int {
+// The spots that are within the base of a certain location, either way.
+fn spots_near(equations: [Equation], here: Located, base: Int) -> List<Spot> {
+  if here.cause is not none { return [] }
+  spot = here.spot else panic("a certain location has a spot")
+  var spots = List<Spot>()
+  for way in Direction.all {
+    for ticks in 0..=base { spots.push(plain.walk(equations, spot, way, ticks)) }
+  }
+
+  spots
+}
+
+fn twist(run: [Located], equations: [Equation], index: Int, cant: Int, base: Int) -> Int {
+  near = spots_near(equations, run[index], base)
   var largest = 0
   for other, there in run {
     :sample(reading) = there.found.record.event else continue
-    if rolled_between(run, index, other) is some(rolled) and rolled <= base {
+    if (there.cause is none and there.spot is some(spot) and near.has(spot))
+        or (rolled_between(run, index, other) is some(rolled) and rolled <= base) {
       largest = max(largest, (reading.cant - cant).abs())
     }
   }
@@ -57,7 +71,13 @@ fn twist(run: [Located], index: Int, cant: Int, base: Int) -> Int {
 // `spot` is none if the sample is uncertain.
 data Over { index: Int, spot: Spot?, value: Int, excess: Int }
 
-fn samples_over(run: [Located], kind: Str, limit: Int, base: Int) -> List<Over> {
+fn samples_over(
+  run: [Located],
+  equations: [Equation],
+  kind: Str,
+  limit: Int,
+  base: Int,
+) -> List<Over> {
   var over = List<Over>()
   for index, here in run {
     :sample(reading) = here.found.record.event else continue
@@ -66,7 +86,10 @@ fn samples_over(run: [Located], kind: Str, limit: Int, base: Int) -> List<Over> 
       "wide" => (gauge, gauge - limit)
       "tight" => (gauge, limit - gauge)
       "cant" => (cant, cant.abs() - limit)
-      else => (twist(run, index, cant, base), twist(run, index, cant, base) - limit)
+      else => {
+        largest = twist(run, equations, index, cant, base)
+        (largest, largest - limit)
+      }
     }
 
     spot = if here.cause is none { here.spot } else { none }
@@ -156,7 +179,7 @@ pub fn rows(records: [Found], criteria: Criteria) -> Text {
       criteria.join
     }
 
-    over = samples_over(run, kind, limit, criteria.base)
+    over = samples_over(run, equations, kind, limit, criteria.base)
     certain = over
       .filter(sample => sample.spot is not none)
       .sorted_by(sample => (sample.spot?.section else 0, sample.spot?.milepost else 0))
