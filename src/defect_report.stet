@@ -1,8 +1,9 @@
 // The CSV that lists a log's defects. No cell can need quoting, since each is a number or a fixed
 // word.
 
-import ./defects { Defect, certain_place, place_at }
+import ./defects { Defect }
 import ./locating { Location }
+import ./rails { certain_place, place_at }
 import ./report { write_line }
 import ./scanning { Entry }
 import ./units { Inches, Miles }

@@ -3,9 +3,11 @@
 part defects_lemmas, defects_rules, defects_truth
 
 import ./line { Line, Place, Pose }
-import ./locating { Location, Run }
+import ./locating { Run }
 import ./passes { Progress, is_progress_of }
+import ./rails { certain_place, place_at, track_order }
 import ./scanning { Entry }
+import ./twist
 
 pub type Kind = wide | tight | cant | twist
 
@@ -111,17 +113,6 @@ pub fn find(entries: [Entry], run: Run, limits: Limits) -> List<Defect> {
   defects
 }
 
-// Certain locations go in track order. Uncertain ones follow, in the order of `rank`.
-pub fn track_order(location: Location, rank: Int) -> (Bool, Int, Int) {
-  place = certain_place(location) else return (true, rank, 0)
-  (false, place.section, place.milepost)
-}
-
-// An estimate is never used, since it can be miles off.
-pub fn certain_place(location: Location) -> Place? {
-  if location is :certain(pose) { pose.place } else { none }
-}
-
 fn find_kind(
   entries: [Entry],
   run: Run,
@@ -184,7 +175,7 @@ fn exceedances(
   }
 
   limit = limits.on(kind) else return []
-  twists = if kind is :twist { passes.twists(entries, progress, limits.base) } else { [] }
+  twists = if kind is :twist { twist.twists(entries, progress, limits.base) } else { [] }
 
   var over = List<Exceedance>()
   for index, entry in entries {

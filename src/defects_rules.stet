@@ -8,7 +8,7 @@ spec fn measurement(entries: [Entry], limits: Limits, kind: Kind, i: Int) -> Int
   match kind {
     :wide | :tight => Int(reading.gauge)
     :cant => Int(reading.cant)
-    :twist => passes.twist_at(entries, limits.base, i)
+    :twist => twist.twist_at(entries, limits.base, i)
   }
 }
 
@@ -39,12 +39,6 @@ spec fn times_counted(defects: [Defect], kind: Kind, i: Int) -> Int {
   })
 }
 
-// Entry `i`'s place, if that's certain.
-pub spec fn place_at(locations: [Location], i: Int) -> Place? {
-  :certain(pose) = try locations.get(i) else return none
-  pose.place
-}
-
 spec fn is_below(a: Place, b: Place) -> Bool {
   a.section < b.section or (a.section == b.section and a.milepost < b.milepost)
 }
@@ -66,7 +60,7 @@ spec fn is_next(entries: [Entry], run: Run, limits: Limits, kind: Kind, i: Int, 
 
 // Certain samples are measured along the rails, through known equations only. Uncertain ones are
 // measured by the distance rolled in one pass.
-pub spec fn distance_between(entries: [Entry], run: Run, i: Int, j: Int) -> Int? {
+spec fn distance_between(entries: [Entry], run: Run, i: Int, j: Int) -> Int? {
   match (place_at(run.locations, i), place_at(run.locations, j)) {
     (some(a), some(b)) => if run.line.joins(a.section, b.section) {
       run.line.along(b) - run.line.along(a)
@@ -81,8 +75,8 @@ pub spec fn distance_between(entries: [Entry], run: Run, i: Int, j: Int) -> Int?
 // Whether two certain samples are within the base along known rails, and their cants differ by more
 // than the limit.
 spec fn are_twisted(entries: [Entry], run: Run, limits: Limits, i: Int, j: Int) -> Bool {
-  a = passes.cant_at(entries, i) else return false
-  b = passes.cant_at(entries, j) else return false
+  a = twist.cant_at(entries, i) else return false
+  b = twist.cant_at(entries, j) else return false
   low = place_at(run.locations, i) else return false
   high = place_at(run.locations, j) else return false
   limit = limits.twist else return false

@@ -9,7 +9,8 @@ const skip = Equation { section: 2, back: 200, ahead: 250 }
 fn bad_sample(rolled: u32) -> Step { sample(rolled, gauge: 60_000) }
 
 fn name_of(run: Run, index: Size) -> Text {
-  certain_place(run.locations[index]).map(place => "{place.section}:{place.milepost}") else "?"
+  rails.certain_place(run.locations[index]).map(place => "{place.section}:{place.milepost}")
+    else "?"
 }
 
 // Shows each defect's work limits as SECTION:MILEPOST SECTION:MILEPOST.

@@ -2,22 +2,9 @@
 // of them calls the code that they judge.
 part of work_limits
 
-spec fn is_certain_sample(entries: [Entry], run: Run, i: Int) -> Bool {
-  entries.get(i) is some(entry)
-    and entry.record.event is :sample(_)
-    and place_at(run.locations, i) is not none
-}
-
-// Whether no certain location has a milepost that a known equation rules out.
-spec fn is_on_line(run: Run) -> Bool {
-  every location in run.locations {
-    if location is :certain(pose) { run.line.has(pose.place) }
-  }
-}
-
 // How far entry `i` lies beyond entry `end`, along the rails and through known equations only.
-spec fn beyond(entries: [Entry], run: Run, way: Direction, end: Int, i: Int) -> Int? {
-  distance = try distance_between(entries, run, end, i)
+spec fn beyond(run: Run, way: Direction, end: Int, i: Int) -> Int? {
+  distance = try distance_along(run, end, i)
   if way is :up { distance } else { -distance }
 }
 
@@ -31,9 +18,9 @@ spec fn is_limit(
   limit: Int,
 ) -> Bool {
   if not is_certain_sample(entries, run, end) { return limit == end }
-  given = beyond(entries, run, way, end, limit) else return false
+  given = beyond(run, way, end, limit) else return false
   is_certain_sample(entries, run, limit) and 0 <= given <= margin and every i in 0..entries.size {
-    if is_certain_sample(entries, run, i) and beyond(entries, run, way, end, i) is some(other) {
+    if is_certain_sample(entries, run, i) and beyond(run, way, end, i) is some(other) {
       other <= given or other > margin
     }
   }

@@ -1,5 +1,5 @@
-// Steps in the proofs of the claims on work limits.
-part of work_limits
+// Steps in the proofs of the claims on marks.
+part of rails
 
 spec fn is_in_track_order(run: Run, i: Int, j: Int) -> Bool {
   place_at(run.locations, i) is some(a)
@@ -9,15 +9,15 @@ spec fn is_in_track_order(run: Run, i: Int, j: Int) -> Bool {
 
 // Whether two marks are on one tape just if known equations join them, and then read as they
 // should.
-spec fn is_measured(entries: [Entry], run: Run, earlier: Mark, later: Mark) -> Bool {
-  match distance_between(entries, run, earlier.index, later.index) {
+spec fn is_measured(run: Run, earlier: Mark, later: Mark) -> Bool {
+  match distance_along(run, earlier.index, later.index) {
     some(distance) =>
       earlier.tape == later.tape and later.reading - earlier.reading == distance and distance >= 0
     none => earlier.tape < later.tape
   }
 }
 
-spec fn are_marks(entries: [Entry], run: Run, marks: [Mark]) -> Bool {
+pub spec fn are_marks(entries: [Entry], run: Run, marks: [Mark]) -> Bool {
   (every mark in marks { is_certain_sample(entries, run, mark.index) })
     and (every i in 0..entries.size {
       if is_certain_sample(entries, run, i) {
@@ -25,21 +25,21 @@ spec fn are_marks(entries: [Entry], run: Run, marks: [Mark]) -> Bool {
       }
     })
     and every j in 0..marks.size {
-      every i in 0..=j { is_measured(entries, run, marks[i], marks[j]) }
+      every i in 0..=j { is_measured(run, marks[i], marks[j]) }
     }
 }
 
-proof fn measurements_add_up(entries: [Entry], run: Run, first: Mark, second: Mark, third: Mark) {
+proof fn measurements_add_up(run: Run, first: Mark, second: Mark, third: Mark) {
   require is_on_line(run)
   require is_in_track_order(run, first.index, second.index),
     is_in_track_order(run, second.index, third.index)
-  require is_measured(entries, run, first, second)
-  require match distance_between(entries, run, second.index, third.index) {
+  require is_measured(run, first, second)
+  require match distance_along(run, second.index, third.index) {
     some(gap) => third.tape == second.tape and third.reading == second.reading + gap
     none => third.tape > second.tape
   }
 
-  claim is_measured(entries, run, first, third)
+  claim is_measured(run, first, third)
 
   if place_at(run.locations, second.index) is some(low)
       and place_at(run.locations, third.index) is some(high)
