@@ -16,7 +16,8 @@
 10. `decode` and `generate` do none of the work of finding defects, so it changes neither their answers nor their speed.
 11. A certain defect's work limits take in the whole defect, and reach no further than the margin from either end.
 12. The margin changes no other cell, no message about the log and no exit code.
-13. A 1,000-mile log's defects are listed in seconds, whatever the margin.
+13. A 1,000-mile log takes seconds, whatever its passes, contradictions, base or margin.
+14. Two certain samples within the base along known rails, whose cants differ by more than the limit, are both counted in a twist defect.
 
 ## Other rules
 - A *break* is a record that's lost or out of order, a missing start, or an end record that the log goes on after. Nothing is counted across one, either on or back.
@@ -39,7 +40,7 @@
 - Estimates after a fix that an equation rules out are counted as if the vehicle had rolled that far past the equation.
 - If the recorder leaves out one crossing of an equation but records another, samples are still placed correctly, and nothing is reported.
 - In track order, passes over one spot keep the log's order, and rows with no milepost come last.
-- A record that's out of order begins a new pass, so a repeated sample isn't compared with its original for twist. Stray bytes don't end a pass, and nor does a contradiction, unless it's a reversal.
+- A record that's out of order begins a new pass, so a repeated sample is only compared with those before it for twist if they're certain and it is too. Stray bytes don't end a pass, and nor does a contradiction, unless it's a reversal. So the samples of one pass are still compared across a contradicted equation.
 - Two certain defects tie if they begin at the same place, whichever passes measured them there.
 - A work limit is the place of the furthest certain sample, from any pass, that's within the margin along the rails. It reaches over lost and uncertain samples, but never across an equation that's missing or contradicted. Each end is worked out alone, and a margin that's cut short isn't reported.
 - Limits, `--base`, `--join` and `--margin` are judged by their value, as `--spacing` is, so `56.5000` counts as having one decimal. `--tight` may equal `--wide`, and `--base` has no effect without `--twist`.

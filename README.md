@@ -80,7 +80,11 @@ Only the kinds that are given are checked, and a sample that's exactly at a limi
 
 Inches have at most three decimals, miles at most five, and none may be negative. A bad value, no limit at all, or `--tight` above `--wide` is refused with exit code 2.
 
-A *pass* is a series of records with no reversal or break among them. It runs on through equations, and may hold uncertain samples. A sample's *twist* is the largest difference between its cant and that of any sample of its pass that's no more than the base before or after it, by the distance rolled. With no such sample, it's 0. So **twist isn't measured across a break** or a reversal, and track that twists just where records were lost can be missing from the list.
+A *pass* is a series of records with no reversal or break among them. It runs on through equations, and may hold uncertain samples. A sample's *twist* is the largest difference between its cant and that of any of these samples, or 0 if there are none:
+- Those of its pass that are no more than the base before or after it, by the distance rolled.
+- If it's certain, the certain ones of every pass that are no more than the base from it along the rails. That never reaches across an equation that's missing from the log, or that another contradicts.
+
+So **passes that disagree about cant show as twist,** even at a single spot. An uncertain sample is only compared within its pass, so track that twists beside one, at a break or a reversal, can be missing from the list. So can track that twists at a lost equation.
 
 Each kind is grouped separately:
 - Certain samples that are over the limit are taken from all passes, in track order. Neighbors belong to one defect if they're within reach along the rails. So a defect can span equations, but never one that's missing from the log or that another contradicts.
@@ -162,6 +166,7 @@ Locations:
 Output:
 - `decode` writes the header and then one row for each intact sample, in the order that was asked for. The row shows that sample's own readings, byte, location and certainty.
 - Every sample that's over a limit is counted in exactly one defect of that kind, and no other sample is. Twist, the grouping, each defect's ends, length, count and worst sample, and the order of the defects are as "Listing defects" says.
+- Two certain samples that are within the base along known rails, and whose cants differ by more than the limit, are both counted in a twist defect.
 - A certain defect's work limits are the furthest certain samples within the margin of its ends, along the rails and through known equations only. An uncertain defect has none.
 - `defects` writes the header and then one row for each defect, with its own figures, and its work limits if there's a margin. The margin changes no other cell, and no cell shows an estimate.
 - If either command finishes its CSV, that CSV comes from the log that it read, and each problem was reported, in the log's order. The exit code is then 0 exactly when there were no problems.

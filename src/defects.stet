@@ -5,7 +5,7 @@ part defects_lemmas, defects_rules, defects_truth
 import ./line { Line, Place, Pose }
 import ./locating { Run }
 import ./passes { Progress, is_progress_of }
-import ./rails { certain_place, place_at, track_order }
+import ./rails { certain_place, is_on_line, place_at, track_order }
 import ./scanning { Entry }
 import ./twist
 
@@ -64,11 +64,12 @@ pub data Defect {
 // Returns the defects in the order of their rows.
 pub fn find(entries: [Entry], run: Run, limits: Limits) -> List<Defect> {
   require run.locations.size == entries.size
+  proved require is_on_line(run)
 
   // A sample is counted in one defect of each kind whose limit it's over, and in no other.
   claim every kind: Kind {
     every i in 0..entries.size {
-      times_counted(result, kind, i) == if is_over(entries, limits, kind, i) { 1 } else { 0 }
+      times_counted(result, kind, i) == if is_over(entries, run, limits, kind, i) { 1 } else { 0 }
     }
   }
 
@@ -93,7 +94,7 @@ pub fn find(entries: [Entry], run: Run, limits: Limits) -> List<Defect> {
     invariant every other: Kind {
       every i in 0..entries.size {
         times_counted(defects, other, i)
-          == if Int(other) < nth and is_over(entries, limits, other, i) { 1 } else { 0 }
+          == if Int(other) < nth and is_over(entries, run, limits, other, i) { 1 } else { 0 }
       }
     }
 
@@ -121,6 +122,7 @@ fn find_kind(
   kind: Kind,
 ) -> List<Defect> {
   proved require run.locations.size == entries.size and is_progress_of(entries, progress)
+  proved require is_on_line(run)
   claim every defect in result {
     defect.kind == kind and is_defect(entries, run, limits, defect)
   }
@@ -128,15 +130,15 @@ fn find_kind(
   claim every other: Kind {
     every i in 0..entries.size {
       times_counted(result, other, i)
-        == if other == kind and is_over(entries, limits, kind, i) { 1 } else { 0 }
+        == if other == kind and is_over(entries, run, limits, kind, i) { 1 } else { 0 }
     }
   }
 
-  var over = exceedances(entries, progress, limits, kind)
+  var over = exceedances(entries, run, progress, limits, kind)
 
   // The sort is stable, so uncertain samples stay in the log's order.
   over.sort_by(sample => track_order(run.locations[sample.index], 0))
-  prove are_exceedances(entries, limits, kind, over)
+  prove are_exceedances(entries, run, limits, kind, over)
   prove is_in_grouping_order(run, over)
 
   var defects = List<Defect>(), first: Size = 0
@@ -155,7 +157,8 @@ fn find_kind(
   }
 
   prove every i in 0..entries.size {
-    over.count(sample => sample.index == i) == if is_over(entries, limits, kind, i) { 1 } else { 0 }
+    over.count(sample => sample.index == i)
+      == if is_over(entries, run, limits, kind, i) { 1 } else { 0 }
   }
 
   defects
@@ -164,23 +167,25 @@ fn find_kind(
 // The samples that are over this kind's limit, in the log's order.
 fn exceedances(
   entries: [Entry],
+  run: Run,
   progress: [Progress],
   limits: Limits,
   kind: Kind,
 ) -> List<Exceedance> {
-  proved require is_progress_of(entries, progress)
-  claim are_exceedances(entries, limits, kind, result)
+  proved require run.locations.size == entries.size and is_progress_of(entries, progress)
+  proved require is_on_line(run)
+  claim are_exceedances(entries, run, limits, kind, result)
   claim every j in 0..result.size {
     every i in 0..j { result[i].index < result[j].index }
   }
 
   limit = limits.on(kind) else return []
-  twists = if kind is :twist { twist.twists(entries, progress, limits.base) } else { [] }
+  twists = if kind is :twist { twist.twists(entries, run, progress, limits.base) } else { [] }
 
   var over = List<Exceedance>()
   for index, entry in entries {
     invariant every sample in over {
-      sample.index < index and is_exceedance(entries, limits, kind, sample)
+      sample.index < index and is_exceedance(entries, run, limits, kind, sample)
     }
 
     :sample(reading) = entry.record.event else continue
@@ -208,7 +213,7 @@ fn first_defect(
 ) -> Defect {
   proved require run.locations.size == entries.size and is_progress_of(entries, progress)
   proved require not over.is_empty() and is_in_grouping_order(run, over)
-  proved require every sample in over { is_exceedance(entries, limits, kind, sample) }
+  proved require every sample in over { is_exceedance(entries, run, limits, kind, sample) }
   claim result.kind == kind
     and 1 <= result.samples <= over.size
     and result.members == over[..result.samples]

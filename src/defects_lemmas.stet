@@ -2,10 +2,16 @@
 part of defects
 
 // Whether the list has the samples that are over the limit, and no others.
-spec fn are_exceedances(entries: [Entry], limits: Limits, kind: Kind, over: [Exceedance]) -> Bool {
-  (every sample in over { is_exceedance(entries, limits, kind, sample) })
+spec fn are_exceedances(
+  entries: [Entry],
+  run: Run,
+  limits: Limits,
+  kind: Kind,
+  over: [Exceedance],
+) -> Bool {
+  (every sample in over { is_exceedance(entries, run, limits, kind, sample) })
     and every i in 0..entries.size {
-      if is_over(entries, limits, kind, i) {
+      if is_over(entries, run, limits, kind, i) {
         any sample in over { sample.index == i }
       }
     }
@@ -35,7 +41,7 @@ proof fn next_is_next_item(
   at: Int,
   j: Int,
 ) {
-  require are_exceedances(entries, limits, kind, over),
+  require are_exceedances(entries, run, limits, kind, over),
     is_in_grouping_order(run, over),
     0 <= at < over.size
   claim is_next(entries, run, limits, kind, over[at].index, j)
@@ -54,7 +60,7 @@ proof fn is_whole_defect(
   spec kind = defect.kind
   spec end = first + defect.samples
 
-  require are_exceedances(entries, limits, kind, over), is_in_grouping_order(run, over)
+  require are_exceedances(entries, run, limits, kind, over), is_in_grouping_order(run, over)
   require 0 <= first < end <= over.size, defect.members == over[first..end]
   require is_summed_up(entries, run, limits, defect)
   require every k in 1..defect.samples {

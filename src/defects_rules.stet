@@ -3,12 +3,12 @@
 part of defects
 
 // Entry `i`'s gauge, signed cant or twist, if it's a sample.
-spec fn measurement(entries: [Entry], limits: Limits, kind: Kind, i: Int) -> Int? {
+spec fn measurement(entries: [Entry], run: Run, limits: Limits, kind: Kind, i: Int) -> Int? {
   :sample(reading) = (try entries.get(i)).record.event else return none
   match kind {
     :wide | :tight => Int(reading.gauge)
     :cant => Int(reading.cant)
-    :twist => twist.twist_at(entries, limits.base, i)
+    :twist => twist.twist_at(entries, run, limits.base, i)
   }
 }
 
@@ -22,12 +22,18 @@ spec fn excess(limits: Limits, kind: Kind, value: Int) -> Int {
   }
 }
 
-spec fn is_over(entries: [Entry], limits: Limits, kind: Kind, i: Int) -> Bool {
-  measurement(entries, limits, kind, i) is some(value) and excess(limits, kind, value) > 0
+spec fn is_over(entries: [Entry], run: Run, limits: Limits, kind: Kind, i: Int) -> Bool {
+  measurement(entries, run, limits, kind, i) is some(value) and excess(limits, kind, value) > 0
 }
 
-spec fn is_exceedance(entries: [Entry], limits: Limits, kind: Kind, sample: Exceedance) -> Bool {
-  measurement(entries, limits, kind, sample.index) == sample.value
+spec fn is_exceedance(
+  entries: [Entry],
+  run: Run,
+  limits: Limits,
+  kind: Kind,
+  sample: Exceedance,
+) -> Bool {
+  measurement(entries, run, limits, kind, sample.index) == sample.value
     and excess(limits, kind, sample.value) > 0
 }
 
@@ -53,9 +59,13 @@ spec fn comes_before(run: Run, i: Int, j: Int) -> Bool {
 
 // Whether, of the samples that are over a limit, entry `j` comes next after entry `i`.
 spec fn is_next(entries: [Entry], run: Run, limits: Limits, kind: Kind, i: Int, j: Int) -> Bool {
-  is_over(entries, limits, kind, j) and comes_before(run, i, j) and every k in 0..entries.size {
-    not (is_over(entries, limits, kind, k) and comes_before(run, i, k) and comes_before(run, k, j))
-  }
+  is_over(entries, run, limits, kind, j)
+    and comes_before(run, i, j)
+    and every k in 0..entries.size {
+      not (is_over(entries, run, limits, kind, k)
+        and comes_before(run, i, k)
+        and comes_before(run, k, j))
+    }
 }
 
 // Certain samples are measured along the rails, through known equations only. Uncertain ones are
@@ -120,7 +130,7 @@ spec fn is_summed_up(entries: [Entry], run: Run, limits: Limits, defect: Defect)
 spec fn is_defect(entries: [Entry], run: Run, limits: Limits, defect: Defect) -> Bool {
   (kind, members) = (defect.kind, defect.members)
   is_summed_up(entries, run, limits, defect)
-    and (every sample in members { is_exceedance(entries, limits, kind, sample) })
+    and (every sample in members { is_exceedance(entries, run, limits, kind, sample) })
     and (every k in 1..members.size {
       is_next(entries, run, limits, kind, members[k - 1].index, members[k].index)
         and is_in_reach(entries, run, limits, kind, members[k - 1].index, members[k].index)

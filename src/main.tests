@@ -575,7 +575,7 @@ test "defects are merged across passes, and measured across equations" with scen
 
     expect run_command("defects line.tg --twist 0.21 --cant 0.45") == CommandResult {
       stdout: defects_header + """
-          twist,certain,2,9.98800,3,12.00140,0.03440,60,0.227,2,9.98860,840,
+          twist,certain,2,9.98800,3,12.00140,0.03440,70,0.227,2,9.98860,840,
           cant,certain,3,12.00660,3,12.00700,0.00040,5,0.470,3,12.00700,6440,
 
           """,

@@ -7,7 +7,7 @@ import ./locating { follows }
 import ./scanning { Entry }
 
 // How far the run had got at one entry. Only two odometer readings of one pass can be compared.
-pub data Progress { pass: Size, odometer: Size }
+pub data Progress { pass: Size, odometer: Int }
 
 pub fn Progress.rolled_to(self, later: Progress) -> Int? {
   if @pass == later.pass { later.odometer - @odometer } else { none }

@@ -79,7 +79,7 @@ pub fn marks_of(entries: [Entry], run: Run) -> List<Mark> {
 fn Mark.followed_by(self, run: Run, index: Size) -> Mark {
   match run.line.distance(place_of(run, @index), place_of(run, index)) {
     some(gap) => Mark { index, tape: @tape, reading: @reading + gap }
-    none => Mark { index, tape: @tape + 1, reading: 0 }
+    none => Mark { index, tape: @tape + 1, reading: @reading }
   }
 }
 

@@ -13,7 +13,7 @@ spec fn is_measured(run: Run, earlier: Mark, later: Mark) -> Bool {
   match distance_along(run, earlier.index, later.index) {
     some(distance) =>
       earlier.tape == later.tape and later.reading - earlier.reading == distance and distance >= 0
-    none => earlier.tape < later.tape
+    none => earlier.tape < later.tape and earlier.reading <= later.reading
   }
 }
 
@@ -36,7 +36,7 @@ proof fn measurements_add_up(run: Run, first: Mark, second: Mark, third: Mark) {
   require is_measured(run, first, second)
   require match distance_along(run, second.index, third.index) {
     some(gap) => third.tape == second.tape and third.reading == second.reading + gap
-    none => third.tape > second.tape
+    none => third.tape > second.tape and third.reading == second.reading
   }
 
   claim is_measured(run, first, third)

@@ -2,31 +2,90 @@
 
 part twist_lemmas, twist_rules
 
+import ./locating { Run }
 import ./passes { Progress, is_in_order, is_progress_of, rolled_between }
+import ./rails { Mark, are_marks, distance_along, is_on_line }
 import ./scanning { Entry }
 
 // Returns each entry's twist, which is 0 if it isn't a sample.
-pub fn twists(entries: [Entry], progress: [Progress], base: Int) -> List<Int> {
+pub fn twists(entries: [Entry], run: Run, progress: [Progress], base: Int) -> List<Int> {
   require base >= 0
+  proved require run.locations.size == entries.size and is_on_line(run)
   proved require is_progress_of(entries, progress)
   claim result.size == entries.size
-  claim every i in 0..entries.size { result[i] == twist_at(entries, base, i) }
+  claim every i in 0..entries.size { result[i] == twist_at(entries, run, base, i) }
 
-  left = rises(entries, progress, base, :left)
-  right = rises(entries, progress, base, :right)
-  prove every i in 0..entries.size { max(left[i], right[i]) == twist_at(entries, base, i) } by {
-    twist_is_greater_rise(entries, progress, base, i, left[i], right[i])
+  in_pass = twists_in_pass(entries, progress, base)
+  along_rails = twists_along_rails(entries, run, base)
+  List.filled_by(entries.size, index => max(in_pass[index], along_rails[index]))
+}
+
+fn twists_in_pass(entries: [Entry], progress: [Progress], base: Int) -> List<Int> {
+  proved require is_progress_of(entries, progress) and base >= 0
+  claim result.size == entries.size
+  claim every i in 0..entries.size { is_twist_in_pass(entries, base, i, result[i]) }
+
+  largest_changes(entries.map(entry => cant_of(entry)), progress, base)
+}
+
+// The certain samples are taken as if one vehicle had measured them all on its way up the line, and
+// had begun a new pass at each equation that isn't known.
+fn twists_along_rails(entries: [Entry], run: Run, base: Int) -> List<Int> {
+  proved require run.locations.size == entries.size and is_on_line(run) and base >= 0
+  claim result.size == entries.size
+  claim every i in 0..entries.size { is_twist_along_rails(entries, run, base, i, result[i]) }
+
+  marks = rails.marks_of(entries, run)
+  cants = marks.map(mark => cant_of(entries[mark.index]))
+  progress = marks.map(mark => Progress { pass: mark.tape, odometer: mark.reading })
+  changes = largest_changes(cants, progress, base)
+  prove every at in 0..marks.size {
+    is_twist_along_rails(entries, run, base, marks[at].index, changes[at])
+  } by {
+    change_is_twist(entries, run, marks, cants, progress, base, at, changes[at])
   }
 
-  List.filled_by(entries.size, index => max(left[index], right[index]))
+  var found = List.filled(entries.size, 0)
+  for at, mark in marks {
+    invariant found.size == entries.size
+    invariant every i in 0..entries.size {
+      is_twist_along_rails(entries, run, base, i, found[i])
+        or any later in at..marks.size { marks[later].index == i }
+    }
+
+    found[mark.index] = changes[at]
+  }
+
+  found
+}
+
+fn cant_of(entry: Entry) -> i32? {
+  if entry.record.event is :sample(reading) { reading.cant } else { none }
+}
+
+// Returns the most that each cant differs from any of its pass that's within `base`.
+fn largest_changes(cants: [i32?], progress: [Progress], base: Int) -> List<Int> {
+  proved require progress.size == cants.size and is_in_order(progress) and base >= 0
+  claim result.size == cants.size
+  claim every i in 0..cants.size { is_largest_change(cants, progress, base, i, result[i]) }
+
+  left = rises(cants, progress, base, :left)
+  right = rises(cants, progress, base, :right)
+  prove every i in 0..cants.size {
+    is_largest_change(cants, progress, base, i, max(left[i], right[i]))
+  } by {
+    change_is_greater_rise(cants, progress, base, i, left[i], right[i])
+  }
+
+  List.filled_by(cants.size, index => max(left[index], right[index]))
 }
 
 type Rail = left | right
 
-// How far this rail is above the other, if the entry is a sample.
-fn Rail.height(self, entry: Entry) -> Int? {
-  :sample(reading) = entry.record.event else return none
-  if self is :left { Int(reading.cant) } else { -Int(reading.cant) }
+// How far this rail is above the other, if a cant was measured.
+fn Rail.height(self, cant: i32?) -> Int? {
+  left_above_right = Int(try cant)
+  if self is :left { left_above_right } else { -left_above_right }
 }
 
 fn is_within(base: Int, earlier: Progress, later: Progress) -> Bool {
@@ -38,32 +97,32 @@ type Peak { index: Size, height: Int }
 
 // Returns how much higher the rail gets within `base` of each sample. A sample joins the peaks once
 // and leaves once, so a longer base takes no more time.
-fn rises(entries: [Entry], progress: [Progress], base: Int, rail: Rail) -> List<Int> {
-  proved require progress.size == entries.size and is_in_order(progress) and base >= 0
-  claim result.size == entries.size
-  claim every i in 0..entries.size { is_rise(entries, progress, base, rail, i, result[i]) }
+fn rises(cants: [i32?], progress: [Progress], base: Int, rail: Rail) -> List<Int> {
+  proved require progress.size == cants.size and is_in_order(progress) and base >= 0
+  claim result.size == cants.size
+  claim every i in 0..cants.size { is_rise(cants, progress, base, rail, i, result[i]) }
 
-  var found = List.filled(entries.size, 0), peaks = Deque<Peak>(), next: Size = 0
-  for index, entry in entries {
-    invariant every i in 0..index { is_rise(entries, progress, base, rail, i, found[i]) }
-    invariant every i in index..entries.size { found[i] == 0 }
+  var found = List.filled(cants.size, 0), peaks = Deque<Peak>(), next: Size = 0
+  for index, cant in cants {
+    invariant every i in 0..index { is_rise(cants, progress, base, rail, i, found[i]) }
+    invariant every i in index..cants.size { found[i] == 0 }
 
-    own = rail.height(entry) else continue
-    while next < entries.size
+    own = rail.height(cant) else continue
+    while next < cants.size
         and (next <= index or is_within(base, progress[index], progress[next])) {
       invariant every k in index..next { is_near(progress, base, index, k) }
       invariant every k in 0..next {
         if k >= index or is_near(progress, base, index, k) {
-          is_topped(entries, rail, k, peaks.items())
+          is_topped(cants, rail, k, peaks.items())
         }
       }
 
-      if rail.height(entries[next]) is some(height) {
+      if rail.height(cants[next]) is some(height) {
         while peaks.last() is some(peak) and peak.height <= height {
-          invariant are_peaks(entries, rail, next, peaks.items())
+          invariant are_peaks(cants, rail, next, peaks.items())
           invariant every k in 0..next {
             if k >= index or is_near(progress, base, index, k) {
-              is_topped(entries, rail, k, peaks.items() + [Peak { index: next, height }])
+              is_topped(cants, rail, k, peaks.items() + [Peak { index: next, height }])
             }
           }
 
@@ -78,10 +137,10 @@ fn rises(entries: [Entry], progress: [Progress], base: Int, rail: Rail) -> List<
 
     while peaks[0].index < index
         and not is_within(base, progress[peaks[0].index], progress[index]) {
-      invariant are_peaks(entries, rail, next, peaks.items())
+      invariant are_peaks(cants, rail, next, peaks.items())
       invariant every k in 0..next {
         if k >= index or is_near(progress, base, index, k) {
-          is_topped(entries, rail, k, peaks.items())
+          is_topped(cants, rail, k, peaks.items())
         }
       }
 

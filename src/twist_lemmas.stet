@@ -8,34 +8,34 @@ spec fn is_near(progress: [Progress], base: Int, i: Int, j: Int) -> Bool {
     and -base <= progress[j].odometer - progress[i].odometer <= base
 }
 
-spec fn height_at(entries: [Entry], rail: Rail, i: Int) -> Int? {
-  cant = try cant_at(entries, i)
+spec fn height_at(cants: [i32?], rail: Rail, i: Int) -> Int? {
+  cant = Int(try (try cants.get(i)))
   if rail is :left { cant } else { -cant }
 }
 
 spec fn is_rise(
-  entries: [Entry],
+  cants: [i32?],
   progress: [Progress],
   base: Int,
   rail: Rail,
   i: Int,
   rise: Int,
 ) -> Bool {
-  own = height_at(entries, rail, i) else return rise == 0
-  (every j in 0..entries.size {
-    if is_near(progress, base, i, j) and height_at(entries, rail, j) is some(height) {
+  own = height_at(cants, rail, i) else return rise == 0
+  (every j in 0..cants.size {
+    if is_near(progress, base, i, j) and height_at(cants, rail, j) is some(height) {
       height <= own + rise
     }
   })
-    and any j in 0..entries.size {
-      is_near(progress, base, i, j) and height_at(entries, rail, j) == own + rise
+    and any j in 0..cants.size {
+      is_near(progress, base, i, j) and height_at(cants, rail, j) == own + rise
     }
 }
 
-// Whether these are samples before entry `end`, each later and lower than the one before.
-spec fn are_peaks(entries: [Entry], rail: Rail, end: Int, peaks: [Peak]) -> Bool {
+// Whether these are samples before position `end`, each later and lower than the one before.
+spec fn are_peaks(cants: [i32?], rail: Rail, end: Int, peaks: [Peak]) -> Bool {
   (every peak in peaks {
-    peak.index < end and height_at(entries, rail, peak.index) == peak.height
+    peak.index < end and height_at(cants, rail, peak.index) == peak.height
   })
     and every j in 0..peaks.size {
       every i in 0..j {
@@ -44,22 +44,81 @@ spec fn are_peaks(entries: [Entry], rail: Rail, end: Int, peaks: [Peak]) -> Bool
     }
 }
 
-// Whether a peak at or after entry `i` is at least as high.
-spec fn is_topped(entries: [Entry], rail: Rail, i: Int, peaks: [Peak]) -> Bool {
-  height = height_at(entries, rail, i) else return true
+// Whether a peak at or after position `i` is at least as high.
+spec fn is_topped(cants: [i32?], rail: Rail, i: Int, peaks: [Peak]) -> Bool {
+  height = height_at(cants, rail, i) else return true
   any peak in peaks { peak.index >= i and peak.height >= height }
 }
 
-proof fn twist_is_greater_rise(
-  entries: [Entry],
+spec fn is_largest_change(
+  cants: [i32?],
+  progress: [Progress],
+  base: Int,
+  i: Int,
+  change: Int,
+) -> Bool {
+  (every j in 0..cants.size { change_between(cants, progress, base, i, j) <= change })
+    and (change == 0
+      or any j in 0..cants.size { change_between(cants, progress, base, i, j) == change })
+}
+
+spec fn change_between(cants: [i32?], progress: [Progress], base: Int, i: Int, j: Int) -> Int {
+  a = height_at(cants, :left, i) else return 0
+  b = height_at(cants, :left, j) else return 0
+  if is_near(progress, base, i, j) { max(a - b, b - a) } else { 0 }
+}
+
+proof fn change_is_greater_rise(
+  cants: [i32?],
   progress: [Progress],
   base: Int,
   i: Int,
   left: Int,
   right: Int,
 ) {
-  require is_progress_of(entries, progress), base >= 0, 0 <= i < entries.size
-  require is_rise(entries, progress, base, :left, i, left),
-    is_rise(entries, progress, base, :right, i, right)
-  claim max(left, right) == twist_at(entries, base, i)
+  require is_rise(cants, progress, base, :left, i, left),
+    is_rise(cants, progress, base, :right, i, right)
+  claim is_largest_change(cants, progress, base, i, max(left, right))
+}
+
+spec fn is_twist_in_pass(entries: [Entry], base: Int, i: Int, twist: Int) -> Bool {
+  (every j in 0..entries.size { difference_in_pass(entries, base, i, j) <= twist })
+    and (twist == 0
+      or any j in 0..entries.size { difference_in_pass(entries, base, i, j) == twist })
+}
+
+spec fn is_twist_along_rails(entries: [Entry], run: Run, base: Int, i: Int, twist: Int) -> Bool {
+  (every j in 0..entries.size { difference_along_rails(entries, run, base, i, j) <= twist })
+    and (twist == 0
+      or any j in 0..entries.size { difference_along_rails(entries, run, base, i, j) == twist })
+}
+
+// Two marks are near each other just if their samples are within the base along the rails.
+proof fn change_is_twist(
+  entries: [Entry],
+  run: Run,
+  marks: [Mark],
+  cants: [i32?],
+  progress: [Progress],
+  base: Int,
+  at: Int,
+  change: Int,
+) {
+  require are_marks(entries, run, marks), 0 <= at < marks.size
+  require cants.size == marks.size, progress.size == marks.size
+  require every k in 0..marks.size {
+    height_at(cants, :left, k) == cant_at(entries, marks[k].index)
+      and progress[k].pass == marks[k].tape
+      and progress[k].odometer == marks[k].reading
+  }
+
+  require is_largest_change(cants, progress, base, at, change)
+  claim is_twist_along_rails(entries, run, base, marks[at].index, change)
+
+  prove every k in 0..marks.size {
+    change_between(cants, progress, base, at, k)
+      == difference_along_rails(entries, run, base, marks[at].index, marks[k].index)
+  } by {
+    cases k <= at
+  }
 }

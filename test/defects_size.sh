@@ -56,3 +56,14 @@ awk -F, '
   }
   END { exit wrong > 0 || NR < 200000 }
 ' csv
+
+# So would work that grew with the passes. These 20,000 cover the same 0.05 mile, and each sample is
+# within the base of all the others.
+awk 'BEGIN { print "start 1 0 up"; for (i = 0; i < 20000; i++) print "roll 0.05\nreverse" }' > plan
+"$PROGRAM" generate plan --out log
+list --twist 0 --base 2000
+cut -d, -f1-8 csv > found
+diff - found <<'END'
+kind,location,from_section,from_milepost,to_section,to_milepost,length_mi,samples
+twist,certain,1,0.00000,1,0.05000,0.05000,5000001
+END
