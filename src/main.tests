@@ -340,6 +340,33 @@ test "conflicts and damage are reported together, in the log's order" with scena
   })
 }
 
+test "an equation shows that the start was wrong, though a checkpoint repeats it" with scenarios {
+  log = log_of([
+    start(1, 17_450_000, :up),
+    sample(0, 66_050, 65),
+    sample(30_000, 66_050, 65),
+    checkpoint(20_000, 1, 17_500_000, :up),
+    sample(10_000, 66_050, 21),
+    crossing(30_000, Equation { section: 1, back: 17_640_000, ahead: 17_780_000 }, :up),
+    sample(10_000, 66_050, 20),
+    end(0, 2, 17_790_000, :up),
+  ])
+  with_tool(() => {
+    expect run_command("decode - --order log", input: log) == CommandResult {
+      exit_code: 1,
+      stdout: header + """
+          ,,uncertain,,66.050,0.065,28,140
+          ,,uncertain,,66.050,0.065,56,140
+          ,,uncertain,,66.050,0.021,112,140
+          2,177.90000,uncertain,up,66.050,0.020,168,140
+
+          """,
+      stderr: "trackgeo: -: byte 140: this record gives section 2 milepost 177.80000 going up, "
+        + "but those before it lead to section 1 milepost 175.40000 going up\n",
+    }
+  })
+}
+
 fn certain_row(logged: Logged, track: [Spot], at: Int) -> Text {
   spot = track[logged.spot]
   "{spot.section},{miles(spot.milepost)},certain,{logged.direction},{measured_cells(logged, at)},"
