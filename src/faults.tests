@@ -2,7 +2,7 @@
 
 import ./line { Direction, Equation }
 import ./logs { Step }
-import ./model { Milepost }
+import ./model { Logged, Milepost }
 import ./record { Event, Position, Record }
 
 pub type Fault =
@@ -91,4 +91,30 @@ pub fn written_with(steps: [Step], faults: Faults) -> List<Record> {
   }
 
   records
+}
+
+// The steps of a recorder whose count goes wrong at step `first`, where it's given the wrong start
+// or its wheel slips. Its checkpoints repeat the mistake, until an equation sets it right.
+pub fn miscounted(records: [Logged], first: Int, ticks: Milepost) -> List<Step> {
+  var steps = records.map(logged => logged.step), error: Int = ticks
+  if first > 0 {
+    steps[first].rolled += u32(ticks.abs())
+    error = if records[first - 1].direction is :up { ticks.abs() } else { -ticks.abs() }
+  }
+
+  for edit step in steps[first..] {
+    step.event = match step.event {
+      :equation(_, _) => break
+      :sample(_) | :reversal(_) => continue
+      :start(at, way) => :start(shifted(at, error), way)
+      :checkpoint(at, way) => :checkpoint(shifted(at, error), way)
+      :end(at, way) => :end(shifted(at, error), way)
+    }
+  }
+
+  steps
+}
+
+fn shifted(at: Position, ticks: Int) -> Position {
+  Position { ..at, milepost: i32(at.milepost + ticks) }
 }

@@ -287,13 +287,39 @@ spec fn doubt_leaving(line: Line, entries: [Entry], i: Int) -> Int? {
   if is_contradiction(line, entries, i) { Int(entries[i].at) } else { none }
 }
 
-// A contradiction's doubt also reaches back, to the fix or the break before it.
+// A contradiction's doubt also reaches back, to the fix or the break before it. Only a miscount's
+// goes further.
 spec fn doubt_from_ahead(line: Line, entries: [Entry], i: Int) -> Int? {
   decreases entries.size - i
 
   if not follows(entries, i + 1) { return none }
   if is_contradiction(line, entries, i + 1) { return Int(entries[i + 1].at) }
-  if stated_by(entries[i + 1]) is none { doubt_from_ahead(line, entries, i + 1) } else { none }
+  if stated_by(entries[i + 1]) is none {
+    doubt_from_ahead(line, entries, i + 1)
+  } else {
+    miscount_ahead(line, entries, i)
+  }
+}
+
+// A miscount's doubt reaches back to the equation's record or the break before it.
+spec fn miscount_ahead(line: Line, entries: [Entry], i: Int) -> Int? {
+  decreases entries.size - i
+
+  if not follows(entries, i + 1) { return none }
+  if is_miscount(line, entries, i + 1) { return Int(entries[i + 1].at) }
+  if entries[i + 1].record.event is :equation(_, _) { return none }
+  miscount_ahead(line, entries, i + 1)
+}
+
+// Whether entry `i` is a known equation that disagrees with the count, or another fix that a known
+// equation rules out.
+spec fn is_miscount(line: Line, entries: [Entry], i: Int) -> Bool {
+  entry = entries.get(i) else return false
+  if entry.record.event is :equation(equation, _) {
+    return line.has_equation(equation) and is_contradiction(line, entries, i)
+  }
+
+  stated_by(entry) is some(fix) and not line.has(fix.place)
 }
 
 spec fn is_on_line(line: Line, entry: Entry, location: Location) -> Bool {

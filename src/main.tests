@@ -3,7 +3,7 @@ import server/scenarios {
   CommandResult, check_all_or_nothing, main_host, read_file, read_file_bytes, run_command,
   write_file,
 }
-import ./faults { Faults, written_with }
+import ./faults { Faults, miscounted, written_with }
 import ./line { Equation }
 import ./logs { checkpoint, crossing, damaged, end, log_of, reversal, sample, start }
 import ./mishaps { Harm, Mishaps, Written, harmed, pieces_of }
@@ -389,6 +389,24 @@ test "every sample lands where the model took it, in track order" (trip: Trip) w
   })
 }
 
+test "a wrong count leaves no row certain at the wrong place, if an equation comes after it" (
+  trip: Trip,
+  ticks: model.Milepost,
+  slip_at: u8?,
+) with scenarios {
+  records = trip.make().records
+  last = records.find_last_where(logged => logged.step.event is :equation(_, _)) else return
+  first = slip_at.map(at => 1 + Int(at) % last) else 0
+  true_rows = List.filled_by(records.size, at => certain_row(records[at], trip.track(), 28 * at))
+  with_tool(() => {
+    result = run_command("decode -", input: log_of(miscounted(records, first, ticks)))
+    expect result.exit_code == if ticks == 0 { 0 } else { 1 }
+    for row in result.stdout.lines()[1..] {
+      expect row.contains("uncertain") or true_rows.any(true_row => true_row == row)
+    }
+  })
+}
+
 // An uncertain row has no place at all, or one that's really on the track.
 fn possible_uncertain_rows(logged: Logged, track: [Spot], at: Int, cause: Int) -> List<Text> {
   rest = "{measured_cells(logged, at)},{cause}"
@@ -523,6 +541,19 @@ test "a faulty recorder's log has just the contradictions and doubts that the no
   faults: Faults,
 ) with scenarios {
   records = written_with(trip.make().records.map(logged => logged.step), faults)
+  var found = List<Found>()
+  for index, record in records { found.push(Found { at: 28 * index, record }) }
+  expect_as_plain_decoder(records.flat_map(record => record.encode()), found)
+}
+
+test "a wrong count among other faults has just the doubts that the notes describe" (
+  trip: Trip,
+  ticks: model.Milepost,
+  first: u8,
+  faults: Faults,
+) with scenarios {
+  truth = trip.make().records
+  records = written_with(miscounted(truth, first % truth.size, ticks), faults)
   var found = List<Found>()
   for index, record in records { found.push(Found { at: 28 * index, record }) }
   expect_as_plain_decoder(records.flat_map(record => record.encode()), found)

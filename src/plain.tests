@@ -93,15 +93,24 @@ fn count_on(equations: [Equation], before: Located, found: Found) -> Located {
   }
 }
 
-// Doubts what leads up to a contradiction, as far back as a fix or a lost record.
-fn doubt_back(edit run: List<Located>, contradiction: Found) {
+// Whether a record that's a contradiction sets the recorder's count against a believed equation.
+fn is_against_the_line(equations: [Equation], event: Event) -> Bool {
+  if event is :equation(equation, _) { return equations.has(equation) }
+  fix_in(event) is some((stated, _)) and on_the_line(equations, stated) != stated
+}
+
+// Doubts what leads up to a contradiction, as far back as a fix or a lost record. If the count is
+// against the line, that fix has to be an equation.
+fn doubt_back(equations: [Equation], edit run: List<Located>, contradiction: Found) {
+  needs_equation = is_against_the_line(equations, contradiction.record.event)
   var after = contradiction.record
   for index in reverse 0..run.size {
     edit earlier = run[index]
     if not follows(earlier.found.record, after) { return }
     earlier.cause = earlier.cause else contradiction.at
     after = earlier.found.record
-    if fix_in(after.event) is not none { return }
+    if after.event is :equation(_, _) { return }
+    if fix_in(after.event) is not none and not needs_equation { return }
   }
 }
 
@@ -190,7 +199,7 @@ pub fn locate(records: [Found]) -> (List<Located>, List<Message>) {
 
     if wrong is some(text) {
       contradictions.push(Message { at: found.at, text })
-      doubt_back(edit run, found)
+      doubt_back(equations, edit run, found)
       here.cause = here.cause else found.at
     }
 
