@@ -34,6 +34,7 @@
 - A record whose number is out of order is reported and still decoded, so a repeated sample gets a second row.
 - A file holds runs on one line only. Two logs that are joined are both decoded, with a report at the join. Nothing is counted on from an end record, even if the next record's number fits.
 - An intact record is reported as a contradiction if it's a fix that disagrees with the distances before it, a fix at a milepost that an equation rules out, an equation that conflicts with another, or a reversal that changes nothing. Locations are then uncertain back to the fix or lost record before it, and on to the next fix.
+- If an equation's record disagrees with the count, in place or direction, or a fix is ruled out by an equation, the doubt reaches further back: past checkpoints and other contradictions, to the previous equation record (including it), the last break or the log's beginning, whichever is nearest. An equation that conflicts with another isn't compared with the count, so its doubt stops at the fix before.
 - A fix or a reversal is only compared with a certain location that was counted on from the fix before. So the first fix after damage or a contradiction is believed, unless the equations contradict it.
 - Two equations conflict if they differ and end the same section, or leave no length to the section between them. Neither is then used, whatever order they come in.
 - A location that's in doubt for several reasons gives the first of them as its `problem_byte`.

@@ -50,7 +50,7 @@ Problems go to standard error, and the exit code is 1 even if every row is certa
 
 Locations are counted from a *fix*, which is a record that states the location in full: a start, a checkpoint, an equation or an end. Counting on from the last fix stops at a *break*: a record that's lost or out of order, a missing start, or an end that the log goes on after. The samples after a break are counted back from the next fix instead, through any reversals and equations, and are certain too. A sample is uncertain if:
 - It lies between two breaks with no fix between them, or after a break that no fix follows. Add `--damage 170` above to see one.
-- Records contradict each other. Counting back never lifts the doubt from a contradiction, and never begins at a fix that's in doubt. If a reversal between a break and the next fix disagrees with the next reversal or with that fix, nothing in that stretch is counted back.
+- Records contradict each other. The doubt reaches from the fix before to the fix after. But a checkpoint only repeats the recorder's count, so if an equation's record disagrees with that count, or a fix is reported as ruled out by an equation, it reaches back to the previous equation's record, the last break or the log's beginning. Counting back never lifts the doubt from a contradiction, and never begins at a fix that's in doubt. If a reversal between a break and the next fix disagrees with the next reversal or with that fix, nothing in that stretch is counted back.
 
 An uncertain row's section, milepost and direction are estimates, which are counted on from the fix before. They leave out whatever the lost records said, so **an estimate can be miles off** after a long stretch of damage. They're empty unless the estimate lies between two certain locations of its section, whether counted on or back, as it could otherwise be a skipped milepost.
 
@@ -180,6 +180,10 @@ All three commands are compared with a model that moves a vehicle one tick at a 
 
 ## What can go unnoticed
 - Damage is detected by a CRC-32, which misses about one in four billion randomly spoiled records.
+- **A wrong start** only shows against an equation, since checkpoints and the end count on from it. The same goes for a slipping wheel. Rows can stay certain at the wrong place if:
+  - The run crosses no equation afterward. Nothing need be reported then, and the exit code can be 0.
+  - A break comes before the next equation, or that equation's record is lost. Doubt doesn't reach back across a break.
+  - That equation's record isn't compared with the count, because another equation contradicts it, or it's the first fix after a contradiction.
 - The faults below are only caught if the next fix disagrees, and no break lies between it and the fix before. Otherwise their samples can be marked certain at the wrong place, which may be a skipped milepost. That includes samples that are counted back, since a break leaves no earlier fix to check them against.
   - The recorder leaves out an equation or a reversal, or gets a distance or a fix wrong.
   - It writes a checkpoint between an equation's record and the crossing, going down, and the equation's record is lost.

@@ -70,6 +70,11 @@ fn conflict(line: Line, counted: Location, event: Event) -> problem.Kind? {
   none
 }
 
+// Whether this event's conflict is between the recorder's count and an equation.
+fn shows_miscount(kind: problem.Kind, event: Event) -> Bool {
+  kind is :off_the_line(_) or (kind is :wrong_fix(_, _) and event is :equation(_, _))
+}
+
 // There's a location for each entry.
 pub data Run { line: Line, locations: List<Location>, conflicts: List<Problem> }
 
@@ -183,8 +188,9 @@ fn count_on(line: Line, entries: [Entry]) -> (List<Location>, List<Problem>) {
 
   var locations = List<Location>(), conflicts = List<Problem>(), location = Location.unknown(0)
   var unconfirmed_from: Size = 0  // No fix has borne out the locations from this one on.
+  var unchecked_from: Size = 0    // No equation has checked the count from this one on.
   for index, entry in entries {
-    invariant locations.size == index and unconfirmed_from <= index
+    invariant locations.size == index and unchecked_from <= unconfirmed_from <= index
     invariant if index == 0 { location is :unknown(_) } else { location == locations[index - 1] }
     invariant every i in 0..index { is_counted(line, entries, i, locations[i]) }
     invariant every i in 0..index {
@@ -193,8 +199,11 @@ fn count_on(line: Line, entries: [Entry]) -> (List<Location>, List<Problem>) {
 
     invariant every i in 0..index { is_on_line(line, entries[i], locations[i]) }
     invariant cause_of(location) == doubt_leaving(line, entries, index - 1)
-    invariant every i in 0..unconfirmed_from {
-      cause_of(locations[i]) == doubt_at(line, entries, i)
+    invariant every i in 0..unchecked_from { cause_of(locations[i]) == doubt_at(line, entries, i) }
+
+    invariant every i in unchecked_from..unconfirmed_from {
+      (cause_of(locations[i]) else miscount_ahead(line, entries, index - 1))
+        == doubt_at(line, entries, i)
     }
 
     invariant every i in unconfirmed_from..index {
@@ -206,6 +215,7 @@ fn count_on(line: Line, entries: [Entry]) -> (List<Location>, List<Problem>) {
     if not scanning.is_in_sequence(entries, index) {
       location = location.doubted(scanning.expected_at(entries, index))
       unconfirmed_from = index
+      unchecked_from = index
     }
 
     counted = location.rolled(line, entry.record.rolled)
@@ -224,10 +234,17 @@ fn count_on(line: Line, entries: [Entry]) -> (List<Location>, List<Problem>) {
       doubt_from(edit locations, unconfirmed_from, entry.at)
       location = location.doubted(entry.at)
       unconfirmed_from = index
+
+      // A checkpoint only repeats the recorder's count, so it's no defense against an equation.
+      if shows_miscount(kind, event) {
+        doubt_from(edit locations, unchecked_from, entry.at)
+        unchecked_from = index  // So that the next miscount doesn't go over them all again.
+      }
     } else if event.fix() is not none {
       unconfirmed_from = index
     }
 
+    if event is :equation(_, _) { unchecked_from = index }
     locations.push(location)
   }
 

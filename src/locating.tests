@@ -151,6 +151,54 @@ test "a fix that disagrees puts both its sides in doubt, and no more" {
   ]
 }
 
+test "an equation that disagrees puts all in doubt back to the last equation or break" {
+  log = log_of([
+    start(1, 98, :up),
+    sample(1),
+    crossing(1, repeat, :up),
+    sample(1),
+    checkpoint(0, 2, 91, :up),
+    sample(1),
+    checkpoint(0, 2, 92, :up),
+    sample(1),
+    start(2, 93, :up),  // This is taken as a checkpoint.
+    each(crossing(1, skip, :up), crossing(107, skip, :down)),
+  ])
+  expect samples(log) == "1:99 ?252 ?252 ?252"
+
+  // The doubt takes in the fix that it stops at, so nothing is counted back from that.
+  expect samples(damaged(log, [0])) == "?0 ?252 ?252 ?252"
+  expect samples(damaged(log, [112])) == "1:99 2:91 ?112 ?252"
+}
+
+test "the doubt from a fix that's ruled out goes past a contradiction, which keeps its own rows" {
+  log = log_of([
+    start(3, 251, :down),
+    sample(0),
+    crossing(1, skip, :down),
+    sample(1),
+    checkpoint(0, 2, 199, :down),
+    sample(1),
+    checkpoint(0, 2, 190, :down),
+    checkpoint(0, 2, 190, :down),
+    sample(1),
+    each(checkpoint(0, 2, 200, :down), end(0, 2, 200, :down), start(3, 249, :down)),
+  ])
+  expect samples(log) == "3:251 ?252 ?168 ?252"
+}
+
+test "the doubt from a disputed equation stops at a checkpoint" {
+  log = log_of([
+    start(2, 195, :up),
+    sample(1),
+    checkpoint(0, 2, 196, :up),
+    sample(1),
+    crossing(each(3, 9), skip, :up),
+    crossing(0, Equation { ..skip, ahead: 251 }, :up),
+  ])
+  expect samples(log) == "2:196 ?112"
+}
+
 test "an equation that was never recorded shows at the next fix" {
   log = log_of([start(2, 195, :up), sample(10), end(0, 3, 255, :up)])
   expect samples(log) == "?56" and conflicts(log).size == 1

@@ -204,6 +204,7 @@ proof fn doubt_leaving_has_cause(line: Line, entries: [Entry], i: Int) {
 
 proof fn doubt_from_ahead_has_cause(line: Line, entries: [Entry], i: Int) {
   claim if doubt_from_ahead(line, entries, i) is some(cause) { is_cause(line, entries, cause) }
+  claim if miscount_ahead(line, entries, i) is some(cause) { is_cause(line, entries, cause) }
   decreases entries.size - i
 
   if follows(entries, i + 1) { doubt_from_ahead_has_cause(line, entries, i + 1) }
