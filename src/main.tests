@@ -683,11 +683,11 @@ test "a twist is listed though a record is lost in the middle of it" with scenar
   run_plan = "equation 7.004 9\nstart 1 7 up\nroll 0.012\n"
   with_tool(() => {
     expect run_command("generate - -o new --damage 900", input: run_plan) == CommandResult {}
-    expect run_command("defects new --twist 0.15 --wide 56.6") == CommandResult {
+    expect run_command("defects new --twist 0.15 --wide 56.6 --margin 0.003") == CommandResult {
       exit_code: 1,
-      stdout: defects_header + """
-          twist,certain,1,7.00000,2,9.00540,0.00940,5,0.153,2,9.00160,840,
-          wide,certain,1,7.00300,2,9.00040,0.00140,8,56.609,2,9.00020,644,
+      stdout: work_header + """
+          twist,certain,1,7.00000,2,9.00540,0.00940,5,0.153,2,9.00160,840,,1,7.00000,2,9.00800,0.00000,0.00260
+          wide,certain,1,7.00300,2,9.00040,0.00140,8,56.609,2,9.00020,644,,1,7.00000,2,9.00340,0.00300,0.00300
 
           """,
       stderr: spoiled(896),
@@ -696,7 +696,8 @@ test "a twist is listed though a record is lost in the middle of it" with scenar
 }
 
 const work_header = defects_header.trim_end()
-  + ",work_from_section,work_from_milepost,work_to_section,work_to_milepost\n"
+  + ",work_from_section,work_from_milepost,work_to_section,work_to_milepost"
+  + ",margin_before_mi,margin_after_mi\n"
 
 const yard_plan = "equation 7.05 7.02\nstart 1 7 up\nroll 0.1\nreverse\nroll 0.03\n"
 
@@ -706,35 +707,51 @@ test "a margin adds each defect's work limits to its row" with scenarios {
     expect run_command("defects yard.tg --wide 56.6 --tight 56.37 --margin 0.002")
       == CommandResult {
         stdout: work_header + """
-            wide,certain,1,7.00300,1,7.00440,0.00140,8,56.609,1,7.00420,616,,1,7.00100,1,7.00640
-            tight,certain,1,7.01240,1,7.01340,0.00100,6,56.346,1,7.01280,1820,,1,7.01040,1,7.01540
-            wide,certain,1,7.03740,1,7.03960,0.00220,12,56.647,1,7.03840,5432,,1,7.03540,1,7.04160
-            wide,certain,2,7.02340,2,7.02560,0.00220,12,56.626,2,7.02520,7840,,2,7.02140,2,7.02760
-            tight,certain,2,7.03380,2,7.03460,0.00080,5,56.363,2,7.03380,9072,,2,7.03180,2,7.03660
-            tight,certain,2,7.05040,2,7.05060,0.00020,4,56.368,2,7.05060,11452,,2,7.04840,2,7.05260
-            wide,certain,2,7.05880,2,7.06100,0.00220,24,56.629,2,7.05940,12684,,2,7.05680,2,7.06300
+            wide,certain,1,7.00300,1,7.00440,0.00140,8,56.609,1,7.00420,616,,1,7.00100,1,7.00640,0.00200,0.00200
+            tight,certain,1,7.01240,1,7.01340,0.00100,6,56.346,1,7.01280,1820,,1,7.01040,1,7.01540,0.00200,0.00200
+            wide,certain,1,7.03740,1,7.03960,0.00220,12,56.647,1,7.03840,5432,,1,7.03540,1,7.04160,0.00200,0.00200
+            wide,certain,2,7.02340,2,7.02560,0.00220,12,56.626,2,7.02520,7840,,2,7.02140,2,7.02760,0.00200,0.00200
+            tight,certain,2,7.03380,2,7.03460,0.00080,5,56.363,2,7.03380,9072,,2,7.03180,2,7.03660,0.00200,0.00200
+            tight,certain,2,7.05040,2,7.05060,0.00020,4,56.368,2,7.05060,11452,,2,7.04840,2,7.05260,0.00200,0.00200
+            wide,certain,2,7.05880,2,7.06100,0.00220,24,56.629,2,7.05940,12684,,2,7.05680,2,7.06300,0.00200,0.00200
 
             """,
       }
 
     expect run_command("defects yard.tg --tight 56.37 --margin 0.01") == CommandResult {
       stdout: work_header + """
-          tight,certain,1,7.01240,1,7.01340,0.00100,6,56.346,1,7.01280,1820,,1,7.00240,1,7.02340
-          tight,certain,2,7.03380,2,7.03460,0.00080,5,56.363,2,7.03380,9072,,2,7.02380,2,7.04460
-          tight,certain,2,7.05040,2,7.05060,0.00020,4,56.368,2,7.05060,11452,,2,7.04040,2,7.06060
+          tight,certain,1,7.01240,1,7.01340,0.00100,6,56.346,1,7.01280,1820,,1,7.00240,1,7.02340,0.01000,0.01000
+          tight,certain,2,7.03380,2,7.03460,0.00080,5,56.363,2,7.03380,9072,,2,7.02380,2,7.04460,0.01000,0.01000
+          tight,certain,2,7.05040,2,7.05060,0.00020,4,56.368,2,7.05060,11452,,2,7.04040,2,7.06060,0.01000,0.01000
 
           """,
     }
 
     expect run_command("defects yard.tg --wide 56.64 --margin 0") == CommandResult {
       stdout: work_header + """
-          wide,certain,1,7.03820,1,7.03880,0.00060,4,56.647,1,7.03840,5432,,1,7.03820,1,7.03880
+          wide,certain,1,7.03820,1,7.03880,0.00060,4,56.647,1,7.03840,5432,,1,7.03820,1,7.03880,0.00000,0.00000
 
           """,
     }
 
     expect run_command("defects yard.tg --wide 60 --margin 0.01")
       == CommandResult { stdout: work_header }
+  })
+}
+
+test "a row says how much margin it has, when damage has cut that short" with scenarios {
+  run_plan = "equation 7.05 7.02\nstart 1 7 up\nroll 0.1\n"
+  with_tool(() => {
+    expect run_command("generate - -o new --damage 28 --damage 1700", input: run_plan)
+      == CommandResult {}
+    expect run_command("defects new --tight 56.35 --margin 0.01") == CommandResult {
+      exit_code: 1,
+      stdout: work_header + """
+          tight,certain,1,7.01280,1,7.01280,0.00000,1,56.346,1,7.01280,1820,,1,7.01200,1,7.02280,0.00080,0.01000
+
+          """,
+      stderr: spoiled(28) + spoiled(1680),
+    }
   })
 }
 
@@ -745,9 +762,9 @@ test "an uncertain defect has no work limits" with scenarios {
     expect run_command("defects hurt.tg --wide 56.62 --margin 0.001") == CommandResult {
       exit_code: 1,
       stdout: work_header + """
-          wide,certain,2,7.02460,2,7.02520,0.00060,4,56.626,2,7.02520,7924,,2,7.02360,2,7.02620
-          wide,certain,2,7.05920,2,7.06060,0.00140,16,56.629,2,7.05940,12796,,2,7.05820,2,7.06160
-          wide,uncertain,,,,,0.00120,7,56.647,,,5488,4984,,,,
+          wide,certain,2,7.02460,2,7.02520,0.00060,4,56.626,2,7.02520,7924,,2,7.02360,2,7.02620,0.00100,0.00100
+          wide,certain,2,7.05920,2,7.06060,0.00140,16,56.629,2,7.05940,12796,,2,7.05820,2,7.06160,0.00100,0.00100
+          wide,uncertain,,,,,0.00120,7,56.647,,,5488,4984,,,,,,
 
           """,
       stderr: (spoiled(4984) + spoiled(5600)).replace(": new:", ": hurt.tg:"),
