@@ -1006,7 +1006,7 @@ test "work limits are real track around the defect, whichever records are lost" 
     for row in result.stdout.lines()[1..] {
       cells = row.split(',').list()
       if cells[1] == "uncertain" {
-        expect cells[13..] == ["", "", "", ""]
+        expect cells[13..] == ["", "", "", "", "", ""]
         continue
       }
 
@@ -1015,6 +1015,7 @@ test "work limits are real track around the defect, whichever records are lost" 
         spots else panic("{row} names a place that isn't there")
       expect measured.has(work_from) and measured.has(work_to)
       expect from - margin <= work_from <= from and to <= work_to <= to + margin
+      expect cells[17..].join(",") == "{miles(from - work_from)},{miles(work_to - to)}"
       if lost.is_empty() {
         expect not measured.any(
           spot => from - margin <= spot < work_from or work_to < spot <= to + margin

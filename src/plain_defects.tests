@@ -116,25 +116,28 @@ fn distance(run: [Located], equations: [Equation], a: Over, b: Over, limit: Int)
 
 fn cells(spot: Spot?) -> Text { spot.map(at => "{at.section},{miles(at.milepost)}") else "," }
 
-// Walks the margin from one end of a defect, and returns the last certain sample's spot on the way.
+// Walks the margin from one end of a defect, and returns the last certain sample's spot on the way,
+// and the ticks that were walked to it.
 fn work_limit(
   run: [Located],
   equations: [Equation],
   end: Spot?,
   way: Direction,
   margin: Int,
-) -> Spot? {
-  var spot = try end, limit = spot
-  for _ in 0..margin {
+) -> (Spot?, Int?) {
+  var spot = end else return (none, none)
+  var limit = spot, walked = 0
+  for ticks in 1..=margin {
     spot = plain.walk(equations, spot, way, 1)
     if run.any(
       here => here.found.record.event is :sample(_) and here.cause is none and here.spot == spot
     ) {
       limit = spot
+      walked = ticks
     }
   }
 
-  limit
+  (limit, walked)
 }
 
 // Rows are sorted by `position`, and then by `kind`.
@@ -158,8 +161,10 @@ fn row(run: [Located], equations: [Equation], kind: Int, defect: [Over], margin:
     here.cause.map(at => "{at}") else "",
   ]
   if margin is some(ticks) {
-    texts.push(cells(work_limit(run, equations, from.spot, :down, ticks)))
-    texts.push(cells(work_limit(run, equations, to.spot, :up, ticks)))
+    (work_from, before) = work_limit(run, equations, from.spot, :down, ticks)
+    (work_to, after) = work_limit(run, equations, to.spot, :up, ticks)
+    for limit in [work_from, work_to] { texts.push(cells(limit)) }
+    for walked in [before, after] { texts.push(walked.map(miles) else "") }
   }
 
   position = from.spot.map(at => (0, at.section, at.milepost)) else (1, here.found.at, 0)
