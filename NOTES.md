@@ -1,8 +1,5 @@
 # Notes
 
-## Open questions
-- **May a work limit be at a spot where no certain sample was measured?** The ticket for `--margin` puts each limit the whole margin from the defect, but rule 9 allows only the places of certain samples, and the ticket doesn't lift it. So rule 9 is kept, and a limit that would fall between two samples moves back to the one on the defect's side. At a sample a foot that costs less than a foot, but it costs more where samples are sparse, lost or uncertain, and a margin that's less than the spacing can give nothing. A spot between two certain locations of one section is known to be real track, so rule 9 could safely be relaxed that far.
-
 ## Rules that must always hold
 1. A sample that's marked certain is where it was really measured, whether it was counted on or back, and however often the vehicle reversed or crossed an equation.
 2. No sample gets a skipped milepost, not even as an estimate.
@@ -14,7 +11,7 @@
 8. Every sample that's over a limit, certain or not, is counted in exactly one defect of that kind, and no other sample is.
 9. Every place in the list of defects, work limits included, is where a certain sample was really measured, and a certain defect's length is the true distance along the rails, whatever mileposts are skipped or used twice.
 10. `decode` and `generate` do none of the work of finding defects, so it changes neither their answers nor their speed.
-11. A certain defect's work limits take in the whole defect, and reach no further than the margin from either end.
+11. A certain defect's work limits take in the whole defect, and reach no further than the margin from either end. Its row says how far they do reach.
 12. The margin changes no other cell, no message about the log and no exit code.
 13. A 1,000-mile log takes seconds, whatever its passes, contradictions, base or margin.
 14. Two certain samples within the base along known rails, whose cants differ by more than the limit, are both counted in a twist defect.
@@ -43,7 +40,7 @@
 - In track order, passes over one spot keep the log's order, and rows with no milepost come last.
 - A record that's out of order begins a new pass, so a repeated sample is only compared with those before it for twist if they're certain and it is too. Stray bytes don't end a pass, and nor does a contradiction, unless it's a reversal. So the samples of one pass are still compared across a contradicted equation.
 - Two certain defects tie if they begin at the same place, whichever passes measured them there.
-- A work limit is the place of the furthest certain sample, from any pass, that's within the margin along the rails. It reaches over lost and uncertain samples, but never across an equation that's missing or contradicted. Each end is worked out alone, and a margin that's cut short isn't reported.
+- A work limit is the place of the furthest certain sample, from any pass, that's within the margin along the rails. It reaches over lost and uncertain samples, but never across an equation that's missing or contradicted. Each end is worked out alone, and a margin that's cut short shows only in its row's `margin_before_mi` or `margin_after_mi`.
 - Limits, `--base`, `--join` and `--margin` are judged by their value, as `--spacing` is, so `56.5000` counts as having one decimal. `--tight` may equal `--wide`, and `--base` has no effect without `--twist`.
 - A file with no intact record is refused with exit code 2, and no CSV is written.
 - `--out` replaces its file all at once or not at all, and may not name the input file. Nor may it name a file that begins with all the bytes that were read, such as the source of a pipe, or a copy of the log.

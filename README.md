@@ -103,24 +103,24 @@ Each kind is grouped separately:
 Certain defects come first, in track order of their from, and uncertain ones follow by `byte`. Ties go by kind, in the order above. 1,000 miles takes about two seconds and 550 to 750 MB, whatever the base and the reach. Limits that give ten million rows take under ten seconds and 1.4 GB.
 
 ### Work limits
-A crew's order covers a margin at each end of the bad track. `--margin MILES` adds four cells to the header and to every row, which say where the work begins and ends:
+A crew's order covers a margin at each end of the bad track. `--margin MILES` adds six cells to the header and to every row, which say where the work begins and ends, and how much margin that gives:
 
     out/trackgeo defects demo.tg --tight 56.45 --cant 2.5 --join 0.1 --margin 0.2
 
 ```
-kind,location,from_section,from_milepost,to_section,to_milepost,length_mi,samples,worst_in,worst_section,worst_milepost,byte,problem_byte,work_from_section,work_from_milepost,work_to_section,work_to_milepost
-tight,certain,1,10.45000,2,10.55000,0.20000,7,56.393,2,10.45000,112,,1,10.35000,3,12.05000
-cant,certain,2,10.55000,2,10.55000,0.00000,2,2.991,2,10.55000,140,,1,10.45000,3,12.05000
+kind,location,from_section,from_milepost,to_section,to_milepost,length_mi,samples,worst_in,worst_section,worst_milepost,byte,problem_byte,work_from_section,work_from_milepost,work_to_section,work_to_milepost,margin_before_mi,margin_after_mi
+tight,certain,1,10.45000,2,10.55000,0.20000,7,56.393,2,10.45000,112,,1,10.35000,3,12.05000,0.10000,0.10000
+cant,certain,2,10.55000,2,10.55000,0.00000,2,2.991,2,10.55000,140,,1,10.45000,3,12.05000,0.20000,0.10000
 ```
 
 The work limits begin the margin before the defect's from, and end the margin after its to. That's measured along the rails, so the cant's limits begin at 10.45 in section 1, which is 0.2 mile before 10.55 in section 2.
 
-Like every place in the list, a work limit is where a certain sample was measured. It's the furthest one, from any pass, that's within the margin. So **a work limit can fall short of the margin**, and nothing is reported when it does:
+Like every place in the list, a work limit is where a certain sample was measured. It's the furthest one, from any pass, that's within the margin. `margin_before_mi` is the distance along the rails from the work's beginning to the defect's from, and `margin_after_mi` is that from its to to the work's end. Check them, since **a work limit can fall short of the margin**, and nothing else says so:
 - It stops at the last sample, since the log says nothing of the track beyond. The other three limits above are only 0.1 mile from their defects for that reason.
 - It doesn't cross an equation that's missing from the log, or that another contradicts.
 - If the margin ends between two certain samples, the limit is the one on the defect's side. At a sample a foot that costs less than a foot, but it costs more where samples are sparse, lost or uncertain.
 
-With `--margin 0` the limits are the defect's own from and to, and an uncertain defect leaves all four cells empty. The margin doesn't group defects, so two whose limits overlap keep their own rows and their order. Its value is read as that of `--join` is, and one of the four limits still has to be given. On 1,000 miles it adds about half a second and up to 150 MB, whatever its size, or about three seconds for ten million rows.
+With `--margin 0` the limits are the defect's own from and to, and an uncertain defect leaves all six cells empty. The margin doesn't group defects, so two whose limits overlap keep their own rows and their order. Its value is read as that of `--join` is, and one of the four limits still has to be given. On 1,000 miles it adds about half a second and up to 150 MB, whatever its size, or about three seconds for ten million rows.
 
 ## Making sample logs
 `trackgeo generate PLAN --out FILE` drives a simulated vehicle. `--spacing MILES` sets the distance between samples (0.0002, about a foot), `--checkpoint-every N` the samples between checkpoints (100), and each `--damage BYTE` spoils one byte. A plan has these lines, and `#` begins a comment:
@@ -142,7 +142,7 @@ The proofs are about runs that finish, and don't rule out a crash or running out
 - Two certain rows have the same section and milepost exactly when they were measured at the same spot.
 - Every place in the list of defects, work limits included, is where a certain sample was really measured.
 - A certain defect's length is the true distance along the rails between its ends.
-- A certain defect's work limits take in all of it, and reach no further than the margin from either end. They may fall short of the margin.
+- A certain defect's work limits take in all of it, and reach no further than the margin from either end. They may fall short of the margin, and the two margins in its row are the true distances along the rails.
 
 Those proofs assume three things. "What can go unnoticed", below, says what happens otherwise.
 - The recorder follows FORMAT.md, and **every location, distance, direction and equation that it writes is true.** A wrong starting milepost or a slipping wheel isn't covered. Checkpoints don't catch either, since they only repeat the recorder's own count.
@@ -167,8 +167,8 @@ Output:
 - `decode` writes the header and then one row for each intact sample, in the order that was asked for. The row shows that sample's own readings, byte, location and certainty.
 - Every sample that's over a limit is counted in exactly one defect of that kind, and no other sample is. Twist, the grouping, each defect's ends, length, count and worst sample, and the order of the defects are as "Listing defects" says.
 - Two certain samples that are within the base along known rails, and whose cants differ by more than the limit, are both counted in a twist defect.
-- A certain defect's work limits are the furthest certain samples within the margin of its ends, along the rails and through known equations only. An uncertain defect has none.
-- `defects` writes the header and then one row for each defect, with its own figures, and its work limits if there's a margin. The margin changes no other cell, and no cell shows an estimate.
+- A certain defect's work limits are the furthest certain samples within the margin of its ends, along the rails and through known equations only. Its two margins are their distances from those ends. An uncertain defect has neither limits nor margins.
+- `defects` writes the header and then one row for each defect, with its own figures, and with `--margin` its work limits and margins. That option changes no other cell, and no cell shows an estimate.
 - If either command finishes its CSV, that CSV comes from the log that it read, and each problem was reported, in the log's order. The exit code is then 0 exactly when there were no problems.
 
 The proofs begin once the options and the log's bytes have been read. They end once the CSV's lines, the list of problems and the exit code are decided.

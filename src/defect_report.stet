@@ -7,12 +7,13 @@ import ./rails { certain_place, place_at }
 import ./report { write_line }
 import ./scanning { Entry }
 import ./units { Inches, Miles }
-import ./work_limits { WorkLimits }
+import ./work_limits { WorkLimit, WorkLimits }
 
 const header = "kind,location,from_section,from_milepost,to_section,to_milepost,length_mi,samples,"
   + "worst_in,worst_section,worst_milepost,byte,problem_byte"
 
 const work_header = ",work_from_section,work_from_milepost,work_to_section,work_to_milepost"
+  + ",margin_before_mi,margin_after_mi"
 
 fn row(entries: [Entry], locations: [Location], defect: Defect, work: WorkLimits?) -> Text {
   claim result == row_text(entries, locations, defect, work)
@@ -33,7 +34,13 @@ fn work_cells(locations: [Location], work: WorkLimits?) -> Text {
   claim result == work_text(locations, work)
 
   limits = work else return ""
-  ",{place_cells(locations[limits.from])},{place_cells(locations[limits.to])}"
+  ",{place_cells(locations[limits.from.index])},{place_cells(locations[limits.to.index])}"
+    + ",{margin_cell(limits.from)},{margin_cell(limits.to)}"
+}
+
+fn margin_cell(limit: WorkLimit) -> Text {
+  margin = limit.margin else return ""
+  "{Miles.units(margin)}"
 }
 
 fn place_cells(location: Location) -> Text {
@@ -81,7 +88,12 @@ spec fn row_text(
 
 spec fn work_text(locations: [Location], work: WorkLimits?) -> [u8] {
   limits = work else return "".bytes
-  ",".bytes + place_text(locations, limits.from) + "," + place_text(locations, limits.to)
+  places = place_text(locations, limits.from.index) + "," + place_text(locations, limits.to.index)
+  ",".bytes + places + "," + margin_text(limits.from) + "," + margin_text(limits.to)
+}
+
+spec fn margin_text(limit: WorkLimit) -> [u8] {
+  if limit.margin is some(ticks) { fixed_point_text(ticks, 5) } else { "".bytes }
 }
 
 spec fn place_text(locations: [Location], i: Int) -> [u8] {
@@ -102,6 +114,7 @@ spec fn line_text(
       "".bytes
     } else {
       ",work_from_section,work_from_milepost,work_to_section,work_to_milepost".bytes
+        + ",margin_before_mi,margin_after_mi"
     }
 
     return "kind,location,from_section,from_milepost,to_section,to_milepost,length_mi,samples,".bytes

@@ -774,17 +774,34 @@ test "an uncertain defect has no work limits" with scenarios {
 
 test "as much of a margin is given as the samples allow, and overlaps keep their rows"
     with scenarios {
-  (margin, limits) = each(
-    ("0.00019", "1,7.01240,1,7.01340 2,7.03380,2,7.03460 2,7.05040,2,7.05060"),
-    ("0.00039", "1,7.01220,1,7.01360 2,7.03360,2,7.03480 2,7.05020,2,7.05080"),
-    ("0.04", "1,7.00000,2,7.02340 1,7.02380,2,7.07000 1,7.04040,2,7.07000"),
-    ("92233720368547.75807", "1,7.00000,2,7.07000 1,7.00000,2,7.07000 1,7.00000,2,7.07000"),
+  (margin, limits, given) = each(
+    (
+      "0.00019",
+      "1,7.01240,1,7.01340 2,7.03380,2,7.03460 2,7.05040,2,7.05060",
+      "0.00000,0.00000 0.00000,0.00000 0.00000,0.00000",
+    ),
+    (
+      "0.00039",
+      "1,7.01220,1,7.01360 2,7.03360,2,7.03480 2,7.05020,2,7.05080",
+      "0.00020,0.00020 0.00020,0.00020 0.00020,0.00020",
+    ),
+    (
+      "0.04",
+      "1,7.00000,2,7.02340 1,7.02380,2,7.07000 1,7.04040,2,7.07000",
+      "0.01240,0.04000 0.04000,0.03540 0.04000,0.01940",
+    ),
+    (
+      "92233720368547.75807",
+      "1,7.00000,2,7.07000 1,7.00000,2,7.07000 1,7.00000,2,7.07000",
+      "0.01240,0.08660 0.06380,0.03540 0.08040,0.01940",
+    ),
   )
   with_tool(() => {
     expect run_command("generate - --out yard.tg", input: yard_plan) == CommandResult {}
     rows = run_command("defects yard.tg --tight 56.37").stdout.lines()[1..].map(row => "{row}")
     var stdout = work_header
-    for nth, cells in limits.words().list() { stdout.add("{rows[nth]},{cells}\n") }
+    margins = given.words().list()
+    for nth, cells in limits.words().list() { stdout.add("{rows[nth]},{cells},{margins[nth]}\n") }
     expect run_command("defects yard.tg --tight 56.37 --margin {margin}")
       == CommandResult { stdout }
   })

@@ -11,9 +11,12 @@ import ./locating { Run }
 import ./rails { Mark, distance_along, is_certain_sample, is_on_line, place_at }
 import ./scanning { Entry }
 
-// The positions among the log's entries of the samples where the work begins and ends. An uncertain
-// defect keeps its own ends, which have no place.
-pub data WorkLimits { from: Size, to: Size }
+// One end of the work. `index` is its sample's position among the log's entries, and `margin` is
+// how far that is from the defect, along the rails. An uncertain defect keeps its own ends, which
+// have no place and no margin.
+pub data WorkLimit { index: Size, margin: Amount? }
+
+pub data WorkLimits { from: WorkLimit, to: WorkLimit }
 
 // Returns each defect's work limits. `margin` is in ticks.
 pub fn find(entries: [Entry], run: Run, found: [Defect], margin: Amount) -> List<WorkLimits> {
@@ -28,15 +31,19 @@ pub fn find(entries: [Entry], run: Run, found: [Defect], margin: Amount) -> List
   marks = rails.marks_of(entries, run)
   positions = rails.positions_of(marks, entries.size)
   found.map(defect => WorkLimits {
-    from: positions[defect.from].map(at => furthest_before(marks, at, margin)) else defect.from,
-    to: positions[defect.to].map(at => furthest_after(marks, at, margin)) else defect.to,
+    from: positions[defect.from].map(at => furthest_before(marks, at, margin))
+      else WorkLimit { index: defect.from, margin: none },
+    to: positions[defect.to].map(at => furthest_after(marks, at, margin))
+      else WorkLimit { index: defect.to, margin: none },
   })
 }
 
-fn furthest_before(marks: [Mark], at: Size, margin: Amount) -> Size {
-  marks[marks[..at].partition_point(mark => not mark.is_within(margin, marks[at]))].index
+fn furthest_before(marks: [Mark], at: Size, margin: Amount) -> WorkLimit {
+  limit = marks[marks[..at].partition_point(mark => not mark.is_within(margin, marks[at]))]
+  WorkLimit { index: limit.index, margin: marks[at].reading - limit.reading }
 }
 
-fn furthest_after(marks: [Mark], at: Size, margin: Amount) -> Size {
-  marks[at + marks[at + 1..].partition_point(mark => marks[at].is_within(margin, mark))].index
+fn furthest_after(marks: [Mark], at: Size, margin: Amount) -> WorkLimit {
+  limit = marks[at + marks[at + 1..].partition_point(mark => marks[at].is_within(margin, mark))]
+  WorkLimit { index: limit.index, margin: limit.reading - marks[at].reading }
 }

@@ -18,8 +18,9 @@ fn limits_in(log: [u8], margin: Amount) -> List<Text> {
   entries = scanning.find_entries(log)
   run = locating.locate(entries)
   found = defects.find(entries, run, Limits { wide: 57_000, base: 0, join: 1 })
-  find(entries, run, found, margin)
-    .map(work => { "{name_of(run, work.from)} {name_of(run, work.to)}" })
+  find(entries, run, found, margin).map(work => {
+    "{name_of(run, work.from.index)} {name_of(run, work.to.index)}"
+  })
 }
 
 test "a limit is the furthest sample within the margin, whichever way the vehicle went" {

@@ -8,20 +8,24 @@ spec fn beyond(run: Run, way: Direction, end: Int, i: Int) -> Int? {
   if way is :up { distance } else { -distance }
 }
 
-// Whether `limit` is the furthest certain sample that's no more than the margin beyond `end`.
+// Whether `limit` is the furthest certain sample that's no more than the margin beyond `end`, and
+// says how far beyond it is.
 spec fn is_limit(
   entries: [Entry],
   run: Run,
   margin: Int,
   way: Direction,
   end: Int,
-  limit: Int,
+  limit: WorkLimit,
 ) -> Bool {
-  if not is_certain_sample(entries, run, end) { return limit == end }
-  given = beyond(run, way, end, limit) else return false
-  is_certain_sample(entries, run, limit) and 0 <= given <= margin and every i in 0..entries.size {
-    if is_certain_sample(entries, run, i) and beyond(run, way, end, i) is some(other) {
-      other <= given or other > margin
+  if not is_certain_sample(entries, run, end) { return limit.index == end and limit.margin is none }
+  given = beyond(run, way, end, limit.index) else return false
+  is_certain_sample(entries, run, limit.index)
+    and limit.margin == given
+    and 0 <= given <= margin
+    and every i in 0..entries.size {
+      if is_certain_sample(entries, run, i) and beyond(run, way, end, i) is some(other) {
+        other <= given or other > margin
+      }
     }
-  }
 }

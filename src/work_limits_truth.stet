@@ -1,6 +1,6 @@
 // What follows from `find`'s claims on the real railroad, whichever of a faithful recorder's
-// records are lost or repeated: a crew's order names real track, covers all of the bad track, and
-// takes no more than the margin of the good.
+// records are lost or repeated: a crew's order names real track, covers all of the bad track, takes
+// no more than the margin of the good, and says how much that is.
 part of work_limits
 
 spec fn are_true_limits(
@@ -13,14 +13,17 @@ spec fn are_true_limits(
   work: WorkLimits,
 ) -> Bool {
   if place_at(run.locations, defect.worst.index) is none {
-    return place_at(run.locations, work.from) is none and place_at(run.locations, work.to) is none
+    return place_at(run.locations, work.from.index) is none
+      and place_at(run.locations, work.to.index) is none
   }
 
-  [work.from, defect.from, defect.to, work.to].all(
+  [work.from.index, defect.from, defect.to, work.to.index].all(
     i => defects.is_true_sample(entries, run, truth, i)
   )
-    and 0 <= true_distance(railroad, truth, work.from, defect.from) <= margin
-    and 0 <= true_distance(railroad, truth, defect.to, work.to) <= margin
+    and 0 <= true_distance(railroad, truth, work.from.index, defect.from) <= margin
+    and 0 <= true_distance(railroad, truth, defect.to, work.to.index) <= margin
+    and work.from.margin == true_distance(railroad, truth, work.from.index, defect.from)
+    and work.to.margin == true_distance(railroad, truth, defect.to, work.to.index)
 }
 
 // What a tape would read from where entry `i` was really written up to where entry `j` was.
@@ -56,8 +59,8 @@ pub proof fn a_faithful_logs_work_limits_are_true(
   prove every nth in 0..found.size {
     are_true_limits(railroad, entries, run, truth, margin, found[nth], work[nth])
   } by {
-    known_distance_is_true(railroad, run, found[nth].from, work[nth].from)
-    known_distance_is_true(railroad, run, found[nth].to, work[nth].to)
+    known_distance_is_true(railroad, run, found[nth].from, work[nth].from.index)
+    known_distance_is_true(railroad, run, found[nth].to, work[nth].to.index)
   }
 }
 

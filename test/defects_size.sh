@@ -53,6 +53,8 @@ awk -F, '
     to = ticks($5, $6) + 30000000
     wrong += ticks($14, $15) != (from < 0 ? 0 : from)
     wrong += ticks($16, $17) != (to > 100000000 ? 100000000 : to)
+    wrong += ticks(1, $18) != ticks($3, $4) - ticks($14, $15)
+    wrong += ticks(1, $19) != ticks($16, $17) - ticks($5, $6)
   }
   END { exit wrong > 0 || NR < 200000 }
 ' csv

@@ -28,9 +28,9 @@ END
 
 "$PROGRAM" defects demo.tg --tight 56.45 --cant 2.5 --join 0.1 --margin 0.2 > work.csv
 diff - work.csv <<'END'
-kind,location,from_section,from_milepost,to_section,to_milepost,length_mi,samples,worst_in,worst_section,worst_milepost,byte,problem_byte,work_from_section,work_from_milepost,work_to_section,work_to_milepost
-tight,certain,1,10.45000,2,10.55000,0.20000,7,56.393,2,10.45000,112,,1,10.35000,3,12.05000
-cant,certain,2,10.55000,2,10.55000,0.00000,2,2.991,2,10.55000,140,,1,10.45000,3,12.05000
+kind,location,from_section,from_milepost,to_section,to_milepost,length_mi,samples,worst_in,worst_section,worst_milepost,byte,problem_byte,work_from_section,work_from_milepost,work_to_section,work_to_milepost,margin_before_mi,margin_after_mi
+tight,certain,1,10.45000,2,10.55000,0.20000,7,56.393,2,10.45000,112,,1,10.35000,3,12.05000,0.10000,0.10000
+cant,certain,2,10.55000,2,10.55000,0.00000,2,2.991,2,10.55000,140,,1,10.45000,3,12.05000,0.20000,0.10000
 END
 
 # A pipe gives the same answer as a file.
