@@ -47,6 +47,20 @@ cat only.tg | "$PROGRAM" decode - --out only.tg 2> errors || code=$?
 cmp demo.tg only.tg
 [ "$code" = 2 ]
 
+# Nor is any command's input, when the shell has read its first line already.
+keeps_labeled() {
+  { echo 'car 7'; cat "$1"; } > labeled
+  cp labeled original
+  shift
+  code=0
+  { read -r label; "$PROGRAM" "$@" --out labeled; } < labeled 2> errors || code=$?
+  cmp original labeled
+  [ "$code" = 2 ]
+}
+keeps_labeled demo.tg decode -
+keeps_labeled demo.tg defects - --cant 1
+keeps_labeled "$plan" generate -
+
 "$PROGRAM" generate "$plan" --out bad.tg --spacing 0.1 --damage 120
 code=0
 "$PROGRAM" decode bad.tg --out bad.csv 2> errors || code=$?
