@@ -112,21 +112,31 @@ test "a log that comes on standard input isn't replaced by its own CSV" with sce
   })
 }
 
-// `unread` is what the file has beyond what was piped, as when the recorder is still writing.
+type Verb = decode | defects | generate
+
+// `unread` is the rest of the file. It comes first if a script has read it already, and last if the
+// recorder is still writing.
 test "no command replaces the file that its input came from, but any other is replaced" (
   trip: Trip,
-  is_decode: Bool,
+  verb: Verb,
   unread: List<u8>,
+  is_unread_first: Bool,
   changed: u16,
 ) with scenarios {
   outcome = trip.make()
-  (command, input) = if is_decode {
-    ("decode", log_of(outcome.records.map(logged => logged.step)))
-  } else {
-    ("generate", copy outcome.plan.bytes)
+  log = log_of(outcome.records.map(logged => logged.step))
+  (command, input) = match verb {
+    :decode => ("decode", log)
+    :defects => ("defects --cant 0", log)
+    :generate => ("generate", copy outcome.plan.bytes)
   }
 
-  source = input + unread
+  (source, input_at) = if is_unread_first {
+    (unread + input, unread.size)
+  } else {
+    (input + unread, 0)
+  }
+
   at = changed % input.size
   with_tool(() => {
     write_file("source", source)
@@ -137,7 +147,7 @@ test "no command replaces the file that its input came from, but any other is re
     }
 
     expect run_command("{command} - -o new", input: input) == CommandResult {}
-    for other in [damaged(source, [at]), copy input[..at]] {
+    for other in [damaged(source, [input_at + at]), copy input[..at], copy input[at + 1..]] {
       write_file("other", other)
       expect run_command("{command} - -o other", input: input) == CommandResult {}
       expect read_file_bytes("other") == read_file_bytes("new")
