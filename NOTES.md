@@ -43,5 +43,5 @@
 - A work limit is the place of the furthest certain sample, from any pass, that's within the margin along the rails. It reaches over lost and uncertain samples, but never across an equation that's missing or contradicted. Each end is worked out alone, and a margin that's cut short shows only in its row's `margin_before_mi` or `margin_after_mi`.
 - Limits, `--base`, `--join` and `--margin` are judged by their value, as `--spacing` is, so `56.5000` counts as having one decimal. `--tight` may equal `--wide`, and `--base` has no effect without `--twist`.
 - A file with no intact record is refused with exit code 2, and no CSV is written.
-- `--out` replaces its file all at once or not at all, and may not name the input file. Nor may it name a file that begins with all the bytes that were read, such as the source of a pipe, or a copy of the log.
+- `--out` replaces its file all at once or not at all, and may not name the input file. Nor may it name a file that begins or ends with all the bytes that were read, such as the source of a pipe, standard input that was partly read already, or a copy of the log.
 - `generate` takes its first sample at the start, and its made-up readings depend only on the spot's distance from there. It refuses a `--damage` that's past the end of the log.

@@ -191,4 +191,4 @@ All three commands are compared with a model that moves a vehicle one tick at a 
   - Logs of two different lines are joined, so that one line's equations are applied to the other.
 - If the recorder writes a sample between an equation's record and the crossing, going down, and every record of that equation is lost, the sample is counted back into the lower section. It's then marked certain at the equation's back milepost.
 - The list of defects takes its places from the decoder, so those faults can put a defect in the wrong place or give it the wrong length.
-- `--out` can still replace a log that was changed on its way through a pipe, as by `zcat run.gz | trackgeo decode - --out run.gz`.
+- `--out` can still replace a log that was changed on its way through a pipe, as by `zcat run.gz | trackgeo decode - --out run.gz`. Standard input's file is only recognized if it begins or ends with all the bytes that were read.

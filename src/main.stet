@@ -97,19 +97,24 @@ fn read_input(input: cli.FileOrDash, out: cli.File?) -> List<u8> {
   bytes
 }
 
-// A pipe doesn't say which file its bytes came from, so that file is known by what it holds.
+// Standard input doesn't say which file its bytes came from, so that file is known by what it
+// holds. It may have grown since, or a script may have read its beginning first.
 fn would_overwrite(out: Path, input: cli.FileOrDash, bytes: [u8]) -> Bool {
   (input.path() is some(from) and io.is_same_file(from, out))
-    or (not bytes.is_empty() and file_begins_with(out, bytes))
+    or (not bytes.is_empty() and file_begins_or_ends_with(out, bytes))
 }
 
-fn file_begins_with(path: Path, bytes: [u8]) -> Bool {
+fn file_begins_or_ends_with(path: Path, bytes: [u8]) -> Bool {
   stat = io.stat(path) else return false
   if stat.kind is not :file or stat.size < bytes.size { return false }
 
   // An output may be write-only, and then nothing was read from it.
   file = io.open(path) catch io.Error { reason: :denied, .. } { return false }
-  file.read_exact(0, bytes.size) is some(start) and start == bytes
+  for at in [0, stat.size - bytes.size] {
+    if file.read_exact(at, bytes.size) is some(held) and held == bytes { return true }
+  }
+
+  false
 }
 
 fn find_problems(entries: [Entry], conflicts: [Problem], log_size: Size) -> List<Problem> {
