@@ -377,6 +377,38 @@ test "an equation shows that the start was wrong, though a checkpoint repeats it
   })
 }
 
+test "a sample has no place where both versions of an equation skip" with scenarios {
+  skip = Equation { section: 1, back: 4_680_000, ahead: 4_860_000 }
+  log = log_of([
+    start(1, 4_670_000, :up),
+    sample(0, 66_050, 65),
+    crossing(10_000, skip, :up),
+    reversal(3700, :down),
+    crossing(3700, Equation { ..skip, ahead: 4_870_000 }, :down),
+    checkpoint(14_400, 1, 4_665_600, :down),
+    reversal(600, :up),
+    sample(12_100, 66_050, 36),
+    sample(12_900, 66_050, 96),
+    end(32_000, 1, 4_722_000, :up),
+  ])
+  dispute = "this equation, at the end of section 1, contradicts another"
+  with_tool(() => {
+    expect run_command("decode - --order log", input: log) == CommandResult {
+      exit_code: 1,
+      stdout: header + """
+          1,46.70000,uncertain,up,66.050,0.065,28,56
+          1,46.77100,certain,up,66.050,0.036,196,
+          ,,uncertain,,66.050,0.096,224,56
+
+          """,
+      stderr: "trackgeo: -: byte 56: {dispute}\ntrackgeo: -: byte 112: {dispute}\n",
+    }
+
+    expect run_command("defects - --cant 0.09", input: log).stdout
+      == defects_header + "cant,uncertain,,,,,0.00000,1,0.096,,,224,56\n"
+  })
+}
+
 fn certain_row(logged: Logged, track: [Spot], at: Int) -> Text {
   spot = track[logged.spot]
   "{spot.section},{miles(spot.milepost)},certain,{logged.direction},{measured_cells(logged, at)},"
