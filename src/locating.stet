@@ -134,6 +134,13 @@ pub fn locate(entries: [Entry]) -> Run {
   // No sample has a milepost that an equation rules out, even as an estimate.
   claim every i in 0..entries.size { is_on_line(result.line, entries[i], result.locations[i]) }
 
+  // That goes for every equation that's recorded, even one that another contradicts.
+  claim every i in 0..entries.size {
+    if sample_place(entries[i], result.locations[i]) is some(place) {
+      not is_ruled_out(entries, place)
+    }
+  }
+
   line = line_of(entries)
   var (locations, conflicts) = count_on(line, entries)
 

@@ -330,6 +330,24 @@ spec fn is_on_line(line: Line, entry: Entry, location: Location) -> Bool {
   }
 }
 
+// The place that an entry's row shows, if it has a row.
+spec fn sample_place(entry: Entry, location: Location) -> Place? {
+  if entry.record.event is not :sample(_) { return none }
+  (:certain(pose) | :estimated(pose, _)) = location else return none
+  pose.place
+}
+
+spec fn rules_out(equation: Equation, place: Place) -> Bool {
+  (place.section == equation.section and place.milepost >= equation.back)
+    or (place.section == equation.section + 1 and place.milepost < equation.ahead)
+}
+
+spec fn is_ruled_out(entries: [Entry], place: Place) -> Bool {
+  any entry in entries {
+    entry.record.event is :equation(equation, _) and rules_out(equation, place)
+  }
+}
+
 spec fn was_at(locations: [Location], section: Int, milepost: Int) -> Bool {
   any location in locations {
     location is :certain(pose) and pose.place.section == section and pose.place.milepost == milepost

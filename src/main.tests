@@ -601,6 +601,41 @@ test "a wrong count among other faults has just the doubts that the notes descri
   expect_as_plain_decoder(records.flat_map(record => record.encode()), found)
 }
 
+// The rivals come in a log of their own, before or after the trip's, so its checkpoints stay
+// certain.
+test "no row shows a place that any version of an equation rules out" (
+  trip: Trip,
+  rivals: List<(model.Few, model.Milepost, model.Milepost)>,
+  are_rivals_first: Bool,
+  readings: Readings,
+  criteria: plain_defects.Criteria,
+) with scenarios {
+  own = log_of(trip.make().records.map(logged => logged.step))
+  other = log_of(rivals.map(((section, back, ahead)) => {
+    crossing(0, Equation { section: u32(section), back: i32(back), ahead: i32(ahead) }, :up)
+  }))
+
+  records = scanning.find_entries(if are_rivals_first { other + own } else { own + other })
+    .map(entry => Found { at: entry.at, record: with_reading(entry.record, readings) })
+  log = records.flat_map(found => found.record.encode())
+
+  with_tool(() => {
+    for row in run_command("decode -", input: log).stdout.lines()[1..] {
+      cells = row.split(',').list()
+      section = cells[0].to_int() else continue
+      milepost = cells[1].replace(".", "").to_int() else panic("it's a milepost")
+      for found in records {
+        :equation(equation, _) = found.record.event else continue
+        expect section != equation.section or milepost < equation.back
+        expect section != equation.section + 1 or milepost >= equation.ahead
+      }
+    }
+  })
+
+  expect_as_plain_decoder(log, records)
+  expect_as_plain_list(log, records, criteria)
+}
+
 // If a log that has lost its end is joined to one that has lost as many records from its beginning,
 // the numbers run on, and nothing shows the join.
 fn hides_a_join(before: Written, after: Written) -> Bool {

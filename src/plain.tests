@@ -217,7 +217,29 @@ pub fn locate(records: [Found]) -> (List<Located>, List<Message>) {
     }
   }
 
+  for edit here in run {
+    if here.found.record.event is :sample(_)
+        and here.spot is some(spot)
+        and first_objection(records, spot) is some(at) {
+      here.spot = none
+      here.cause = here.cause else at
+    }
+  }
+
   (run, contradictions)
+}
+
+// The first record of any version of an equation, of which some version rules out the spot.
+fn first_objection(records: [Found], spot: Spot) -> Int? {
+  var sections = List<u32>()
+  for found in records {
+    :equation(equation, _) = found.record.event else continue
+    if on_the_line([equation], spot) != spot { sections.push(equation.section) }
+  }
+
+  records.first_where(found => {
+    found.record.event is :equation(equation, _) and sections.has(equation.section)
+  })?.at
 }
 
 // What's wrong between an intact record and the one before. The log's two ends have only one.
