@@ -15,6 +15,7 @@
 12. The margin changes no other cell, no message about the log and no exit code.
 13. A 1,000-mile log takes seconds, whatever its passes, contradictions, base or margin.
 14. Two certain samples within the base along known rails, whose cants differ by more than the limit, are both counted in a twist defect.
+15. No row shows a place that any intact equation record rules out, even a contradicted one.
 
 ## Other rules
 - A *break* is a record that's lost or out of order, a missing start, or an end record that the log goes on after. Nothing is counted across one, either on or back.
@@ -33,7 +34,8 @@
 - An intact record is reported as a contradiction if it's a fix that disagrees with the distances before it, a fix at a milepost that an equation rules out, an equation that conflicts with another, or a reversal that changes nothing. Locations are then uncertain back to the fix or lost record before it, and on to the next fix.
 - If an equation's record disagrees with the count, in place or direction, or a fix is ruled out by an equation, the doubt reaches further back: past checkpoints and other contradictions, to the previous equation record (including it), the last break or the log's beginning, whichever is nearest. An equation that conflicts with another isn't compared with the count, so its doubt stops at the fix before.
 - A fix or a reversal is only compared with a certain location that was counted on from the fix before. So the first fix after damage or a contradiction is believed, unless the equations contradict it.
-- Two equations conflict if they differ and end the same section, or leave no length to the section between them. Neither is then used, whatever order they come in.
+- Two equations conflict if they differ and end the same section, or leave no length to the section between them. Neither is then used for counting, whatever order they come in.
+- A sample whose place an equation's record rules out keeps any `problem_byte` that it had. Otherwise it gets that of the first record of any version of that equation, even a version that allows the place, and the earlier if two equations rule it out. This is decided last, so if its location was certain, it's still among those that decide whether another sample's estimate is shown.
 - A location that's in doubt for several reasons gives the first of them as its `problem_byte`.
 - Estimates after a fix that an equation rules out are counted as if the vehicle had rolled that far past the equation.
 - If the recorder leaves out one crossing of an equation but records another, samples are still placed correctly, and nothing is reported.

@@ -51,6 +51,7 @@ Problems go to standard error, and the exit code is 1 even if every row is certa
 Locations are counted from a *fix*, which is a record that states the location in full: a start, a checkpoint, an equation or an end. Counting on from the last fix stops at a *break*: a record that's lost or out of order, a missing start, or an end that the log goes on after. The samples after a break are counted back from the next fix instead, through any reversals and equations, and are certain too. A sample is uncertain if:
 - It lies between two breaks with no fix between them, or after a break that no fix follows. Add `--damage 170` above to see one.
 - Records contradict each other. The doubt reaches from the fix before to the fix after. But a checkpoint only repeats the recorder's count, so if an equation's record disagrees with that count, or a fix is reported as ruled out by an equation, it reaches back to the previous equation's record, the last break or the log's beginning. Counting back never lifts the doubt from a contradiction, and never begins at a fix that's in doubt. If a reversal between a break and the next fix disagrees with the next reversal or with that fix, nothing in that stretch is counted back.
+- An intact equation's record rules out its place, even if another record contradicts that one. That means at or above the back milepost in the section that it ends, or below the ahead milepost in the next. The row then has no section, milepost or direction, not even as an estimate. Unless it was in doubt already, its `problem_byte` is that of the first record of any version of that equation.
 
 An uncertain row's section, milepost and direction are estimates, which are counted on from the fix before. They leave out whatever the lost records said, so **an estimate can be miles off** after a long stretch of damage. They're empty unless the estimate lies between two certain locations of its section, whether counted on or back, as it could otherwise be a skipped milepost.
 
@@ -158,7 +159,8 @@ Damage and contradictions:
 - An uncertain row's `problem_byte` is the byte of a reported problem.
 
 Locations:
-- The decoder uses every equation that an intact record gives and no other contradicts, and only those. No sample gets a milepost that those equations rule out.
+- The decoder uses every equation that an intact record gives and no other contradicts, and only those.
+- No row shows a place that any intact equation's record rules out, even a contradicted one. A sample that's counted to such a place is uncertain, with the `problem_byte` that NOTES.md gives. That's decided last, and changes no other row. The next three points, and the reach of doubt above, describe the locations until then.
 - A location is counted back exactly when NOTES.md says so. It's then certain, and is where the distances and reversals lead back to from the next fix, along the rails.
 - Any other location, certain or estimated, is where the intact distances and reversals lead from the fix before.
 - An uncertain sample shows its estimate exactly when that lies between two certain locations of its section.

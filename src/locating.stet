@@ -2,6 +2,7 @@
 
 part locating_lemmas, locating_rules, locating_truth
 
+import ./bounds { Bounds, is_first_objection, is_ruled_out, objection_is_right }
 import ./line { Direction, Equation, Line, Place, Pose, can_both_be_true, one_name_for_each_spot }
 import ./problem { Problem }
 import ./record { Event, Record, record_size }
@@ -82,6 +83,63 @@ pub fn locate(entries: [Entry]) -> Run {
   claim is_line_of(entries, result.line)
   claim result.locations.size == entries.size
 
+  // No sample has a milepost that an equation rules out, even as an estimate.
+  claim every i in 0..entries.size { is_on_line(result.line, entries[i], result.locations[i]) }
+
+  // That goes for every equation that's recorded, even one that another contradicts.
+  claim every i in 0..entries.size {
+    if sample_place(entries[i], result.locations[i]) is some(place) {
+      not is_ruled_out(entries, place)
+    }
+  }
+
+  // In all else, the run is as it was counted.
+  claim count_run(entries) returns _
+  spec counted = count_run(entries)
+  claim identical(result.line, counted.line) and result.conflicts == counted.conflicts
+  claim every i in 0..entries.size {
+    is_vetted(entries, entries[i], counted.locations[i], result.locations[i])
+  }
+
+  var run = count_run(entries)
+
+  // Counting keeps to the line, so only a contradicted equation can rule a place out. This comes
+  // last, so that it takes away no other sample's estimate.
+  proof only_contradictions_object(entries, run)
+  if not run.conflicts.is_empty() { drop_ruled_out_places(entries, edit run.locations) }
+  run
+}
+
+fn drop_ruled_out_places(entries: [Entry], edit locations: List<Location>) {
+  proved require locations.size == entries.size
+  claim locations.size == entries.size
+  claim every i in 0..entries.size {
+    is_vetted(entries, entries[i], (old locations)[i], locations[i])
+  }
+
+  allowed = Bounds.of(entries)
+  for index, entry in entries {
+    invariant locations.size == entries.size
+    invariant every i in 0..index {
+      is_vetted(entries, entries[i], (old locations)[i], locations[i])
+    }
+
+    invariant every i in index..entries.size { locations[i] == (old locations)[i] }
+
+    if entry.record.event is not :sample(_) { continue }
+    pose = locations[index].pose() else continue
+    proof objection_is_right(allowed, entries, pose.place)
+    objection = allowed.objection(pose.place) else continue
+    locations[index] =
+      :unknown(if locations[index] is :estimated(_, cause) { cause } else { objection })
+  }
+}
+
+// Counts each location on or back, along the equations that no other contradicts.
+fn count_run(entries: [Entry]) -> Run {
+  claim is_line_of(entries, result.line)
+  claim result.locations.size == entries.size
+
   // A location that's counted back is certain, and is where the records up to the next fix lead
   // back to. Any other, whether it's certain or an estimate, is where those since the last fix
   // lead.
@@ -131,15 +189,8 @@ pub fn locate(entries: [Entry]) -> Run {
     }
   }
 
-  // No sample has a milepost that an equation rules out, even as an estimate.
+  // No sample has a milepost that the line rules out, even as an estimate.
   claim every i in 0..entries.size { is_on_line(result.line, entries[i], result.locations[i]) }
-
-  // That goes for every equation that's recorded, even one that another contradicts.
-  claim every i in 0..entries.size {
-    if sample_place(entries[i], result.locations[i]) is some(place) {
-      not is_ruled_out(entries, place)
-    }
-  }
 
   line = line_of(entries)
   var (locations, conflicts) = count_on(line, entries)

@@ -239,6 +239,43 @@ test "neither version of a disputed equation is believed" {
     == [56, 140].map(at => "byte {at}: this equation, at the end of section 2, contradicts another")
 }
 
+// A log of its own, which can be joined to another without putting that in doubt.
+fn rivals(equations: [Equation]) -> List<u8> {
+  log_of(equations.map(equation => crossing(0, equation, :up)))
+}
+
+test "a sample that any version of an equation rules out names the first record of them all" {
+  versions = rivals([skip, Equation { section: 2, back: 199, ahead: 251 }])
+  below = log_of([start(2, 198, :up), sample(0), sample(1), sample(1)])
+  above = log_of([start(3, 251, :down), sample(0), sample(1), sample(1)])
+  expect samples(below + versions) == "2:198 ?112 ?112"
+  expect samples(versions + above) == "3:251 ?0 ?0"
+}
+
+test "a sample that two equations rule out names the earlier" {
+  early = Equation { ..skip, back: 89 }
+  log = log_of([start(2, 88, :up), sample(0), sample(1), sample(1)])
+  expect samples(log + rivals([repeat, early])) == "?112 ?112 ?140"
+  expect samples(log + rivals([early, repeat])) == "?140 ?112 ?112"
+}
+
+test "a sample that's ruled out keeps any doubt of its own, and changes no other's estimate" {
+  log = log_of([
+    start(2, 197, :up),
+    sample(0),
+    sample(0),  // This is lost.
+    sample(2),
+    sample(1),
+    reversal(0, :down),  // So is this.
+    sample(2),           // This is counted back, and is all that shows track for the estimates.
+    checkpoint(5, 2, 197, :down),
+  ])
+  hurt = damaged(log, [56, 140])
+  expect samples(hurt) == "2:197 2:199?56 2:200?56 2:202"
+  expect samples(hurt + rivals([skip, Equation { ..skip, ahead: 251 }]))
+    == "2:197 2:199?56 ?56 ?224"
+}
+
 test "a reversal that changes nothing means that another went unrecorded" {
   log = log_of([start(1, 0, :up), sample(5), reversal(2, :up), sample(2), end(0, 1, 5, :up)])
   expect samples(log) == "1:5?56 ?56"

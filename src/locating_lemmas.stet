@@ -53,3 +53,20 @@ proof fn stretch_is_counted_back_whole(line: Line, entries: [Entry], first: Int,
 
   stretch_is_alike(line, entries, first, end)
 }
+
+// A sample that's on the line can only be ruled out by an equation whose records are all reported.
+proof fn only_contradictions_object(entries: [Entry], run: Run) {
+  require is_line_of(entries, run.line)
+  require run.conflicts.map(found => Int(found.at))
+    == contradictions_before(run.line, entries, entries.size)
+  claim every place: Place {
+    if run.line.has(place) and is_ruled_out(entries, place) { not run.conflicts.is_empty() }
+  }
+
+  contradictions_are_listed(run.line, entries, entries.size)
+  prove every j in 0..entries.size {
+    if entries[j].record.event is :equation(equation, _) and not run.line.has_equation(equation) {
+      is_contradiction(run.line, entries, j) and not run.conflicts.is_empty()
+    }
+  }
+}

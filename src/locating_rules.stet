@@ -337,14 +337,16 @@ spec fn sample_place(entry: Entry, location: Location) -> Place? {
   pose.place
 }
 
-spec fn rules_out(equation: Equation, place: Place) -> Bool {
-  (place.section == equation.section and place.milepost >= equation.back)
-    or (place.section == equation.section + 1 and place.milepost < equation.ahead)
-}
-
-spec fn is_ruled_out(entries: [Entry], place: Place) -> Bool {
-  any entry in entries {
-    entry.record.event is :equation(equation, _) and rules_out(equation, place)
+// Whether a sample whose place is ruled out has lost it, and any other location is as it was
+// counted.
+spec fn is_vetted(entries: [Entry], entry: Entry, counted: Location, vetted: Location) -> Bool {
+  place = sample_place(entry, counted) else return vetted == counted
+  if not is_ruled_out(entries, place) { return vetted == counted }
+  :unknown(cause) = vetted else return false
+  if cause_of(counted) is some(own) {
+    cause == own
+  } else {
+    is_first_objection(entries, place, cause)
   }
 }
 

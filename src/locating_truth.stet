@@ -176,6 +176,9 @@ pub proof fn every_doubt_is_reported(entries: [Entry], log_size: Size, i: Size) 
   doubt_leaving_has_cause(run.line, entries, i)
   doubt_from_ahead_has_cause(run.line, entries, i)
   contradictions_are_listed(run.line, entries, entries.size)
+  if count_run(entries).locations[i] is :certain(pose) and run.locations[i] is :unknown(cause) {
+    objection_is_cause(run.line, entries, pose.place, cause)
+  }
 
   prove every j in 0..entries.size {
     if is_contradiction(run.line, entries, j) {
@@ -208,6 +211,17 @@ proof fn doubt_from_ahead_has_cause(line: Line, entries: [Entry], i: Int) {
   decreases entries.size - i
 
   if follows(entries, i + 1) { doubt_from_ahead_has_cause(line, entries, i + 1) }
+}
+
+proof fn objection_is_cause(line: Line, entries: [Entry], place: Place, cause: Int) {
+  require is_line_of(entries, line), line.has(place), is_first_objection(entries, place, cause)
+  claim is_cause(line, entries, cause)
+
+  prove every j in 0..entries.size {
+    if entries[j].record.event is :equation(equation, _) and not line.has_equation(equation) {
+      is_contradiction(line, entries, j)
+    }
+  }
 }
 
 proof fn contradictions_are_listed(line: Line, entries: [Entry], count: Int) {
