@@ -64,3 +64,14 @@ test "an equation is left out if it contradicts any version of its neighbor, in 
   expect not Line.of([wrong, neighbor, equation]).has_equation(equation)
   expect not Line.of([neighbor, wrong, equation]).has_equation(equation)
 }
+
+// Crossing them one at a time would take billions of steps, and run out of time.
+test "rolling through any number of equations is quick, either way" {
+  count = 100_000
+  line =
+    Line.of(List.filled_by(count, section => Equation { section: u32(section), back: 7, ahead: 0 }))
+  for section in 0..=count {
+    expect line.roll(at(0, 0), 7 * section) == at(section, 0)
+    expect line.roll(at(count, 6), -7 * section) == at(count - section, 6)
+  }
+}

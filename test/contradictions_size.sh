@@ -27,3 +27,15 @@ cat short run > log
 with_problems decode log
 [ "$(grep -c 'rules out$' errors)" = 500002 ]
 [ "$(grep -c uncertain csv)" = 5000001 ]
+
+# A second line contradicts every one of those equations, and both rule out all of the run.
+line long 0.006
+cat short long run > log
+with_problems defects log --wide 0 --twist 0 --base 2000 --margin 300
+tail -n +2 csv | cut -d, -f1-8 > found
+diff - found <<'END'
+wide,uncertain,,,,,0.00000,1
+wide,uncertain,,,,,0.00000,1
+wide,uncertain,,,,,1000.00000,5000001
+twist,uncertain,,,,,1000.00000,5000001
+END
