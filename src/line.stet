@@ -33,13 +33,42 @@ pub data Equation { section: u32, back: i32, ahead: i32 }
 pub fn Equation.place(self) -> Place { Place { section: Int(@section) + 1, milepost: @ahead } }
 
 // The equations that are known, each under the number of the section that it ends.
-pub type Line { equations: Map<Int, Equation> }
+pub type Line { equations: Map<Int, Equation>, offsets: Map<Int, Offset> }
   claim every section, equation in @equations { equation.section == section }
 
   // Every section has some length.
   claim every section, equation in @equations {
     if @equations.get(section + 1) is some(next) { equation.ahead < next.back }
   }
+
+  claim every section, offset in @offsets { offset.is_right(@equations, section) }
+
+// Adding `ticks` to a section's mileposts gives what they'd be if the numbering of section `origin`
+// had run on. All the equations between the two are known.
+type Offset { origin: Size, ticks: Int }
+
+spec fn Offset.is_right(self, equations: Map<Int, Equation>, section: Int) -> Bool {
+  @origin <= section
+    and (every between in @origin..section { equations.has(between) })
+    and @ticks == correction_by(equations, section) - correction_by(equations, @origin)
+}
+
+// Going in order gives one origin to all the sections that known equations join.
+fn offsets_of(equations: Map<Int, Equation>) -> Map<Int, Offset> {
+  proved require every section, equation in equations { equation.section == section }
+  claim every section, offset in result { offset.is_right(equations, section) }
+
+  var offsets = Map<Int, Offset>()
+  for end in equations.values().sorted_by(equation => equation.section) {
+    invariant every section, offset in offsets { offset.is_right(equations, section) }
+
+    below = offsets.get(end.section) else Offset { origin: end.section, ticks: 0 }
+    offsets[end.section] = below
+    offsets[Int(end.section) + 1] = Offset { ..below, ticks: below.ticks + end.back - end.ahead }
+  }
+
+  offsets
+}
 
 // Equations may be repeated, and come in any order. Where two can't both be true, nothing says
 // which is wrong, so both are left out.
@@ -74,7 +103,8 @@ pub fn Line.of(equations: [Equation]) -> Line {
     if not is_disputed(by_section, equation) { kept[equation.section] = equation }
   }
 
-  Line { equations: kept }
+  offsets = offsets_of(kept)
+  Line { equations: kept, offsets }
 }
 
 // A section has only one end, and that has to be above its beginning.
@@ -136,12 +166,15 @@ pub fn Line.has(self, place: Place) -> Bool {
       and (place.section != equation.section + 1 or place.milepost >= equation.ahead)
   }
 
-  if @equations.get(place.section) is some(end) and place.milepost >= end.back { return false }
-  if @equations.get(place.section - 1) is some(start) and place.milepost < start.ahead {
-    return false
-  }
+  not @is_past_end(place) and not @is_before_start(place)
+}
 
-  true
+fn Line.is_past_end(self, place: Place) -> Bool {
+  @equations.get(place.section) is some(end) and place.milepost >= end.back
+}
+
+fn Line.is_before_start(self, place: Place) -> Bool {
+  @equations.get(place.section - 1) is some(start) and place.milepost < start.ahead
 }
 
 // Returns the place that's `distance` up the line from `from`, or down it if that's negative.
@@ -157,7 +190,11 @@ pub fn Line.roll(self, from: Place, distance: Int) -> Place {
     }
   }
 
-  var section = from.section, milepost = from.milepost + distance
+  counted = Place { ..from, milepost: from.milepost + distance }
+  if @has(counted) { return counted }
+
+  near = @leap(counted)
+  var section = near.section, milepost = near.milepost
   while @equations.get(section) is some(end) and milepost >= end.back {
     milepost += Int(end.ahead) - end.back
     section += 1
@@ -169,6 +206,41 @@ pub fn Line.roll(self, from: Place, distance: Int) -> Place {
   }
 
   Place { section, milepost }
+}
+
+// Renames a place that's far outside its section, to within a few sections of its own. A wrong fix
+// can be any number of equations off, so this crosses them in strides that grow and then shrink.
+fn Line.leap(self, from: Place) -> Place {
+  claim @along(result) == @along(from) and @joins(from.section, result.section)
+
+  var place = from, stride = 2
+  while stride >= 2 {
+    invariant @along(place) == @along(from) and @joins(from.section, place.section)
+
+    if @renamed(place, place.section + stride) is some(above) and @is_past_end(above) {
+      place = above
+      stride *= 2
+    } else if @renamed(place, place.section - stride) is some(below) and @is_before_start(below) {
+      place = below
+      stride *= 2
+    } else {
+      stride /= 2
+    }
+  }
+
+  place
+}
+
+// The same spot in another section's numbering, if known equations join the two.
+fn Line.renamed(self, place: Place, section: Int) -> Place? {
+  claim if result is some(other) {
+    @along(other) == @along(place) and @joins(place.section, other.section)
+  }
+
+  from = try @offsets.get(place.section)
+  to = try @offsets.get(section)
+  if from.origin != to.origin { return none }
+  Place { section, milepost: place.milepost + from.ticks - to.ticks }
 }
 
 // Returns how far up the line `to` is from `from`, along the rails. That can't be told if an
@@ -192,10 +264,12 @@ pub fn Line.distance(self, from: Place, to: Place) -> Int? {
 pub spec fn Line.along(self, place: Place) -> Int { place.milepost + @correction(place.section) }
 
 // How many more ticks were repeated than skipped, below this section.
-pub spec fn Line.correction(self, section: Int) -> Int {
+pub spec fn Line.correction(self, section: Int) -> Int { correction_by(@equations, section) }
+
+spec fn correction_by(equations: Map<Int, Equation>, section: Int) -> Int {
   if section <= 0 { return 0 }
-  equation = @equations.get(section - 1) else return @correction(section - 1)
-  @correction(section - 1) + equation.back - equation.ahead
+  equation = equations.get(section - 1) else return correction_by(equations, section - 1)
+  correction_by(equations, section - 1) + equation.back - equation.ahead
 }
 
 // Whether all the equations between two sections are known.
