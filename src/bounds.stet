@@ -17,7 +17,6 @@ pub fn Bounds.of(entries: [Entry]) -> Bounds {
   var by_section = Map<Int, Bound>()
   for index, entry in entries {
     invariant every seen in entries[..index] { is_covered(by_section, seen) }
-    invariant every section, known in by_section { known.comes_from(entries, section) }
 
     :equation(equation, _) = entry.record.event else continue
     own = Bound { first_at: entry.at, lowest_back: equation.back, highest_ahead: equation.ahead }

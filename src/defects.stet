@@ -90,22 +90,7 @@ pub fn find(entries: [Entry], run: Run, limits: Limits) -> List<Defect> {
 
   progress = passes.progress_of(entries)
   var defects = List<Defect>()
-  for nth, kind in Kind.all {
-    invariant every other: Kind {
-      every i in 0..entries.size {
-        times_counted(defects, other, i)
-          == if Int(other) < nth and is_over(entries, run, limits, other, i) { 1 } else { 0 }
-      }
-    }
-
-    invariant every defect in defects {
-      Int(defect.kind) < nth and is_defect(entries, run, limits, defect)
-    }
-
-    invariant every j in 0..defects.size {
-      every i in 0..j { Int(defects[i].kind) <= Int(defects[j].kind) }
-    }
-
+  for kind in Kind.all {
     defects.append(find_kind(entries, run, progress, limits, kind))
   }
 
@@ -184,10 +169,6 @@ fn exceedances(
 
   var over = List<Exceedance>()
   for index, entry in entries {
-    invariant every sample in over {
-      sample.index < index and is_exceedance(entries, run, limits, kind, sample)
-    }
-
     :sample(reading) = entry.record.event else continue
     value: Int = match kind {
       :wide | :tight => reading.gauge

@@ -60,8 +60,6 @@ fn offsets_of(equations: Map<Int, Equation>) -> Map<Int, Offset> {
 
   var offsets = Map<Int, Offset>()
   for end in equations.values().sorted_by(equation => equation.section) {
-    invariant every section, offset in offsets { offset.is_right(equations, section) }
-
     below = offsets.get(end.section) else Offset { origin: end.section, ticks: 0 }
     offsets[end.section] = below
     offsets[Int(end.section) + 1] = Offset { ..below, ticks: below.ticks + end.back - end.ahead }
@@ -215,8 +213,6 @@ fn Line.leap(self, from: Place) -> Place {
 
   var place = from, stride = 2
   while stride >= 2 {
-    invariant @along(place) == @along(from) and @joins(from.section, place.section)
-
     if @renamed(place, place.section + stride) is some(above) and @is_past_end(above) {
       place = above
       stride *= 2

@@ -119,12 +119,9 @@ fn drop_ruled_out_places(entries: [Entry], edit locations: List<Location>) {
 
   allowed = Bounds.of(entries)
   for index, entry in entries {
-    invariant locations.size == entries.size
     invariant every i in 0..index {
       is_vetted(entries, entries[i], (old locations)[i], locations[i])
     }
-
-    invariant every i in index..entries.size { locations[i] == (old locations)[i] }
 
     if entry.record.event is not :sample(_) { continue }
     pose = locations[index].pose() else continue

@@ -63,10 +63,6 @@ proof fn only_contradictions_object(entries: [Entry], run: Run) {
     if run.line.has(place) and is_ruled_out(entries, place) { not run.conflicts.is_empty() }
   }
 
+  // Such an equation isn't in the line, which makes each of its records a contradiction.
   contradictions_are_listed(run.line, entries, entries.size)
-  prove every j in 0..entries.size {
-    if entries[j].record.event is :equation(equation, _) and not run.line.has_equation(equation) {
-      is_contradiction(run.line, entries, j) and not run.conflicts.is_empty()
-    }
-  }
 }

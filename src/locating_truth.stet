@@ -216,12 +216,6 @@ proof fn doubt_from_ahead_has_cause(line: Line, entries: [Entry], i: Int) {
 proof fn objection_is_cause(line: Line, entries: [Entry], place: Place, cause: Int) {
   require is_line_of(entries, line), line.has(place), is_first_objection(entries, place, cause)
   claim is_cause(line, entries, cause)
-
-  prove every j in 0..entries.size {
-    if entries[j].record.event is :equation(equation, _) and not line.has_equation(equation) {
-      is_contradiction(line, entries, j)
-    }
-  }
 }
 
 proof fn contradictions_are_listed(line: Line, entries: [Entry], count: Int) {

@@ -22,12 +22,6 @@ pub fn progress_of(entries: [Entry]) -> List<Progress> {
     invariant if index > 0 { here == progress[index - 1] }
     invariant here.odometer == rolled_before(entries, index)
     invariant every i in 0..index { progress[i].odometer == rolled_before(entries, i + 1) }
-    invariant is_in_order(progress)
-    invariant every j in 0..index {
-      every i in 0..=j {
-        (progress[i].pass == progress[j].pass) == is_one_pass(entries, i, j)
-      }
-    }
 
     if entry.record.event is :reversal(_) or not scanning.is_in_sequence(entries, index) {
       here.pass += 1

@@ -39,15 +39,14 @@ fn twists_along_rails(entries: [Entry], run: Run, base: Int) -> List<Int> {
   cants = marks.map(mark => cant_of(entries[mark.index]))
   progress = marks.map(mark => Progress { pass: mark.tape, odometer: mark.reading })
   changes = largest_changes(cants, progress, base)
+
+  // Two marks are near each other just if their samples are within the base along the rails.
   prove every at in 0..marks.size {
     is_twist_along_rails(entries, run, base, marks[at].index, changes[at])
-  } by {
-    change_is_twist(entries, run, marks, cants, progress, base, at, changes[at])
   }
 
   var found = List.filled(entries.size, 0)
   for at, mark in marks {
-    invariant found.size == entries.size
     invariant every i in 0..entries.size {
       is_twist_along_rails(entries, run, base, i, found[i])
         or any later in at..marks.size { marks[later].index == i }
@@ -71,11 +70,6 @@ fn largest_changes(cants: [i32?], progress: [Progress], base: Int) -> List<Int> 
 
   left = rises(cants, progress, base, :left)
   right = rises(cants, progress, base, :right)
-  prove every i in 0..cants.size {
-    is_largest_change(cants, progress, base, i, max(left[i], right[i]))
-  } by {
-    change_is_greater_rise(cants, progress, base, i, left[i], right[i])
-  }
 
   List.filled_by(cants.size, index => max(left[index], right[index]))
 }

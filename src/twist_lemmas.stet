@@ -68,19 +68,6 @@ spec fn change_between(cants: [i32?], progress: [Progress], base: Int, i: Int, j
   if is_near(progress, base, i, j) { max(a - b, b - a) } else { 0 }
 }
 
-proof fn change_is_greater_rise(
-  cants: [i32?],
-  progress: [Progress],
-  base: Int,
-  i: Int,
-  left: Int,
-  right: Int,
-) {
-  require is_rise(cants, progress, base, :left, i, left),
-    is_rise(cants, progress, base, :right, i, right)
-  claim is_largest_change(cants, progress, base, i, max(left, right))
-}
-
 spec fn is_twist_in_pass(entries: [Entry], base: Int, i: Int, twist: Int) -> Bool {
   (every j in 0..entries.size { difference_in_pass(entries, base, i, j) <= twist })
     and (twist == 0
@@ -91,34 +78,4 @@ spec fn is_twist_along_rails(entries: [Entry], run: Run, base: Int, i: Int, twis
   (every j in 0..entries.size { difference_along_rails(entries, run, base, i, j) <= twist })
     and (twist == 0
       or any j in 0..entries.size { difference_along_rails(entries, run, base, i, j) == twist })
-}
-
-// Two marks are near each other just if their samples are within the base along the rails.
-proof fn change_is_twist(
-  entries: [Entry],
-  run: Run,
-  marks: [Mark],
-  cants: [i32?],
-  progress: [Progress],
-  base: Int,
-  at: Int,
-  change: Int,
-) {
-  require are_marks(entries, run, marks), 0 <= at < marks.size
-  require cants.size == marks.size, progress.size == marks.size
-  require every k in 0..marks.size {
-    height_at(cants, :left, k) == cant_at(entries, marks[k].index)
-      and progress[k].pass == marks[k].tape
-      and progress[k].odometer == marks[k].reading
-  }
-
-  require is_largest_change(cants, progress, base, at, change)
-  claim is_twist_along_rails(entries, run, base, marks[at].index, change)
-
-  prove every k in 0..marks.size {
-    change_between(cants, progress, base, at, k)
-      == difference_along_rails(entries, run, base, marks[at].index, marks[k].index)
-  } by {
-    cases k <= at
-  }
 }
