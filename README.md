@@ -101,7 +101,7 @@ Each kind is grouped separately:
 | worst_in | The gauge, signed cant or twist of the sample that's furthest over the limit. A tie goes to the first in the log |
 | worst_section, worst_milepost, byte, problem_byte | That sample's place, byte and problem, as `decode` gives them |
 
-Certain defects come first, in track order of their from, and uncertain ones follow by `byte`. Ties go by kind, in the order above. 1,000 miles takes about two seconds and 550 to 750 MB, whatever the base and the reach. Limits that give ten million rows take under ten seconds and 1.4 GB.
+Certain defects come first, in track order of their from, and uncertain ones follow by `byte`. Ties go by kind, in the order above. 1,000 miles takes about two seconds and 500 to 800 MB, whatever the passes, the base and the reach. Limits that give ten million rows take under ten seconds and 1.4 GB.
 
 ### Work limits
 A crew's order covers a margin at each end of the bad track. `--margin MILES` adds six cells to the header and to every row, which say where the work begins and ends, and how much margin that gives:
@@ -178,7 +178,7 @@ The proofs begin once the options and the log's bytes have been read. They end o
 ## What's only tested
 Reading the options, including the limits, their defaults and the margin, reading the input, that `--out` doesn't replace the input, writing the CSV to its file or to standard output, the wording of messages, that no damage is listed twice, that records are laid out as FORMAT.md says, that a usable log is never refused, exit codes 2 and 3, and all of `generate`.
 
-All three commands are compared with a model that moves a vehicle one tick at a time, and a test checks that the model's logs meet the proofs' conditions on a recorder. All that `decode` prints is compared with a slow, plain decoder, on logs that are spoiled, torn, cut short, repeated, joined or have stray bytes, and on those of a faulty recorder. All that `defects` prints is compared with a slow, plain list on the same kinds of log. Scripts run `decode` and `defects` on 1,000 miles.
+All three commands are compared with a model that moves a vehicle one tick at a time, and a test checks that the model's logs meet the proofs' conditions on a recorder. All that `decode` prints is compared with a slow, plain decoder, on logs that are spoiled, torn, cut short, repeated, joined or have stray bytes, and on those of a faulty recorder. All that `defects` prints is compared with a slow, plain list on the same kinds of log. A recorder with a wrong start or a slipping wheel is held to the model's real track: in an undamaged log, no row is certain at the wrong place if an equation comes after the mistake. Scripts run `decode` and `defects` on 1,000 miles, including logs with 20,000 passes or half a million contradictions.
 
 ## What can go unnoticed
 - Damage is detected by a CRC-32, which misses about one in four billion randomly spoiled records.
@@ -190,6 +190,7 @@ All three commands are compared with a model that moves a vehicle one tick at a 
   - The recorder leaves out an equation or a reversal, or gets a distance or a fix wrong.
   - It writes a checkpoint between an equation's record and the crossing, going down, and the equation's record is lost.
   - A log that has lost its end is joined to one that has lost its beginning, and their record numbers run on. They always do if a run was written over an older log, and was cut off between two records.
+  - A sector that's left from an older log lies among this one's records, and its numbers fit.
   - Logs of two different lines are joined, so that one line's equations are applied to the other.
 - If the recorder writes a sample between an equation's record and the crossing, going down, and every record of that equation is lost, the sample is counted back into the lower section. It's then marked certain at the equation's back milepost.
 - The list of defects takes its places from the decoder, so those faults can put a defect in the wrong place or give it the wrong length.

@@ -55,3 +55,6 @@ Each follows from README.md or NOTES.md, so they aren't counted as bugs. Each wa
 4. **Work limits can end in the middle of the bad track.** With `start 1 7 up`, `roll 0.6`, `defects --cant 2.9 --join 0.01 --margin 0.005` lists a defect from 7.28900 to 7.31340. With `--damage 42510 --damage 45200`, both the defect and its work end at 7.30020. The other 70 feet are in an uncertain row with no place, and nothing says that the two rows adjoin.
 5. **One lost sample can hide a reversal that the recorder left out.** A vehicle goes from 10.0 up to 10.2 and back to 9.9, with no record of turning. The end record shows the fault, and every row is uncertain. If the last sample is lost too, only that loss is reported, and the samples from 10.1 and 10.0 are `certain` at 10.3 and 10.4.
 6. **A loss where two logs are joined reads like a harmless join.** Two whole logs give "record 0 is here, where record 13 should be". If the first has lost its last nine records, its end among them, the only message is "record 0 is here, where record 4 should be". Nothing says that a run was cut short.
+
+## What the owner decided
+The second review's bug is fixed, and so are the hidden twists and the wrong start (gaps 1 and 4 of the first review, and 1 of the second). A work limit can still fall short, but its row now gives the margins that it has (gap 3 of each). The other gaps are accepted limits.
