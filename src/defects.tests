@@ -1,9 +1,7 @@
 import ./line { Equation }
-import ./logs { checkpoint, crossing, damaged, end, log_of, reversal, sample, start }
-
-// Mileposts 90 to 99 are used twice, and 200 to 249 are skipped.
-const repeat = Equation { section: 1, back: 100, ahead: 90 }
-const skip = Equation { section: 2, back: 200, ahead: 250 }
+import ./logs {
+  checkpoint, crossing, damaged, end, log_of, repeat, reversal, rivals, sample, skip, start,
+}
 
 // Shows each defect as KIND FROM-TO +LENGTH xSAMPLES VALUE@WORST, naming samples by their position
 // among the intact records.
@@ -71,7 +69,7 @@ test "a defect doesn't span an equation that's lost or disputed" {
   expect found_in(damaged(log, [84]), limits)
     == ["wide 1-1 +0 x1 56500@1", "wide 5-5 +0 x1 56500@5"]
 
-  disputed = concat([log, log_of([crossing(0, Equation { ..skip, back: 201 }, :up)])])
+  disputed = log + rivals([Equation { ..skip, back: 201 }])
   expect found_in(disputed, limits) == ["wide 1-1 +0 x1 56500@1", "wide 6-6 +0 x1 56500@6"]
 }
 

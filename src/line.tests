@@ -1,6 +1,4 @@
-// Mileposts 90 to 99 are used twice, and 200 to 249 are skipped.
-const repeat = Equation { section: 1, back: 100, ahead: 90 }
-const skip = Equation { section: 2, back: 200, ahead: 250 }
+import ./logs { repeat, skip }
 
 fn at(section: Size, milepost: Int) -> Place { Place { section, milepost } }
 

@@ -1,10 +1,8 @@
-import ./logs { checkpoint, crossing, damaged, end, log_of, reversal, sample, start }
+import ./logs {
+  checkpoint, crossing, damaged, end, log_of, repeat, reversal, rivals, sample, skip, start,
+}
 import ./model { Trip }
 import ./record { Record }
-
-// Mileposts 90 to 99 are used twice, and 200 to 249 are skipped.
-const repeat = Equation { section: 1, back: 100, ahead: 90 }
-const skip = Equation { section: 2, back: 200, ahead: 250 }
 
 // Shows each sample as SECTION:MILEPOST, followed by ?CAUSE if it's in doubt.
 fn samples(log: [u8]) -> Text {
@@ -237,11 +235,6 @@ test "neither version of a disputed equation is believed" {
   expect samples(log) == "?56 ?56 ?140"
   expect conflicts(log)
     == [56, 140].map(at => "byte {at}: this equation, at the end of section 2, contradicts another")
-}
-
-// A log of its own, which can be joined to another without putting that in doubt.
-fn rivals(equations: [Equation]) -> List<u8> {
-  log_of(equations.map(equation => crossing(0, equation, :up)))
 }
 
 test "a sample that any version of an equation rules out names the first record of them all" {

@@ -3,6 +3,10 @@
 import ./line { Direction, Equation }
 import ./record { Event, Position, Reading, Record }
 
+// Mileposts 90 to 99 are used twice, and 200 to 249 are skipped.
+pub const repeat = Equation { section: 1, back: 100, ahead: 90 }
+pub const skip = Equation { section: 2, back: 200, ahead: 250 }
+
 // A record that has no number yet.
 pub data Step { rolled: u32, event: Event }
 
@@ -37,6 +41,11 @@ pub fn log_of(steps: [Step]) -> List<u8> {
   }
 
   log
+}
+
+// A log of just these equations, which can be joined to another without putting that in doubt.
+pub fn rivals(equations: [Equation]) -> List<u8> {
+  log_of(equations.map(equation => crossing(0, equation, :up)))
 }
 
 // Flips every bit of the bytes at these positions.

@@ -1,5 +1,5 @@
 import ./line { Equation }
-import ./logs { checkpoint, crossing, damaged, log_of, reversal, sample, start }
+import ./logs { checkpoint, crossing, damaged, log_of, reversal, rivals, sample, start }
 
 fn twists_in(log: [u8], base: Int) -> List<Int> {
   entries = scanning.find_entries(log)
@@ -44,12 +44,12 @@ test "certain samples of any pass are compared, as far as the base along the rai
 }
 
 test "passes aren't compared across an equation that's lost or disputed" {
-  skip = Equation { section: 1, back: 100, ahead: 250 }
+  equation = Equation { section: 1, back: 100, ahead: 250 }
   log = log_of([
     start(1, 98, :up),
     sample(0, cant: 1),
     checkpoint(1, 1, 99, :up),
-    crossing(1, skip, :up),
+    crossing(1, equation, :up),
     checkpoint(2, 2, 252, :up),
     reversal(0, :down),
     sample(1, cant: 9),
@@ -57,7 +57,7 @@ test "passes aren't compared across an equation that's lost or disputed" {
   expect twists_in(log, 999) == [0, 8, 0, 0, 0, 0, 8]
   expect twists_in(damaged(log, [84]), 999).max() == 0
 
-  disputed = concat([log, log_of([crossing(0, Equation { ..skip, back: 101 }, :up)])])
+  disputed = log + rivals([Equation { ..equation, back: 101 }])
   expect twists_in(disputed, 999).max() == 0
 }
 

@@ -1,10 +1,8 @@
 import ./defects { Limits }
 import ./line { Equation }
-import ./logs { Step, checkpoint, crossing, damaged, end, log_of, reversal, sample, start }
-
-// Mileposts 90 to 99 are used twice, and 200 to 249 are skipped.
-const repeat = Equation { section: 1, back: 100, ahead: 90 }
-const skip = Equation { section: 2, back: 200, ahead: 250 }
+import ./logs {
+  Step, checkpoint, crossing, damaged, end, log_of, repeat, reversal, rivals, sample, skip, start,
+}
 
 fn bad_sample(rolled: u32) -> Step { sample(rolled, gauge: 60_000) }
 
@@ -88,7 +86,7 @@ test "a limit doesn't cross an equation that's lost or disputed" {
   expect limits_in(log, margin) == ["2:197 3:252", "2:197 3:252"]
   expect limits_in(damaged(log, [112]), margin) == ["2:197 2:198", "3:251 3:252"]
 
-  disputed = concat([log, log_of([crossing(0, Equation { ..skip, back: 201 }, :up)])])
+  disputed = log + rivals([Equation { ..skip, back: 201 }])
   expect limits_in(disputed, margin) == ["2:197 2:198", "3:251 3:252"]
 }
 
