@@ -48,6 +48,11 @@ pub fn rivals(equations: [Equation]) -> List<u8> {
   log_of(equations.map(equation => crossing(0, equation, :up)))
 }
 
+// A log of these records, whose numbers are changed to run on from 0.
+pub fn renumbered(records: [Record]) -> List<u8> {
+  log_of(records.map(record => Step { rolled: record.rolled, event: record.event }))
+}
+
 // Flips every bit of the bytes at these positions.
 pub fn damaged(take log: List<u8>, positions: [Int]) -> List<u8> {
   for at in positions { log[at] = ~log[at] }

@@ -4,13 +4,16 @@ import server/scenarios {
   write_file,
 }
 import ./faults { Faults, miscounted, written_with }
+import ./known_logs { KnownLog, Readings }
 import ./line { Equation }
-import ./logs { checkpoint, crossing, damaged, end, log_of, reversal, sample, start }
-import ./mishaps { Harm, Mishaps, Written, harmed, pieces_of }
+import ./logs {
+  checkpoint, crossing, damaged, end, log_of, renumbered, reversal, rivals, sample, start,
+}
+import ./mishaps { Harm, Mishaps, Remains, Written, after_losing, harmed, joined_pieces }
 import ./model { Logged, Spot, Trip, miles }
 import ./plain { Found }
 import ./plain_defects
-import ./record { Reading, Record }
+import ./record { Record }
 
 const header = "section,milepost,location,direction,gauge_in,cant_in,byte,problem_byte\n"
 
@@ -124,7 +127,7 @@ test "no command replaces the file that its input came from, but any other is re
   changed: u16,
 ) with scenarios {
   outcome = trip.make()
-  log = log_of(outcome.records.map(logged => logged.step))
+  log = trip.log()
   (command, input) = match verb {
     :decode => ("decode", log)
     :defects => ("defects --cant 0", log)
@@ -411,7 +414,7 @@ test "a sample has no place where both versions of an equation skip" with scenar
 
 fn certain_row(logged: Logged, track: [Spot], at: Int) -> Text {
   spot = track[logged.spot]
-  "{spot.section},{miles(spot.milepost)},certain,{logged.direction},{measured_cells(logged, at)},"
+  "{spot.cells()},certain,{logged.direction},{measured_cells(logged, at)},"
 }
 
 fn measured_cells(logged: Logged, at: Int) -> Text { "0.{logged.spot.zero_pad(3)},-0.001,{at}" }
@@ -426,7 +429,7 @@ test "every sample lands where the model took it, in track order" (trip: Trip) w
   }
 
   with_tool(() => {
-    expect run_command("decode -", input: log_of(records.map(logged => logged.step)))
+    expect run_command("decode -", input: trip.log())
       == CommandResult { stdout: header + rows.sorted_by(row => row.0).map(row => row.1).join("") }
   })
 }
@@ -454,9 +457,7 @@ fn possible_uncertain_rows(logged: Logged, track: [Spot], at: Int, cause: Int) -
   rest = "{measured_cells(logged, at)},{cause}"
   var rows: List<Text> = [",,uncertain,,{rest}"]
   for spot in track {
-    for way in ["up", "down"] {
-      rows.push("{spot.section},{miles(spot.milepost)},uncertain,{way},{rest}")
-    }
+    for way in ["up", "down"] { rows.push("{spot.cells()},uncertain,{way},{rest}") }
   }
 
   rows
@@ -476,7 +477,7 @@ test "damage is reported, and makes just what it cuts off from every fix uncerta
   harms: List<(u8, Harm)>,
 ) with scenarios {
   records = trip.make().records
-  whole = log_of(records.map(logged => logged.step))
+  whole = trip.log()
   harm_to = Map.of(harms, ((index, harm)) => (Int(index) % records.size, harm))
 
   var log = List<u8>(), gaps = List<Int>(), cause: Int? = none, allowed = List<List<Text>>()
@@ -534,8 +535,7 @@ test "generate writes the same records as the model" (trip: Trip) with scenarios
     expect run_command("generate - -o new {options}", input: outcome.plan) == CommandResult {}
     log = read_file_bytes("new") else panic("it was generated")
     expect log.size == 28 * outcome.records.size
-    expect without_readings(log)
-      == without_readings(log_of(outcome.records.map(logged => logged.step)))
+    expect without_readings(log) == without_readings(trip.log())
   })
 }
 
@@ -546,11 +546,7 @@ test "no series of records stops the decoder, or loses a sample" (
   renumber: Bool,
 ) with scenarios {
   records: List<Record> = [first] + rest
-  log = if renumber {
-    log_of(records.map(record => logs.Step { rolled: record.rolled, event: record.event }))
-  } else {
-    records.flat_map(record => record.encode())
-  }
+  log = if renumber { renumbered(records) } else { records.flat_map(record => record.encode()) }
 
   with_tool(() => {
     result = run_command("decode -", input: log)
@@ -559,21 +555,21 @@ test "no series of records stops the decoder, or loses a sample" (
   })
 }
 
-// Expects all that decode prints, in both orders. `records` are the log's intact ones.
-fn expect_as_plain_decoder(log: [u8], records: [Found]) {
-  decoded = plain.decode(records, log.size)
+// Expects all that decode prints, in both orders.
+fn expect_as_plain_decoder(log: KnownLog) {
+  decoded = plain.decode(log.records, log.bytes.size)
   stderr = decoded.messages.map(found => "trackgeo: -: byte {found.at}: {found.text}\n").join("")
   exit_code: u8 = if stderr.is_empty() { 0 } else { 1 }
   with_tool(() => {
-    if records.is_empty() {
-      expect run_command("decode -", input: log)
+    if log.records.is_empty() {
+      expect run_command("decode -", input: log.bytes)
         == refusal("-: byte 0: there's no intact record, so this may not be a log")
       return
     }
 
-    expect run_command("decode - --order log", input: log)
+    expect run_command("decode - --order log", input: log.bytes)
       == CommandResult { exit_code, stdout: header + decoded.by_log, stderr }
-    expect run_command("decode -", input: log)
+    expect run_command("decode -", input: log.bytes)
       == CommandResult { exit_code, stdout: header + decoded.by_track, stderr }
   })
 }
@@ -582,10 +578,8 @@ test "a faulty recorder's log has just the contradictions and doubts that the no
   trip: Trip,
   faults: Faults,
 ) with scenarios {
-  records = written_with(trip.make().records.map(logged => logged.step), faults)
-  var found = List<Found>()
-  for index, record in records { found.push(Found { at: 28 * index, record }) }
-  expect_as_plain_decoder(records.flat_map(record => record.encode()), found)
+  records = written_with(trip.steps(), faults)
+  expect_as_plain_decoder(KnownLog.of_records(records))
 }
 
 test "a wrong count among other faults has just the doubts that the notes describe" (
@@ -596,35 +590,32 @@ test "a wrong count among other faults has just the doubts that the notes descri
 ) with scenarios {
   truth = trip.make().records
   records = written_with(miscounted(truth, first % truth.size, ticks), faults)
-  var found = List<Found>()
-  for index, record in records { found.push(Found { at: 28 * index, record }) }
-  expect_as_plain_decoder(records.flat_map(record => record.encode()), found)
+  expect_as_plain_decoder(KnownLog.of_records(records))
 }
 
 // The rivals come in a log of their own, before or after the trip's, so its checkpoints stay
 // certain.
 test "no row shows a place that any version of an equation rules out" (
   trip: Trip,
-  rivals: List<(model.Few, model.Milepost, model.Milepost)>,
+  versions: List<(model.Few, model.Milepost, model.Milepost)>,
   are_rivals_first: Bool,
   readings: Readings,
   criteria: plain_defects.Criteria,
 ) with scenarios {
-  own = log_of(trip.make().records.map(logged => logged.step))
-  other = log_of(rivals.map(((section, back, ahead)) => {
-    crossing(0, Equation { section: u32(section), back: i32(back), ahead: i32(ahead) }, :up)
+  own = trip.log()
+  other = rivals(versions.map(((section, back, ahead)) => {
+    Equation { section: u32(section), back: i32(back), ahead: i32(ahead) }
   }))
 
-  records = scanning.find_entries(if are_rivals_first { other + own } else { own + other })
-    .map(entry => Found { at: entry.at, record: with_reading(entry.record, readings) })
-  log = records.flat_map(found => found.record.encode())
+  entries = scanning.find_entries(if are_rivals_first { other + own } else { own + other })
+  log = KnownLog.of_records(entries.map(entry => entry.record)).with_readings(readings)
 
   with_tool(() => {
-    for row in run_command("decode -", input: log).stdout.lines()[1..] {
+    for row in run_command("decode -", input: log.bytes).stdout.lines()[1..] {
       cells = row.split(',').list()
       section = cells[0].to_int() else continue
       milepost = cells[1].replace(".", "").to_int() else panic("it's a milepost")
-      for found in records {
+      for found in log.records {
         :equation(equation, _) = found.record.event else continue
         expect section != equation.section or milepost < equation.back
         expect section != equation.section + 1 or milepost >= equation.ahead
@@ -632,8 +623,8 @@ test "no row shows a place that any version of an equation rules out" (
     }
   })
 
-  expect_as_plain_decoder(log, records)
-  expect_as_plain_list(log, records, criteria)
+  expect_as_plain_decoder(log)
+  expect_as_plain_list(log, criteria)
 }
 
 // If a log that has lost its end is joined to one that has lost as many records from its beginning,
@@ -661,24 +652,13 @@ test "damaged, repeated and joined logs give exactly the rows and messages in th
   mishaps: Mishaps,
   joined: (Trip, Mishaps)?,
 ) with scenarios {
-  var pieces = pieces_of(trip, 1, mishaps)
-  if joined is some((second, its_mishaps)) {
-    pieces.append(pieces_of(Trip { ..second, sections: trip.sections }, 2, its_mishaps))
-  }
+  pieces = joined_pieces(trip, mishaps, joined)
+  log = KnownLog.of_pieces(pieces)
+  expect_as_plain_decoder(log)
 
-  var log = List<u8>(), records = List<Found>(), intact = List<Written>(), is_join_hidden = false
-  for piece in pieces {
-    if piece is :intact(written) {
-      if intact.last() is some(before) and hides_a_join(before, written) { is_join_hidden = true }
-      records.push(Found { at: log.size, record: written.record })
-      intact.push(written)
-    }
-
-    log.append(piece.bytes())
-  }
-
-  expect_as_plain_decoder(log, records)
-  if not is_join_hidden { expect_true_locations(trip.track(), records, intact) }
+  intact = pieces.filter_map(piece => if piece is :intact(written) { written } else { none })
+  is_join_hidden = any i in 1..intact.size { hides_a_join(intact[i - 1], intact[i]) }
+  if not is_join_hidden { expect_true_locations(trip.track(), log.records, intact) }
 }
 
 const defects_header = "kind,location,from_section,from_milepost,to_section,to_milepost,length_mi,"
@@ -978,24 +958,15 @@ test "whatever fails, the list of defects is the old one or the new one" with sc
   with_tool(() => check_all_or_nothing("defects log --cant 0 -o old.csv"))
 }
 
-// Gauges and cants, which are small so that they often tie, or are just at a limit.
-type Readings = List<(plain_defects.Amount, model.Milepost)> where it.size >= 3
-
-fn with_reading(record: Record, readings: Readings) -> Record {
-  if record.event is not :sample(_) { return record }
-  (gauge, cant) = readings[record.number % readings.size]
-  Record { ..record, event: :sample(Reading { gauge: i32(gauge), cant: i32(cant) }) }
-}
-
-fn expect_as_plain_list(log: [u8], records: [Found], criteria: plain_defects.Criteria) {
+fn expect_as_plain_list(log: KnownLog, criteria: plain_defects.Criteria) {
   with_tool(() => {
-    result = run_command("defects - {criteria.options()}", input: log)
-    if criteria.are_refused() or records.is_empty() {
+    result = run_command("defects - {criteria.options()}", input: log.bytes)
+    if criteria.are_refused() or log.records.is_empty() {
       expect result.exit_code == 2 and result.stdout == ""
     } else {
       columns = if criteria.margin is none { defects_header } else { work_header }
-      stdout = columns + plain_defects.rows(records, criteria)
-      expect result == CommandResult { ..run_command("decode -", input: log), stdout }
+      stdout = columns + plain_defects.rows(log.records, criteria)
+      expect result == CommandResult { ..run_command("decode -", input: log.bytes), stdout }
     }
   })
 }
@@ -1007,22 +978,8 @@ test "damaged, repeated and joined logs have exactly the defects that the plain 
   readings: Readings,
   criteria: plain_defects.Criteria,
 ) with scenarios {
-  var pieces = pieces_of(trip, 1, mishaps)
-  if joined is some((second, its_mishaps)) {
-    pieces.append(pieces_of(Trip { ..second, sections: trip.sections }, 2, its_mishaps))
-  }
-
-  var log = List<u8>(), records = List<Found>()
-  for edit piece in pieces {
-    if edit piece is :intact(written) {
-      written.record = with_reading(written.record, readings)
-      records.push(Found { at: log.size, record: written.record })
-    }
-
-    log.append(piece.bytes())
-  }
-
-  expect_as_plain_list(log, records, criteria)
+  log = KnownLog.of_pieces(joined_pieces(trip, mishaps, joined)).with_readings(readings)
+  expect_as_plain_list(log, criteria)
 }
 
 test "a faulty recorder's log has exactly the defects that the plain list has" (
@@ -1031,12 +988,8 @@ test "a faulty recorder's log has exactly the defects that the plain list has" (
   readings: Readings,
   criteria: plain_defects.Criteria,
 ) with scenarios {
-  var records = List<Found>()
-  for index, record in written_with(trip.make().records.map(logged => logged.step), faults) {
-    records.push(Found { at: 28 * index, record: with_reading(record, readings) })
-  }
-
-  expect_as_plain_list(records.flat_map(found => found.record.encode()), records, criteria)
+  log = KnownLog.of_records(written_with(trip.steps(), faults)).with_readings(readings)
+  expect_as_plain_list(log, criteria)
 }
 
 // The model's gauge is the sample's position on the track, so it says where a crew should go.
@@ -1046,18 +999,9 @@ test "a crew is sent to where the bad samples really are, whichever records are 
   limit: plain_defects.Amount,
   join: plain_defects.Amount,
 ) with scenarios {
-  records = trip.make().records
-  whole = log_of(records.map(logged => logged.step))
-  var log = copy whole[..28], bad_spots = List<Int>()
-  for index in 1..records.size {
-    if lost.any(at => Int(at).floor_mod(records.size) == index) { continue }
-    log.extend(whole[28 * index..28 * (index + 1)])
-    if records[index].step.event is :sample(_) and records[index].spot > limit {
-      bad_spots.push(records[index].spot)
-    }
-  }
-
-  names = trip.track().map(spot => "{spot.section},{miles(spot.milepost)}")
+  Remains { log, measured } = after_losing(trip, lost)
+  bad_spots = measured.filter(spot => spot > limit)
+  names = trip.track().map(spot => spot.cells())
   with_tool(() => {
     result = run_command("defects - --wide {plain.inches(limit)} --join {miles(join)}", input: log)
     var counted = 0
@@ -1085,16 +1029,8 @@ test "work limits are real track around the defect, whichever records are lost" 
   lost: List<i8>,
   margin: plain_defects.Amount,
 ) with scenarios {
-  records = trip.make().records
-  whole = log_of(records.map(logged => logged.step))
-  var log = copy whole[..28], measured = List<Int>()
-  for index in 1..records.size {
-    if lost.any(at => Int(at).floor_mod(records.size) == index) { continue }
-    log.extend(whole[28 * index..28 * (index + 1)])
-    if records[index].step.event is :sample(_) { measured.push(records[index].spot) }
-  }
-
-  names = trip.track().map(spot => "{spot.section},{miles(spot.milepost)}")
+  Remains { log, measured } = after_losing(trip, lost)
+  names = trip.track().map(spot => spot.cells())
   with_tool(() => {
     result = run_command("defects - --cant 0 --join 0 --margin {miles(margin)}", input: log)
     for row in result.stdout.lines()[1..] {
@@ -1124,7 +1060,7 @@ test "no series of records stops the list of defects, or loses a sample from it"
   rest: List<Record>,
 ) with scenarios {
   records: List<Record> = [first] + rest
-  log = log_of(records.map(record => logs.Step { rolled: record.rolled, event: record.event }))
+  log = renumbered(records)
   with_tool(() => {
     result = run_command("defects - --tight 9999999 --cant 0 --twist 0 --base 99999", input: log)
     expect result.exit_code == if result.stderr.is_empty() { 0 } else { 1 }
@@ -1140,7 +1076,7 @@ test "whatever the records say, a margin changes no other cell, message or exit 
   margin: u32,
 ) with scenarios {
   records: List<Record> = [first] + rest
-  log = log_of(records.map(record => logs.Step { rolled: record.rolled, event: record.event }))
+  log = renumbered(records)
   command = "defects - --tight 0 --cant 0"
   with_tool(() => {
     result = run_command("{command} --margin {Miles.units(margin)}", input: log)

@@ -30,14 +30,14 @@ pub data Written { run: Int, record: Record, truth: Logged }
 
 pub type Piece = intact(Written) | junk(List<u8>)
 
-pub fn Piece.bytes(self) -> List<u8> {
+fn Piece.bytes(self) -> List<u8> {
   match self {
     :intact(written) => written.record.encode()
     :junk(bytes) => bytes
   }
 }
 
-pub fn pieces_of(trip: Trip, run: Int, mishaps: Mishaps) -> List<Piece> {
+fn pieces_of(trip: Trip, run: Int, mishaps: Mishaps) -> List<Piece> {
   var pieces = List<Piece>()
   for number, truth in trip.make().records {
     record = Record { number: u32(number), rolled: truth.step.rolled, event: truth.step.event }
@@ -63,4 +63,31 @@ pub fn pieces_of(trip: Trip, run: Int, mishaps: Mishaps) -> List<Piece> {
   }
 
   pieces
+}
+
+// The trip's log, followed by that of any second trip on the same line.
+pub fn joined_pieces(trip: Trip, mishaps: Mishaps, joined: (Trip, Mishaps)?) -> List<Piece> {
+  var pieces = pieces_of(trip, 1, mishaps)
+  if joined is some((second, its_mishaps)) {
+    pieces.append(pieces_of(Trip { ..second, sections: trip.sections }, 2, its_mishaps))
+  }
+
+  pieces
+}
+
+// `measured` has the true spot of each sample that's left, as a position in the trip's track.
+pub data Remains { log: List<u8>, measured: List<Int> }
+
+// Lost records are counted round and round from either end. The start is always kept.
+pub fn after_losing(trip: Trip, lost: [i8]) -> Remains {
+  records = trip.make().records
+  whole = trip.log()
+  var log = copy whole[..28], measured = List<Int>()
+  for index in 1..records.size {
+    if lost.any(at => Int(at).floor_mod(records.size) == index) { continue }
+    log.extend(whole[28 * index..28 * (index + 1)])
+    if records[index].step.event is :sample(_) { measured.push(records[index].spot) }
+  }
+
+  Remains { log, measured }
 }

@@ -2,7 +2,7 @@
 // moves a vehicle along that list one tick at a time, so it does no arithmetic on mileposts.
 
 import ./line { Direction, Equation }
-import ./logs { Step, checkpoint, crossing, end, reversal, start }
+import ./logs { Step, checkpoint, crossing, end, log_of, reversal, start }
 import ./record { Reading }
 
 // These are small, so that mileposts often repeat and the vehicle often stops on an equation.
@@ -32,6 +32,9 @@ pub data Outcome { plan: Text, records: List<Logged> }
 pub fn miles(ticks: Int) -> Text {
   "{if ticks < 0 { "-" } else { "" }}0.{ticks.abs().zero_pad(5)}"
 }
+
+// The spot's section and milepost, as two cells of a row.
+pub fn Spot.cells(self) -> Text { "{@section},{miles(@milepost)}" }
 
 pub fn Trip.track(self) -> List<Spot> {
   var track = List<Spot>()
@@ -115,3 +118,7 @@ pub fn Trip.make(self) -> Outcome {
   vehicle.write(end(vehicle.rolled, u32(here.section), i32(here.milepost), vehicle.direction))
   Outcome { plan, records: vehicle.records }
 }
+
+pub fn Trip.steps(self) -> List<Step> { @make().records.map(logged => logged.step) }
+
+pub fn Trip.log(self) -> List<u8> { log_of(@steps()) }
