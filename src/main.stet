@@ -291,7 +291,7 @@ fn generate(input: cli.FileOrDash, options: Generate) -> u8 {
   0
 }
 
-fn main() -> u8 {
+pub fn main() -> u8 {
   options = cli.read<Options>("trackgeo") catch e { return cli.report(e) }
   {
     match options.command {

@@ -3,6 +3,10 @@ import server/scenarios {
   CommandResult, check_all_or_nothing, main_host, read_file, read_file_bytes, run_command,
   write_file,
 }
+import ./commands/scenes {
+  by_track, defects_header, header, refusal, spoiled, there_and_back, with_no_files,
+  with_sample_files, work_header,
+}
 import ./faults { Faults, miscounted, written_with }
 import ./known_logs { KnownLog, Readings }
 import ./line { Equation }
@@ -15,42 +19,8 @@ import ./plain { Found }
 import ./plain_defects
 import ./record { Record }
 
-const header = "section,milepost,location,direction,gauge_in,cant_in,byte,problem_byte\n"
-
-// Goes up through an equation that repeats a tenth of a mile, and backs out again.
-fn there_and_back() -> List<u8> {
-  repeat = Equation { section: 1, back: 1_050_000, ahead: 1_040_000 }
-  log_of([
-    start(1, 1_040_000, :up),
-    sample(5000),
-    crossing(5000, repeat, :up),
-    sample(5000),
-    reversal(0, :down),
-    crossing(5000, repeat, :down),
-    sample(1),
-    checkpoint(0, 1, 1_049_999, :down),
-    sample(4999),
-    end(0, 1, 1_045_000, :down),
-  ])
-}
-
-fn with_tool(scene: fn()) {
-  log = there_and_back()
-  bad = damaged(log, [0, 200])
-  files: [(Str, [u8])] = [("log", log), ("bad", bad), ("notes", "hello\n"), ("old.csv", "old\n")]
-  scenarios.run(main, autostart: false, files: files, scene)
-}
-
-const by_track = header + """
-    1,10.45000,certain,up,56.500,-0.250,28,
-    1,10.45000,certain,down,56.500,-0.250,224,
-    1,10.49999,certain,down,56.500,-0.250,168,
-    2,10.45000,certain,up,56.500,-0.250,84,
-
-    """
-
 test "decode sorts along the track, or keeps the log's order" with scenarios {
-  with_tool(() => {
+  with_sample_files(() => {
     expect run_command("decode log") == CommandResult { stdout: by_track }
     expect run_command("decode -", input: there_and_back()) == CommandResult { stdout: by_track }
     expect run_command("decode log --order log") == CommandResult {
@@ -67,7 +37,7 @@ test "decode sorts along the track, or keeps the log's order" with scenarios {
 
 test "a damaged log is still decoded, and exits with 1 even if every row is certain"
     with scenarios {
-  with_tool(() => {
+  with_sample_files(() => {
     expect run_command("decode bad") == CommandResult {
       exit_code: 1,
       stdout: by_track,
@@ -83,18 +53,14 @@ test "a damaged log is still decoded, and exits with 1 even if every row is cert
 }
 
 test "--out writes the file and prints nothing" with scenarios {
-  with_tool(() => {
+  with_sample_files(() => {
     expect run_command("decode log --out old.csv") == CommandResult {}
     expect read_file("old.csv") == by_track
   })
 }
 
-fn refusal(message: Str) -> CommandResult {
-  CommandResult { exit_code: 2, stderr: "trackgeo: {message}\n" }
-}
-
 test "input that can't be used leaves the files as they were" with scenarios {
-  with_tool(() => {
+  with_sample_files(() => {
     expect run_command("decode none -o old.csv") == refusal("none: no such file or folder")
     expect run_command("decode notes -o old.csv")
       == refusal("notes: byte 0: there's no intact record, so this may not be a log")
@@ -108,7 +74,7 @@ test "input that can't be used leaves the files as they were" with scenarios {
 }
 
 test "a log that comes on standard input isn't replaced by its own CSV" with scenarios {
-  with_tool(() => {
+  with_sample_files(() => {
     expect run_command("decode - -o log", input: there_and_back())
       == refusal("-: --out would overwrite this input")
     expect read_file_bytes("log") == there_and_back()
@@ -141,7 +107,7 @@ test "no command replaces the file that its input came from, but any other is re
   }
 
   at = changed % input.size
-  with_tool(() => {
+  with_no_files(() => {
     write_file("source", source)
     for name in ["source", "./source", "-"] {
       expect run_command("{command} {name} -o source", input: input)
@@ -159,7 +125,7 @@ test "no command replaces the file that its input came from, but any other is re
 }
 
 test "an --out that may be written but not read is still replaced" with scenarios {
-  with_tool(() => {
+  with_sample_files(() => {
     write_file("old.csv", "old\n".repeat(100))
     file_details.chmod("old.csv", 0x80)  // Only its owner may write it, and nobody may read it.
     expect run_command("decode log -o old.csv") == CommandResult {}
@@ -170,7 +136,7 @@ test "an --out that may be written but not read is still replaced" with scenario
 test "the exit code says which file is at fault, whatever is wrong with it" with scenarios {
   (command, input) = each(("decode", there_and_back()), ("generate", copy plan.bytes))
   unusable = each("nowhere/file", "notes/file", "folder", "denied", "x".repeat(300))
-  with_tool(() => {
+  with_sample_files(() => {
     write_file("input", input)
     write_file("folder/file", "")
     write_file("denied", input)
@@ -183,20 +149,20 @@ test "the exit code says which file is at fault, whatever is wrong with it" with
 }
 
 test "an --out that the user may not reach isn't blamed on the log" with scenarios {
-  with_tool(() => {
+  with_sample_files(() => {
     main_host().edit_disk(disk => { disk.denied = ["old.csv"] })
     expect run_command("decode log -o old.csv").exit_code == 3
   })
 }
 
 test "whatever fails, the CSV is the old one or the new one" with scenarios {
-  with_tool(() => check_all_or_nothing("decode log -o old.csv"))
+  with_sample_files(() => check_all_or_nothing("decode log -o old.csv"))
 }
 
 const plan = "equation 10.5 10.4\nstart 1 10.4 up\nroll 0.15\nreverse\nroll 0.1\n"
 
 test "a generated log decodes to the run that was planned" with scenarios {
-  with_tool(() => {
+  with_no_files(() => {
     expect run_command("generate - -o new --spacing 0.05", input: plan) == CommandResult {}
     expect run_command("decode new --order log") == CommandResult {
       stdout: header + """
@@ -212,14 +178,9 @@ test "a generated log decodes to the run that was planned" with scenarios {
   })
 }
 
-fn spoiled(at: Int, consequence: Str = "1 record is lost") -> Text {
-  "trackgeo: new: byte {at}: damaged: 28 bytes can't be read\n"
-    + "trackgeo: new: byte {at}: {consequence}\n"
-}
-
 // Generates a log from the plan, with a sample each tenth of a mile, and decodes it.
 fn expect_decoded(run_plan: Str, damage: Str, order: Str, rows: Str, stderr: Str) {
-  with_tool(() => {
+  with_no_files(() => {
     expect run_command("generate - -o new --spacing 0.1 {damage}", input: run_plan)
       == CommandResult {}
     expect run_command("decode new --order {order}")
@@ -242,7 +203,7 @@ test "a log that has lost its start is counted back from its end" with scenarios
       1,5.10000,certain,down,56.442,0.997,168,
 
       """
-  expect_decoded(run_plan, "--damage 3", "log", rows, spoiled(0))
+  expect_decoded(run_plan, "--damage 3", "log", rows, spoiled("new", 0))
 }
 
 test "samples are counted back from equations that are crossed either way" with scenarios {
@@ -268,7 +229,13 @@ test "samples are counted back from equations that are crossed either way" with 
       3,12.05000,certain,up,56.495,2.013,196,
 
       """
-  expect_decoded(run_plan, "--damage 90 --damage 260", "track", rows, spoiled(84) + spoiled(252))
+  expect_decoded(
+    run_plan,
+    "--damage 90 --damage 260",
+    "track",
+    rows,
+    spoiled("new", 84) + spoiled("new", 252),
+  )
 }
 
 test "a sample between two breaks keeps its estimate, on track that was counted back"
@@ -290,7 +257,13 @@ test "a sample between two breaks keeps its estimate, on track that was counted 
       1,20.00000,certain,down,56.500,0.000,308,
 
       """
-  expect_decoded(run_plan, "--damage 60 --damage 120", "log", rows, spoiled(56) + spoiled(112))
+  expect_decoded(
+    run_plan,
+    "--damage 60 --damage 120",
+    "log",
+    rows,
+    spoiled("new", 56) + spoiled("new", 112),
+  )
 }
 
 test "samples after a break that no fix follows stay uncertain" with scenarios {
@@ -311,13 +284,13 @@ test "samples after a break that no fix follows stay uncertain" with scenarios {
       ,,uncertain,,56.455,1.975,308,224
 
       """
-  no_end = spoiled(336, "the log has no end record, so it may have been cut short")
-  stderr = spoiled(28) + spoiled(224) + no_end
+  no_end = spoiled("new", 336, "the log has no end record, so it may have been cut short")
+  stderr = spoiled("new", 28) + spoiled("new", 224) + no_end
   expect_decoded(run_plan, "--damage 30 --damage 230 --damage 340", "track", rows, stderr)
 }
 
 test "--damage spoils just the bytes that it names" with scenarios {
-  with_tool(() => {
+  with_no_files(() => {
     expect run_command("generate - -o a --spacing 0.05", input: plan) == CommandResult {}
     spoil = "--damage 307 --damage 28 --damage 0 --damage 28"
     expect run_command("generate - -o b --spacing 0.05 {spoil}", input: plan) == CommandResult {}
@@ -327,7 +300,7 @@ test "--damage spoils just the bytes that it names" with scenarios {
 }
 
 test "generate refuses a bad plan or option, and writes nothing" with scenarios {
-  with_tool(() => {
+  with_no_files(() => {
     expect run_command("generate - -o new", input: "equation 1 2\nstart 1 1.5 up")
       == refusal("-: line 2: that section doesn't have that milepost")
     expect run_command("generate - -o new --spacing 0.05 --damage 308", input: plan)
@@ -339,7 +312,7 @@ test "generate refuses a bad plan or option, and writes nothing" with scenarios 
 }
 
 test "conflicts and damage are reported together, in the log's order" with scenarios {
-  with_tool(() => {
+  with_no_files(() => {
     result = run_command("decode -", input: log_of([start(1, 0, :up), reversal(1, :up)]))
     expect result == CommandResult {
       exit_code: 1,
@@ -364,7 +337,7 @@ test "an equation shows that the start was wrong, though a checkpoint repeats it
     sample(10_000, 66_050, 20),
     end(0, 2, 17_790_000, :up),
   ])
-  with_tool(() => {
+  with_no_files(() => {
     expect run_command("decode - --order log", input: log) == CommandResult {
       exit_code: 1,
       stdout: header + """
@@ -395,7 +368,7 @@ test "a sample has no place where both versions of an equation skip" with scenar
     end(32_000, 1, 4_722_000, :up),
   ])
   dispute = "this equation, at the end of section 1, contradicts another"
-  with_tool(() => {
+  with_no_files(() => {
     expect run_command("decode - --order log", input: log) == CommandResult {
       exit_code: 1,
       stdout: header + """
@@ -428,7 +401,7 @@ test "every sample lands where the model took it, in track order" (trip: Trip) w
     }
   }
 
-  with_tool(() => {
+  with_no_files(() => {
     expect run_command("decode -", input: trip.log())
       == CommandResult { stdout: header + rows.sorted_by(row => row.0).map(row => row.1).join("") }
   })
@@ -443,7 +416,7 @@ test "a wrong count leaves no row certain at the wrong place, if an equation com
   last = records.find_last_where(logged => logged.step.event is :equation(_, _)) else return
   first = slip_at.map(at => 1 + Int(at) % last) else 0
   true_rows = List.filled_by(records.size, at => certain_row(records[at], trip.track(), 28 * at))
-  with_tool(() => {
+  with_no_files(() => {
     result = run_command("decode -", input: log_of(miscounted(records, first, ticks)))
     expect result.exit_code == if ticks == 0 { 0 } else { 1 }
     for row in result.stdout.lines()[1..] {
@@ -505,7 +478,7 @@ test "damage is reported, and makes just what it cuts off from every fix uncerta
     log.extend(bytes)
   }
 
-  with_tool(() => {
+  with_no_files(() => {
     result = run_command("decode - --order log", input: log)
     expect result.exit_code
       == if harm_to.is_empty() { 0 } else if harm_to.size < records.size { 1 } else { 2 }
@@ -531,7 +504,7 @@ fn without_readings(log: [u8]) -> List<Record> {
 test "generate writes the same records as the model" (trip: Trip) with scenarios {
   outcome = trip.make()
   options = "--spacing {miles(trip.spacing)} --checkpoint-every {trip.checkpoint_every}"
-  with_tool(() => {
+  with_no_files(() => {
     expect run_command("generate - -o new {options}", input: outcome.plan) == CommandResult {}
     log = read_file_bytes("new") else panic("it was generated")
     expect log.size == 28 * outcome.records.size
@@ -548,7 +521,7 @@ test "no series of records stops the decoder, or loses a sample" (
   records: List<Record> = [first] + rest
   log = if renumber { renumbered(records) } else { records.flat_map(record => record.encode()) }
 
-  with_tool(() => {
+  with_no_files(() => {
     result = run_command("decode -", input: log)
     expect result.exit_code == if result.stderr.is_empty() { 0 } else { 1 }
     expect result.stdout.lines().size == 1 + records.count(record => record.event is :sample(_))
@@ -560,7 +533,7 @@ fn expect_as_plain_decoder(log: KnownLog) {
   decoded = plain.decode(log.records, log.bytes.size)
   stderr = decoded.messages.map(found => "trackgeo: -: byte {found.at}: {found.text}\n").join("")
   exit_code: u8 = if stderr.is_empty() { 0 } else { 1 }
-  with_tool(() => {
+  with_no_files(() => {
     if log.records.is_empty() {
       expect run_command("decode -", input: log.bytes)
         == refusal("-: byte 0: there's no intact record, so this may not be a log")
@@ -610,7 +583,7 @@ test "no row shows a place that any version of an equation rules out" (
   entries = scanning.find_entries(if are_rivals_first { other + own } else { own + other })
   log = KnownLog.of_records(entries.map(entry => entry.record)).with_readings(readings)
 
-  with_tool(() => {
+  with_no_files(() => {
     for row in run_command("decode -", input: log.bytes).stdout.lines()[1..] {
       cells = row.split(',').list()
       section = cells[0].to_int() else continue
@@ -661,13 +634,10 @@ test "damaged, repeated and joined logs give exactly the rows and messages in th
   if not is_join_hidden { expect_true_locations(trip.track(), log.records, intact) }
 }
 
-const defects_header = "kind,location,from_section,from_milepost,to_section,to_milepost,length_mi,"
-  + "samples,worst_in,worst_section,worst_milepost,byte,problem_byte\n"
-
 test "defects are merged across passes, and measured across equations" with scenarios {
   run_plan =
     "equation 10.004 9.987\nequation 10.021 12\nstart 1 10 up\nroll 0.045\nreverse\nroll 0.03"
-  with_tool(() => {
+  with_no_files(() => {
     expect run_command("generate - --out line.tg", input: run_plan) == CommandResult {}
     expect run_command("defects line.tg --wide 56.59") == CommandResult {
       stdout: defects_header + """
@@ -703,7 +673,7 @@ test "defects are merged across passes, and measured across equations" with scen
 
 test "a damaged log's uncertain defects come last, and have no place" with scenarios {
   options = "--spacing 0.001 --checkpoint-every 4 --damage 170 --damage 760 --damage 870"
-  with_tool(() => {
+  with_no_files(() => {
     expect run_command(
       "generate - -o new {options}",
       input: "equation 5.004 6\nstart 1 5 up\nroll 0.03",
@@ -721,14 +691,14 @@ test "a damaged log's uncertain defects come last, and have no place" with scena
           wide,uncertain,,,,,0.00200,3,56.595,,,812,756
 
           """,
-      stderr: spoiled(168) + spoiled(756) + spoiled(868),
+      stderr: spoiled("new", 168) + spoiled("new", 756) + spoiled("new", 868),
     }
   })
 }
 
 test "a twist is listed though the vehicle backs a tick in the middle of it" with scenarios {
   run_plan = "start 1 7 up\nroll 0.0061\nreverse\nroll 0.00001\nreverse\nroll 0.00591\n"
-  with_tool(() => {
+  with_no_files(() => {
     expect run_command("generate - -o new", input: run_plan) == CommandResult {}
     expect run_command("defects new --twist 0.15") == CommandResult {
       stdout: defects_header + "twist,certain,1,7.00540,1,7.00938,0.00398,4,0.152,1,7.00560,812,\n",
@@ -738,7 +708,7 @@ test "a twist is listed though the vehicle backs a tick in the middle of it" wit
 
 test "a twist is listed though a record is lost in the middle of it" with scenarios {
   run_plan = "equation 7.004 9\nstart 1 7 up\nroll 0.012\n"
-  with_tool(() => {
+  with_no_files(() => {
     expect run_command("generate - -o new --damage 900", input: run_plan) == CommandResult {}
     expect run_command("defects new --twist 0.15 --wide 56.6 --margin 0.003") == CommandResult {
       exit_code: 1,
@@ -747,19 +717,15 @@ test "a twist is listed though a record is lost in the middle of it" with scenar
           wide,certain,1,7.00300,2,9.00040,0.00140,8,56.609,2,9.00020,644,,1,7.00000,2,9.00340,0.00300,0.00300
 
           """,
-      stderr: spoiled(896),
+      stderr: spoiled("new", 896),
     }
   })
 }
 
-const work_header = defects_header.trim_end()
-  + ",work_from_section,work_from_milepost,work_to_section,work_to_milepost"
-  + ",margin_before_mi,margin_after_mi\n"
-
 const yard_plan = "equation 7.05 7.02\nstart 1 7 up\nroll 0.1\nreverse\nroll 0.03\n"
 
 test "a margin adds each defect's work limits to its row" with scenarios {
-  with_tool(() => {
+  with_no_files(() => {
     expect run_command("generate - --out yard.tg", input: yard_plan) == CommandResult {}
     expect run_command("defects yard.tg --wide 56.6 --tight 56.37 --margin 0.002")
       == CommandResult {
@@ -798,7 +764,7 @@ test "a margin adds each defect's work limits to its row" with scenarios {
 
 test "a row says how much margin it has, when damage has cut that short" with scenarios {
   run_plan = "equation 7.05 7.02\nstart 1 7 up\nroll 0.1\n"
-  with_tool(() => {
+  with_no_files(() => {
     expect run_command("generate - -o new --damage 28 --damage 1700", input: run_plan)
       == CommandResult {}
     expect run_command("defects new --tight 56.35 --margin 0.01") == CommandResult {
@@ -807,14 +773,14 @@ test "a row says how much margin it has, when damage has cut that short" with sc
           tight,certain,1,7.01280,1,7.01280,0.00000,1,56.346,1,7.01280,1820,,1,7.01200,1,7.02280,0.00080,0.01000
 
           """,
-      stderr: spoiled(28) + spoiled(1680),
+      stderr: spoiled("new", 28) + spoiled("new", 1680),
     }
   })
 }
 
 test "an uncertain defect has no work limits" with scenarios {
   options = "--checkpoint-every 50 --damage 5000 --damage 5600"
-  with_tool(() => {
+  with_no_files(() => {
     expect run_command("generate - --out hurt.tg {options}", input: yard_plan) == CommandResult {}
     expect run_command("defects hurt.tg --wide 56.62 --margin 0.001") == CommandResult {
       exit_code: 1,
@@ -824,7 +790,7 @@ test "an uncertain defect has no work limits" with scenarios {
           wide,uncertain,,,,,0.00120,7,56.647,,,5488,4984,,,,,,
 
           """,
-      stderr: (spoiled(4984) + spoiled(5600)).replace(": new:", ": hurt.tg:"),
+      stderr: spoiled("hurt.tg", 4984) + spoiled("hurt.tg", 5600),
     }
   })
 }
@@ -853,7 +819,7 @@ test "as much of a margin is given as the samples allow, and overlaps keep their
       "0.01240,0.08660 0.06380,0.03540 0.08040,0.01940",
     ),
   )
-  with_tool(() => {
+  with_no_files(() => {
     expect run_command("generate - --out yard.tg", input: yard_plan) == CommandResult {}
     rows = run_command("defects yard.tg --tight 56.37").stdout.lines()[1..].map(row => "{row}")
     var stdout = work_header
@@ -867,7 +833,7 @@ test "as much of a margin is given as the samples allow, and overlaps keep their
 test "a margin is read as a join is" with scenarios {
   value =
     each("0.000001", "-0.00001", "far", "92233720368547.75808", "0.0100000", "1e2", "+1", ".5")
-  with_tool(() => {
+  with_sample_files(() => {
     join = run_command("defects log --cant 1 --join {value}")
     margin = run_command("defects log --cant 1 --margin {value}")
     expect margin.exit_code == join.exit_code
@@ -894,7 +860,7 @@ test "defects refuses bad limits, and writes nothing" with scenarios {
     "--wide 56.6 --margin -1",
     "--wide 56.6 --margin 0.000001",
   )
-  with_tool(() => {
+  with_sample_files(() => {
     result = run_command("defects log {options}")
     expect result.exit_code == 2 and result.stdout == "" and result.stderr.lines().size == 1
     expect run_command("defects log -o old.csv {options}") == result
@@ -912,7 +878,7 @@ test "the base is 0.01174 mile and the join 0.001, unless they're given" with sc
     sample(101, gauge: 57_001, cant: 2),
     end(0, 1, 2550, :up),
   ])
-  with_tool(() => {
+  with_no_files(() => {
     expect run_command("defects - --wide 57 --twist 0", input: log) == CommandResult {
       stdout: defects_header + """
           twist,certain,1,0.00000,1,0.01174,0.01174,2,0.001,1,0.00000,28,
@@ -926,7 +892,7 @@ test "the base is 0.01174 mile and the join 0.001, unless they're given" with sc
 
 test "defects takes the smallest and the largest values" with scenarios {
   (inches, miles_apart) = ("9223372036854775.807", "92233720368547.75807")
-  with_tool(() => {
+  with_sample_files(() => {
     expect run_command("defects log --tight 56.5 --wide 56.5000 --twist 0 --base 0 --join 0")
       == CommandResult { stdout: defects_header }
     expect run_command(
@@ -944,7 +910,7 @@ test "defects reads, reports, saves and exits as decode does" with scenarios {
   out = each("old.csv", "log", "./bad", "nowhere/file")
   var results = List<(CommandResult, Bool)>()
   for command in ["decode", "defects --cant 0"] {
-    with_tool(() => {
+    with_sample_files(() => {
       printed = run_command("{command} {log}", input: there_and_back()).stdout
       result = run_command("{command} {log} -o {out}", input: there_and_back())
       results.push((result, read_file(out) == printed))
@@ -955,11 +921,11 @@ test "defects reads, reports, saves and exits as decode does" with scenarios {
 }
 
 test "whatever fails, the list of defects is the old one or the new one" with scenarios {
-  with_tool(() => check_all_or_nothing("defects log --cant 0 -o old.csv"))
+  with_sample_files(() => check_all_or_nothing("defects log --cant 0 -o old.csv"))
 }
 
 fn expect_as_plain_list(log: KnownLog, criteria: plain_defects.Criteria) {
-  with_tool(() => {
+  with_no_files(() => {
     result = run_command("defects - {criteria.options()}", input: log.bytes)
     if criteria.are_refused() or log.records.is_empty() {
       expect result.exit_code == 2 and result.stdout == ""
@@ -1002,7 +968,7 @@ test "a crew is sent to where the bad samples really are, whichever records are 
   Remains { log, measured } = after_losing(trip, lost)
   bad_spots = measured.filter(spot => spot > limit)
   names = trip.track().map(spot => spot.cells())
-  with_tool(() => {
+  with_no_files(() => {
     result = run_command("defects - --wide {plain.inches(limit)} --join {miles(join)}", input: log)
     var counted = 0
     for row in result.stdout.lines()[1..] {
@@ -1031,7 +997,7 @@ test "work limits are real track around the defect, whichever records are lost" 
 ) with scenarios {
   Remains { log, measured } = after_losing(trip, lost)
   names = trip.track().map(spot => spot.cells())
-  with_tool(() => {
+  with_no_files(() => {
     result = run_command("defects - --cant 0 --join 0 --margin {miles(margin)}", input: log)
     for row in result.stdout.lines()[1..] {
       cells = row.split(',').list()
@@ -1061,7 +1027,7 @@ test "no series of records stops the list of defects, or loses a sample from it"
 ) with scenarios {
   records: List<Record> = [first] + rest
   log = renumbered(records)
-  with_tool(() => {
+  with_no_files(() => {
     result = run_command("defects - --tight 9999999 --cant 0 --twist 0 --base 99999", input: log)
     expect result.exit_code == if result.stderr.is_empty() { 0 } else { 1 }
     rows = result.stdout.lines().filter(row => row.starts_with("tight,"))
@@ -1078,7 +1044,7 @@ test "whatever the records say, a margin changes no other cell, message or exit 
   records: List<Record> = [first] + rest
   log = renumbered(records)
   command = "defects - --tight 0 --cant 0"
-  with_tool(() => {
+  with_no_files(() => {
     result = run_command("{command} --margin {Miles.units(margin)}", input: log)
     stdout = result.stdout.lines().map(row => row.split(',').list()[..13].join(",") + "\n").join("")
     expect CommandResult { ..result, stdout } == run_command(command, input: log)
