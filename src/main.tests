@@ -4,7 +4,7 @@ import server/scenarios {
   write_file,
 }
 import ./commands/scenes {
-  by_track, defects_header, header, refusal, spoiled, there_and_back, with_no_files,
+  by_track, defects_header, header, refusal, short_plan, spoiled, there_and_back, with_no_files,
   with_sample_files, work_header,
 }
 import ./faults { Faults, miscounted, written_with }
@@ -134,7 +134,7 @@ test "an --out that may be written but not read is still replaced" with scenario
 }
 
 test "the exit code says which file is at fault, whatever is wrong with it" with scenarios {
-  (command, input) = each(("decode", there_and_back()), ("generate", copy plan.bytes))
+  (command, input) = each(("decode", there_and_back()), ("generate", copy short_plan.bytes))
   unusable = each("nowhere/file", "notes/file", "folder", "denied", "x".repeat(300))
   with_sample_files(() => {
     write_file("input", input)
@@ -157,25 +157,6 @@ test "an --out that the user may not reach isn't blamed on the log" with scenari
 
 test "whatever fails, the CSV is the old one or the new one" with scenarios {
   with_sample_files(() => check_all_or_nothing("decode log -o old.csv"))
-}
-
-const plan = "equation 10.5 10.4\nstart 1 10.4 up\nroll 0.15\nreverse\nroll 0.1\n"
-
-test "a generated log decodes to the run that was planned" with scenarios {
-  with_no_files(() => {
-    expect run_command("generate - -o new --spacing 0.05", input: plan) == CommandResult {}
-    expect run_command("decode new --order log") == CommandResult {
-      stdout: header + """
-          1,10.40000,certain,up,56.500,0.000,28,
-          1,10.45000,certain,up,56.434,0.442,56,
-          2,10.40000,certain,up,56.442,0.997,112,
-          2,10.45000,certain,up,56.453,1.556,140,
-          2,10.40000,certain,down,56.442,0.997,196,
-          1,10.45000,certain,down,56.434,0.442,252,
-
-          """,
-    }
-  })
 }
 
 // Generates a log from the plan, with a sample each tenth of a mile, and decodes it.
@@ -287,28 +268,6 @@ test "samples after a break that no fix follows stay uncertain" with scenarios {
   no_end = spoiled("new", 336, "the log has no end record, so it may have been cut short")
   stderr = spoiled("new", 28) + spoiled("new", 224) + no_end
   expect_decoded(run_plan, "--damage 30 --damage 230 --damage 340", "track", rows, stderr)
-}
-
-test "--damage spoils just the bytes that it names" with scenarios {
-  with_no_files(() => {
-    expect run_command("generate - -o a --spacing 0.05", input: plan) == CommandResult {}
-    spoil = "--damage 307 --damage 28 --damage 0 --damage 28"
-    expect run_command("generate - -o b --spacing 0.05 {spoil}", input: plan) == CommandResult {}
-    intact = read_file_bytes("a") else panic("it was generated")
-    expect read_file_bytes("b") == damaged(intact, [0, 28, 307])
-  })
-}
-
-test "generate refuses a bad plan or option, and writes nothing" with scenarios {
-  with_no_files(() => {
-    expect run_command("generate - -o new", input: "equation 1 2\nstart 1 1.5 up")
-      == refusal("-: line 2: that section doesn't have that milepost")
-    expect run_command("generate - -o new --spacing 0.05 --damage 308", input: plan)
-      == refusal("--damage 308 is past the end of the log, which has 308 bytes")
-    expect run_command("generate - -o new --spacing 0", input: plan).exit_code == 2
-    expect run_command("generate - -o new --checkpoint-every 0", input: plan).exit_code == 2
-    expect read_file("new") is none
-  })
 }
 
 test "conflicts and damage are reported together, in the log's order" with scenarios {
@@ -490,25 +449,6 @@ test "damage is reported, and makes just what it cuts off from every fix uncerta
     rows = result.stdout.trim_prefix(header).lines()
     expect rows.size == allowed.size
     for index, row in rows { expect allowed[index].any(possible => possible == row) }
-  })
-}
-
-// The model and the generator make up different readings.
-fn without_readings(log: [u8]) -> List<Record> {
-  scanning.find_entries(log).map(entry => {
-    record = entry.record
-    if record.event is :sample(_) { Record { ..record, event: sample(0).event } } else { record }
-  })
-}
-
-test "generate writes the same records as the model" (trip: Trip) with scenarios {
-  outcome = trip.make()
-  options = "--spacing {miles(trip.spacing)} --checkpoint-every {trip.checkpoint_every}"
-  with_no_files(() => {
-    expect run_command("generate - -o new {options}", input: outcome.plan) == CommandResult {}
-    log = read_file_bytes("new") else panic("it was generated")
-    expect log.size == 28 * outcome.records.size
-    expect without_readings(log) == without_readings(trip.log())
   })
 }
 

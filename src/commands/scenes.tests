@@ -45,6 +45,8 @@ pub const by_track = header + """
 
     """
 
+pub const short_plan = "equation 10.5 10.4\nstart 1 10.4 up\nroll 0.15\nreverse\nroll 0.1\n"
+
 pub const header = "section,milepost,location,direction,gauge_in,cant_in,byte,problem_byte\n"
 
 pub const defects_header =
