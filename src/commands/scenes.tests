@@ -4,6 +4,7 @@ import server/scenarios { CommandResult }
 import ../line { Equation }
 import ../logs { checkpoint, crossing, damaged, end, log_of, reversal, sample, start }
 import ../main
+import ../model { Logged, Spot }
 
 pub fn with_no_files(scene: fn()) { scenarios.run(main.main, autostart: false, scene) }
 
@@ -66,3 +67,11 @@ pub fn spoiled(file: Str, at: Int, consequence: Str = "1 record is lost") -> Tex
   "trackgeo: {file}: byte {at}: damaged: 28 bytes can't be read\n"
     + "trackgeo: {file}: byte {at}: {consequence}\n"
 }
+
+// The row of one of the model's samples, at its true place.
+pub fn certain_row(logged: Logged, track: [Spot], at: Int) -> Text {
+  spot = track[logged.spot]
+  "{spot.cells()},certain,{logged.direction},{measured_cells(logged, at)},"
+}
+
+pub fn measured_cells(logged: Logged, at: Int) -> Text { "0.{logged.spot.zero_pad(3)},-0.001,{at}" }
