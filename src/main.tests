@@ -7,7 +7,8 @@ import server/scenarios {
   write_file,
 }
 import ./commands/scenes {
-  by_track, refusal, short_plan, there_and_back, with_no_files, with_sample_files,
+  by_track, header, refusal, short_plan, there_and_back, with_no_files, with_sample_files,
+  work_header,
 }
 import ./logs { damaged }
 import ./model { Trip }
@@ -136,4 +137,40 @@ test "defects reads, reports, saves and exits as decode does" with scenarios {
 
 test "whatever fails, the list of defects is the old one or the new one" with scenarios {
   with_sample_files(() => check_all_or_nothing("defects log --cant 0 -o old.csv"))
+}
+
+test "all three commands take a run that goes below milepost 0" with scenarios {
+  plan = "equation -0.05 0\nstart 2 0.1 down\nroll 0.2\nreverse\nroll 0.1\n"
+  with_no_files(() => {
+    expect run_command("generate - --out minus.tg --spacing 0.05", input: plan) == CommandResult {}
+    expect run_command("decode minus.tg --out minus.tg")
+      == refusal("minus.tg: --out would overwrite this input")
+    expect run_command("decode minus.tg") == CommandResult {
+      stdout: header + """
+          1,-0.15000,certain,down,56.609,-2.006,168,
+          1,-0.10000,certain,down,56.549,-1.555,140,
+          1,-0.10000,certain,up,56.549,-1.555,224,
+          2,0.00000,certain,down,56.560,-0.996,84,
+          2,0.00000,certain,up,56.560,-0.996,280,
+          2,0.05000,certain,down,56.568,-0.441,56,
+          2,0.10000,certain,down,56.500,0.000,28,
+
+          """,
+    }
+
+    expect run_command("defects minus.tg --cant 1.2 --margin 0.12 --join 0.05") == CommandResult {
+      stdout: work_header + """
+          cant,certain,1,-0.15000,1,-0.10000,0.05000,3,-2.006,1,-0.15000,168,,1,-0.15000,2,0.05000,0.00000,0.10000
+
+          """,
+    }
+  })
+}
+
+test "a text file isn't taken for a log, though it's longer than a record" with scenarios {
+  with_no_files(() => {
+    write_file("notes.txt", "This is not a log, though it is longer than one record.\n")
+    expect run_command("decode notes.txt")
+      == refusal("notes.txt: byte 0: there's no intact record, so this may not be a log")
+  })
 }

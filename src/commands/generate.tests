@@ -1,6 +1,6 @@
 // `generate`: the records that it writes, `--damage`, and what it refuses.
 
-import server/scenarios { CommandResult, read_file, read_file_bytes, run_command }
+import server/scenarios { CommandResult, read_file, read_file_bytes, run_command, write_file }
 import ./scenes { header, refusal, short_plan, with_no_files }
 import ../logs { damaged, sample }
 import ../model { Trip, miles }
@@ -44,6 +44,14 @@ test "generate refuses a bad plan or option, and writes nothing" with scenarios 
     expect run_command("generate - -o new --spacing 0", input: short_plan).exit_code == 2
     expect run_command("generate - -o new --checkpoint-every 0", input: short_plan).exit_code == 2
     expect read_file("new") is none
+  })
+}
+
+test "a mistake in a plan is reported with the name of its file" with scenarios {
+  with_no_files(() => {
+    write_file("skipped.plan", "equation 10.6 12\nstart 1 11 up\nroll 0.1\n")
+    expect run_command("generate skipped.plan --out skipped.tg")
+      == refusal("skipped.plan: line 2: that section doesn't have that milepost")
   })
 }
 

@@ -1,6 +1,6 @@
 // `defects --margin`: the work limits and the margins that it adds to each row.
 
-import server/scenarios { CommandResult, run_command }
+import server/scenarios { CommandResult, run_command, write_file }
 import ./scenes { spoiled, with_no_files, with_sample_files, work_header }
 import ../logs { renumbered }
 import ../mishaps { Remains, after_losing }
@@ -61,6 +61,22 @@ test "a row says how much margin it has, when damage has cut that short" with sc
 
           """,
       stderr: spoiled("new", 28) + spoiled("new", 1680),
+    }
+  })
+}
+
+test "neither a defect nor its margin crosses an equation whose record is lost" with scenarios {
+  with_no_files(() => {
+    write_file("lost.plan", "equation 7.013 9\nstart 1 7 up\nroll 0.03\n")
+    expect run_command("generate lost.plan --out lost.tg --damage 1848") == CommandResult {}
+    expect run_command("defects lost.tg --tight 56.37 --margin 0.01") == CommandResult {
+      exit_code: 1,
+      stdout: work_header + """
+          tight,certain,1,7.01240,1,7.01280,0.00040,3,56.346,1,7.01280,1820,,1,7.00240,1,7.01280,0.01000,0.00000
+          tight,certain,2,9.00000,2,9.00040,0.00040,3,56.350,2,9.00000,1876,,2,9.00000,2,9.01040,0.00000,0.01000
+
+          """,
+      stderr: spoiled("lost.tg", 1848),
     }
   })
 }
