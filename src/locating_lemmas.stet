@@ -54,6 +54,19 @@ proof fn stretch_is_counted_back_whole(line: Line, entries: [Entry], first: Int,
   stretch_is_alike(line, entries, first, end)
 }
 
+proof fn contradictions_are_listed(line: Line, entries: [Entry], count: Int) {
+  require 0 <= count <= entries.size
+  claim every j in 0..count {
+    if is_contradiction(line, entries, j) {
+      contradictions_before(line, entries, count).has(entries[j].at)
+    }
+  }
+
+  decreases count
+
+  if count > 0 { contradictions_are_listed(line, entries, count - 1) }
+}
+
 // A sample that's on the line can only be ruled out by an equation whose records are all reported.
 proof fn only_contradictions_object(entries: [Entry], run: Run) {
   require is_line_of(entries, run.line)

@@ -217,16 +217,3 @@ proof fn objection_is_cause(line: Line, entries: [Entry], place: Place, cause: I
   require is_line_of(entries, line), line.has(place), is_first_objection(entries, place, cause)
   claim is_cause(line, entries, cause)
 }
-
-proof fn contradictions_are_listed(line: Line, entries: [Entry], count: Int) {
-  require 0 <= count <= entries.size
-  claim every j in 0..count {
-    if is_contradiction(line, entries, j) {
-      contradictions_before(line, entries, count).has(entries[j].at)
-    }
-  }
-
-  decreases count
-
-  if count > 0 { contradictions_are_listed(line, entries, count - 1) }
-}

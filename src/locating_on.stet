@@ -1,0 +1,144 @@
+// Counts on from each fix, and spreads the doubt from breaks and contradictions.
+part of locating
+
+// Counts each location on from the fix before it, and lists the contradictions that turn up.
+fn count_on(line: Line, entries: [Entry]) -> (List<Location>, List<Problem>) {
+  claim result.0.size == entries.size
+  claim every i in 0..entries.size {
+    is_counted(line, entries, i, result.0[i])
+      and (result.0[i] is :unknown(_)) == (tape_at(line, entries, i) is none)
+      and is_on_line(line, entries[i], result.0[i])
+      and cause_of(result.0[i]) == doubt_at(line, entries, i)
+  }
+
+  claim every i in 0..entries.size {
+    if result.0[i] is :certain(_) { is_unbroken(entries, i) }
+  }
+
+  claim if result.1.is_empty() {
+    every i in 0..entries.size { (result.0[i] is :certain(_)) == is_unbroken(entries, i) }
+  }
+
+  claim result.1.map(found => Int(found.at)) == contradictions_before(line, entries, entries.size)
+  claim every found in result.1 { is_explained(line, entries, found) }
+
+  var locations = List<Location>(), conflicts = List<Problem>(), location = Location.unknown(0)
+  var unconfirmed_from: Size = 0  // No fix has borne out the locations from this one on.
+  var unchecked_from: Size = 0    // No equation has checked the count from this one on.
+  for index, entry in entries {
+    invariant locations.size == index and unchecked_from <= unconfirmed_from <= index
+    invariant if index == 0 { location is :unknown(_) } else { location == locations[index - 1] }
+    invariant every i in 0..index { is_counted(line, entries, i, locations[i]) }
+    invariant every i in 0..index {
+      (locations[i] is :unknown(_)) == (tape_at(line, entries, i) is none)
+    }
+
+    invariant every i in 0..index { is_on_line(line, entries[i], locations[i]) }
+    invariant cause_of(location) == doubt_leaving(line, entries, index - 1)
+    invariant every i in 0..unchecked_from { cause_of(locations[i]) == doubt_at(line, entries, i) }
+
+    invariant every i in unchecked_from..unconfirmed_from {
+      (cause_of(locations[i]) else miscount_ahead(line, entries, index - 1))
+        == doubt_at(line, entries, i)
+    }
+
+    invariant every i in unconfirmed_from..index {
+      cause_of(locations[i]) == doubt_leaving(line, entries, i)
+        and doubt_from_ahead(line, entries, i) == doubt_from_ahead(line, entries, index - 1)
+    }
+
+    event = entry.record.event
+    if not scanning.is_in_sequence(entries, index) {
+      location = location.doubted(scanning.expected_at(entries, index))
+      unconfirmed_from = index
+      unchecked_from = index
+    }
+
+    counted = location.rolled(line, entry.record.rolled)
+    location = counted.after(event)
+    prove if counted is :certain(pose) {
+      tape_arriving(line, entries, index) is some(tape)
+        and is_at(line, tape, pose)
+        and line.has(pose.place)
+    }
+
+    proof conflict_is_contradiction(line, entries, index, counted)
+
+    if conflict(line, counted, event) is some(kind) {
+      // Either side may be the wrong one, so the doubt reaches to the fix before and the fix after.
+      conflicts.push(Problem { at: entry.at, kind })
+      doubt_from(edit locations, unconfirmed_from, entry.at)
+      location = location.doubted(entry.at)
+      unconfirmed_from = index
+
+      // A checkpoint only repeats the recorder's count, so it's no defense against an equation.
+      if shows_miscount(kind, event) {
+        doubt_from(edit locations, unchecked_from, entry.at)
+        unchecked_from = index  // So that the next miscount doesn't go over them all again.
+      }
+    } else if event.fix() is not none {
+      unconfirmed_from = index
+    }
+
+    if event is :equation(_, _) { unchecked_from = index }
+    locations.push(location)
+  }
+
+  (locations, conflicts)
+}
+
+fn doubt_from(edit locations: List<Location>, first: Size, cause: Size) {
+  claim locations.size == old locations.size
+  claim every i in 0..locations.size {
+    locations[i] == if i < first { (old locations)[i] } else { (old locations)[i].doubted(cause) }
+  }
+
+  for index in first..locations.size { locations[index] = locations[index].doubted(cause) }
+}
+
+// Says how an intact record contradicts the line, or the location that the records before it lead
+// to. That means a fault in the recorder, or a log that was spliced.
+fn conflict(line: Line, counted: Location, event: Event) -> problem.Kind? {
+  if event is :equation(equation, _) and not line.has_equation(equation) {
+    return :disputed_equation(equation.section)
+  }
+
+  if event.fix() is some(stated) {
+    if not line.has(stated.place) { return :off_the_line(stated.place) }
+    if counted is :certain(pose) and pose != stated { return :wrong_fix(stated, pose) }
+  }
+
+  if event is :reversal(direction) and counted is :certain(pose) and pose.direction == direction {
+    return :reversal_without_change
+  }
+
+  none
+}
+
+// Whether this event's conflict is between the recorder's count and an equation.
+fn shows_miscount(kind: problem.Kind, event: Event) -> Bool {
+  kind is :off_the_line(_) or (kind is :wrong_fix(_, _) and event is :equation(_, _))
+}
+
+// A location that's already in doubt keeps its first cause.
+fn Location.doubted(self, cause: Size) -> Location {
+  if self is :certain(pose) { :estimated(pose, cause) } else { self }
+}
+
+// Changes the pose, if there is one, and leaves it as certain or as doubtful as it was.
+fn Location.moved(self, move: fn(Pose) -> Pose) -> Location {
+  match self {
+    :certain(pose) => :certain(move(pose))
+    :estimated(pose, cause) => :estimated(move(pose), cause)
+    :unknown(_) => self
+  }
+}
+
+fn Location.rolled(self, line: Line, distance: u32) -> Location {
+  @moved(pose => Pose { ..pose, place: line.roll(pose.place, pose.direction.signed(distance)) })
+}
+
+fn Location.after(self, event: Event) -> Location {
+  if event.fix() is some(pose) { return :certain(pose) }
+  if event is :reversal(direction) { @moved(pose => Pose { ..pose, direction }) } else { self }
+}
