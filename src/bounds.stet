@@ -1,5 +1,5 @@
 // Finds the places that the log's equations rule out. Unlike the line, this heeds an equation that
-// another contradicts, since either of them may be the true one.
+// conflicts with another, since either of them may be the true one.
 
 part bounds_rules
 

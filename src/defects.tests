@@ -60,7 +60,7 @@ test "twist reaches as far as the greater of the base and the join, and no other
   expect found_in(log, Limits { cant: 0, base: 4, join: 0 }).size == 2
 }
 
-test "a defect doesn't span an equation that's lost or disputed" {
+test "a defect doesn't span an equation that's lost or in conflict" {
   below = [start(2, 198, :up), sample(0), checkpoint(1, 2, 199, :up), crossing(1, skip, :up)]
   above = [checkpoint(0, 3, 250, :up), checkpoint(0, 3, 250, :up), sample(0)]
   log = log_of(below[..] + above)
@@ -69,8 +69,8 @@ test "a defect doesn't span an equation that's lost or disputed" {
   expect found_in(damaged(log, [84]), limits)
     == ["wide 1-1 +0 x1 56500@1", "wide 5-5 +0 x1 56500@5"]
 
-  disputed = log + rivals([Equation { ..skip, back: 201 }])
-  expect found_in(disputed, limits) == ["wide 1-1 +0 x1 56500@1", "wide 6-6 +0 x1 56500@6"]
+  conflicting = log + rivals([Equation { ..skip, back: 201 }])
+  expect found_in(conflicting, limits) == ["wide 1-1 +0 x1 56500@1", "wide 6-6 +0 x1 56500@6"]
 }
 
 test "passes are merged in track order, and a tie for the worst goes to the first in the log" {

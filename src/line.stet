@@ -68,12 +68,12 @@ fn offsets_of(equations: Map<Int, Equation>) -> Map<Int, Offset> {
   offsets
 }
 
-// Equations may be repeated, and come in any order. Where two can't both be true, nothing says
-// which is wrong, so both are left out.
+// Equations may be repeated, and come in any order. Two conflict if they can't both be true.
+// Nothing says which is wrong, so both are left out.
 pub fn Line.of(equations: [Equation]) -> Line {
   claim every equation: Equation {
     result.has_equation(equation)
-      == (equations.has(equation) and is_undisputed(equations, equation))
+      == (equations.has(equation) and is_free_of_conflict(equations, equation))
   }
 
   var by_section = Map<Int, Versions>()
@@ -90,15 +90,15 @@ pub fn Line.of(equations: [Equation]) -> Line {
   var kept = Map<Int, Equation>()
   for at, equation in equations {
     invariant every section, known in kept {
-      known.section == section and equations.has(known) and is_undisputed(equations, known)
+      known.section == section and equations.has(known) and is_free_of_conflict(equations, known)
     }
 
     invariant every seen in equations[..at] {
-      if is_undisputed(equations, seen) { kept.get(seen.section) == seen }
+      if is_free_of_conflict(equations, seen) { kept.get(seen.section) == seen }
     }
 
-    prove is_disputed(by_section, equation) == not is_undisputed(equations, equation)
-    if not is_disputed(by_section, equation) { kept[equation.section] = equation }
+    prove has_conflict(by_section, equation) == not is_free_of_conflict(equations, equation)
+    if not has_conflict(by_section, equation) { kept[equation.section] = equation }
   }
 
   offsets = offsets_of(kept)
@@ -112,7 +112,7 @@ pub spec fn can_both_be_true(a: Equation, b: Equation) -> Bool {
     and (b.section + 1 != a.section or b.ahead < a.back)
 }
 
-spec fn is_undisputed(equations: [Equation], equation: Equation) -> Bool {
+spec fn is_free_of_conflict(equations: [Equation], equation: Equation) -> Bool {
   every other in equations { can_both_be_true(equation, other) }
 }
 
@@ -144,7 +144,7 @@ spec fn Versions.comes_from(self, equations: [Equation], section: Int) -> Bool {
 }
 
 // Whether the equation has another version, or leaves no room for the section on one side of it.
-fn is_disputed(by_section: Map<Int, Versions>, equation: Equation) -> Bool {
+fn has_conflict(by_section: Map<Int, Versions>, equation: Equation) -> Bool {
   section = Int(equation.section)
   (by_section.get(section) is some(own) and own.differ)
     or (by_section.get(section - 1) is some(previous) and previous.highest_ahead >= equation.back)

@@ -27,7 +27,7 @@ test "a distance leaves out skipped mileposts, and counts repeated ones twice" {
   expect line.distance(at(1, 0), at(3, 340)) == 300
 }
 
-test "there's no distance across an equation that's unknown or disputed" {
+test "there's no distance across an equation that's unknown or conflicting" {
   line = Line.of(each([skip], [skip, repeat, Equation { ..repeat, ahead: 91 }]))
   expect line.distance(at(1, 95), at(2, 95)) is none
   expect line.distance(at(1, 95), at(3, 250)) is none

@@ -26,7 +26,7 @@ pub fn Location.pose(self) -> Pose? {
 }
 
 // There's a location for each entry.
-pub data Run { line: Line, locations: List<Location>, conflicts: List<Problem> }
+pub data Run { line: Line, locations: List<Location>, contradictions: List<Problem> }
 
 pub fn locate(entries: [Entry]) -> Run {
   claim is_line_of(entries, result.line)
@@ -35,7 +35,7 @@ pub fn locate(entries: [Entry]) -> Run {
   // No sample has a milepost that an equation rules out, even as an estimate.
   claim every i in 0..entries.size { is_on_line(result.line, entries[i], result.locations[i]) }
 
-  // That goes for every equation that's recorded, even one that another contradicts.
+  // That goes for every equation that's recorded, even one that conflicts with another.
   claim every i in 0..entries.size {
     if sample_place(entries[i], result.locations[i]) is some(place) {
       not is_ruled_out(entries, place)
@@ -45,21 +45,21 @@ pub fn locate(entries: [Entry]) -> Run {
   // In all else, the run is as it was counted.
   claim count_run(entries) returns _
   spec counted = count_run(entries)
-  claim identical(result.line, counted.line) and result.conflicts == counted.conflicts
+  claim identical(result.line, counted.line) and result.contradictions == counted.contradictions
   claim every i in 0..entries.size {
     is_vetted(entries, entries[i], counted.locations[i], result.locations[i])
   }
 
   var run = count_run(entries)
 
-  // Counting keeps to the line, so only a contradicted equation can rule a place out. This comes
+  // Counting keeps to the line, so only a conflicting equation can rule a place out. This comes
   // last, so that it takes away no other sample's estimate.
   proof only_contradictions_object(entries, run)
-  if not run.conflicts.is_empty() { drop_ruled_out_places(entries, edit run.locations) }
+  if not run.contradictions.is_empty() { drop_ruled_out_places(entries, edit run.locations) }
   run
 }
 
-// Counts each location on or back, along the equations that no other contradicts.
+// Counts each location on or back, along the equations that conflict with no other.
 fn count_run(entries: [Entry]) -> Run {
   claim is_line_of(entries, result.line)
   claim result.locations.size == entries.size
@@ -83,7 +83,7 @@ fn count_run(entries: [Entry]) -> Run {
   }
 
   // Nothing else is in doubt, unless records contradict each other.
-  claim if result.conflicts.is_empty() {
+  claim if result.contradictions.is_empty() {
     every i in 0..entries.size {
       if not has_wrong_reversal(entries, i) {
         (result.locations[i] is :certain(_)) == is_joined_to_fix(entries, i)
@@ -92,9 +92,9 @@ fn count_run(entries: [Entry]) -> Run {
   }
 
   // Each record that contradicts the others is reported once, for a true reason, and no other is.
-  claim result.conflicts.map(found => Int(found.at))
+  claim result.contradictions.map(found => Int(found.at))
     == contradictions_before(result.line, entries, entries.size)
-  claim every found in result.conflicts { is_explained(result.line, entries, found) }
+  claim every found in result.contradictions { is_explained(result.line, entries, found) }
 
   // Doubt reaches exactly as far as NOTES.md says, and names the problem that caused it.
   claim every i in 0..entries.size {
@@ -117,14 +117,14 @@ fn count_run(entries: [Entry]) -> Run {
   claim every i in 0..entries.size { is_on_line(result.line, entries[i], result.locations[i]) }
 
   line = line_of(entries)
-  var (locations, conflicts) = count_on(line, entries)
+  var (locations, contradictions) = count_on(line, entries)
 
   // The rest only changes locations that are in doubt, so an undamaged log needn't wait for it.
   if locations.all(location => location is :certain(_)) {
-    return Run { line, locations, conflicts }
+    return Run { line, locations, contradictions }
   }
 
-  count_back(line, entries, conflicts, edit locations)
+  count_back(line, entries, contradictions, edit locations)
 
   spec counts = locations
   drop_unfounded_estimates(edit locations)
@@ -144,7 +144,7 @@ fn count_run(entries: [Entry]) -> Run {
     }
   }
 
-  Run { line, locations, conflicts }
+  Run { line, locations, contradictions }
 }
 
 // Equations are taken from the whole log, so one crossing's record makes up for another's.

@@ -125,9 +125,9 @@ test "a lost reversal puts what follows in doubt, unless it leads to a fix" {
   expect samples(damaged(log, [56, 112])) == "1:5 ?56"
 }
 
-fn conflicts(log: [u8]) -> List<Text> {
+fn contradictions(log: [u8]) -> List<Text> {
   entries = scanning.find_entries(log)
-  locate(entries).conflicts.map(found => found.message())
+  locate(entries).contradictions.map(found => found.message())
 }
 
 test "a fix that disagrees puts both its sides in doubt, and no more" {
@@ -143,7 +143,7 @@ test "a fix that disagrees puts both its sides in doubt, and no more" {
     end(0, 1, 5, :up),
   ])
   expect samples(log) == "1:1 1:2?112 1:4?112 1:5"
-  expect conflicts(log) == [
+  expect contradictions(log) == [
     "byte 112: this record gives section 1 milepost 0.00003 going up, "
       + "but those before it lead to section 1 milepost 0.00002 going up",
   ]
@@ -185,7 +185,7 @@ test "the doubt from a fix that's ruled out goes past a contradiction, which kee
   expect samples(log) == "3:251 ?252 ?168 ?252"
 }
 
-test "the doubt from a disputed equation stops at a checkpoint" {
+test "the doubt from a conflicting equation stops at a checkpoint" {
   log = log_of([
     start(2, 195, :up),
     sample(1),
@@ -199,12 +199,12 @@ test "the doubt from a disputed equation stops at a checkpoint" {
 
 test "an equation that was never recorded shows at the next fix" {
   log = log_of([start(2, 195, :up), sample(10), end(0, 3, 255, :up)])
-  expect samples(log) == "?56" and conflicts(log).size == 1
+  expect samples(log) == "?56" and contradictions(log).size == 1
 }
 
 test "a fix that disagrees only in its direction" {
   log = log_of([start(1, 0, :up), sample(1), end(0, 1, 1, :down)])
-  expect samples(log) == "?56" and conflicts(log).size == 1
+  expect samples(log) == "?56" and contradictions(log).size == 1
 }
 
 test "a start at a skipped milepost isn't believed" {
@@ -217,11 +217,11 @@ test "a start at a skipped milepost isn't believed" {
     end(0, 3, 251, :up),
   ])
   expect samples(log) == "?0 3:251"
-  expect conflicts(log)
+  expect contradictions(log)
     == ["byte 0: this record gives section 2 milepost 0.00220, which an equation rules out"]
 }
 
-test "neither version of a disputed equation is believed" {
+test "neither version of a conflicting equation is believed" {
   log = log_of([
     start(2, 195, :up),
     sample(1),
@@ -233,7 +233,7 @@ test "neither version of a disputed equation is believed" {
     end(0, 2, 200, :down),
   ])
   expect samples(log) == "?56 ?56 ?140"
-  expect conflicts(log)
+  expect contradictions(log)
     == [56, 140].map(at => "byte {at}: this equation, at the end of section 2, contradicts another")
 }
 
@@ -272,7 +272,7 @@ test "a sample that's ruled out keeps any doubt of its own, and changes no other
 test "a reversal that changes nothing means that another went unrecorded" {
   log = log_of([start(1, 0, :up), sample(5), reversal(2, :up), sample(2), end(0, 1, 5, :up)])
   expect samples(log) == "1:5?56 ?56"
-  expect conflicts(log)
+  expect contradictions(log)
     == ["byte 56: this reversal is to the direction that the vehicle already had"]
 }
 
@@ -312,7 +312,7 @@ test "counting back goes past stray bytes, and stops at every kind of break" {
   expect samples(log_of([sample(1), start(1, 4, :up)])) == "1:4"
 
   goes_on = log_of([start(1, 0, :up), end(1, 1, 1, :up), sample(1), end(1, 1, 51, :up)])
-  expect samples(goes_on) == "1:50" and conflicts(goes_on).is_empty()
+  expect samples(goes_on) == "1:50" and contradictions(goes_on).is_empty()
 }
 
 test "a reversal that's counted back shows track for an estimate" {
@@ -342,7 +342,7 @@ test "a row whose doubt names a contradiction isn't counted back, even after a b
 
 test "nothing is counted back from a fix that's in doubt" {
   ruled_out = log_of([sample(0), checkpoint(1, 2, 220, :up), crossing(1, skip, :up)])
-  expect samples(ruled_out) == "?0" and conflicts(ruled_out).size == 1
+  expect samples(ruled_out) == "?0" and contradictions(ruled_out).size == 1
 
   // The doubt reaches back to the first checkpoint, unless a fix or a break comes between.
   later = each(checkpoint(1, 1, 9, :up), reversal(1, :up))
@@ -362,7 +362,7 @@ test "reversals that disagree keep their whole stretch from being counted back" 
     checkpoint(8, 1, 100, last),
     sample(0),
   ])
-  expect conflicts(log).is_empty()
+  expect contradictions(log).is_empty()
   expect samples(log) == match (first, second, last) {
     (:down, :up, :up) => "1:90 1:92 1:100"
     (:up, :down, :down) => "1:110 1:108 1:100"

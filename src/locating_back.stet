@@ -2,17 +2,22 @@
 part of locating
 
 // Places each stretch of entries that runs from a break to a fix, by counting back from that fix.
-fn count_back(line: Line, entries: [Entry], conflicts: [Problem], edit locations: List<Location>) {
+fn count_back(
+  line: Line,
+  entries: [Entry],
+  contradictions: [Problem],
+  edit locations: List<Location>,
+) {
   proved require locations.size == entries.size
   proved require every i in 0..entries.size { cause_of(locations[i]) == doubt_at(line, entries, i) }
-  proved require conflicts.map(found => Int(found.at))
+  proved require contradictions.map(found => Int(found.at))
     == contradictions_before(line, entries, entries.size)
   claim locations.size == entries.size
   claim every i in 0..entries.size {
     is_settled(line, entries, i, (old locations)[i], locations[i])
   }
 
-  contradictions = Set.of(conflicts.map(found => Int(found.at)))
+  contradiction_bytes = Set.of(contradictions.map(found => Int(found.at)))
   var first: Size = 0  // The entries from this one on have no fix or break among them.
   for index, entry in entries {
     invariant locations.size == entries.size and first <= index
@@ -38,7 +43,7 @@ fn count_back(line: Line, entries: [Entry], conflicts: [Problem], edit locations
     // The entries of a stretch all have the same doubt, so the first speaks for the rest.
     if locations[index] is :certain(_)
         and locations[first] is :estimated(_, cause) | :unknown(cause)
-        and not contradictions.has(cause)
+        and not contradiction_bytes.has(cause)
         and reversals_agree(entries, first, index, fix.direction) {
       place_stretch(line, entries, first, index, fix, edit locations)
     }

@@ -2,7 +2,7 @@
 part of locating
 
 // Comparing a record with the counted location finds just the contradictions that NOTES.md lists.
-proof fn conflict_is_contradiction(line: Line, entries: [Entry], i: Int, counted: Location) {
+proof fn contradiction_is_found(line: Line, entries: [Entry], i: Int, counted: Location) {
   require 0 <= i < entries.size, cause_of(counted) == doubt_arriving(line, entries, i)
   require if counted is :certain(pose) {
     tape_arriving(line, entries, i) is some(tape)
@@ -10,7 +10,7 @@ proof fn conflict_is_contradiction(line: Line, entries: [Entry], i: Int, counted
       and line.has(pose.place)
   }
 
-  claim (conflict(line, counted, entries[i].record.event) is not none)
+  claim (find_contradiction(line, counted, entries[i].record.event) is not none)
     == is_contradiction(line, entries, i)
 
   if counted is :certain(pose)
@@ -70,10 +70,10 @@ proof fn contradictions_are_listed(line: Line, entries: [Entry], count: Int) {
 // A sample that's on the line can only be ruled out by an equation whose records are all reported.
 proof fn only_contradictions_object(entries: [Entry], run: Run) {
   require is_line_of(entries, run.line)
-  require run.conflicts.map(found => Int(found.at))
+  require run.contradictions.map(found => Int(found.at))
     == contradictions_before(run.line, entries, entries.size)
   claim every place: Place {
-    if run.line.has(place) and is_ruled_out(entries, place) { not run.conflicts.is_empty() }
+    if run.line.has(place) and is_ruled_out(entries, place) { not run.contradictions.is_empty() }
   }
 
   // Such an equation isn't in the line, which makes each of its records a contradiction.

@@ -22,7 +22,7 @@ fn count_on(line: Line, entries: [Entry]) -> (List<Location>, List<Problem>) {
   claim result.1.map(found => Int(found.at)) == contradictions_before(line, entries, entries.size)
   claim every found in result.1 { is_explained(line, entries, found) }
 
-  var locations = List<Location>(), conflicts = List<Problem>(), location = Location.unknown(0)
+  var locations = List<Location>(), contradictions = List<Problem>(), location = Location.unknown(0)
   var unconfirmed_from: Size = 0  // No fix has borne out the locations from this one on.
   var unchecked_from: Size = 0    // No equation has checked the count from this one on.
   for index, entry in entries {
@@ -62,11 +62,11 @@ fn count_on(line: Line, entries: [Entry]) -> (List<Location>, List<Problem>) {
         and line.has(pose.place)
     }
 
-    proof conflict_is_contradiction(line, entries, index, counted)
+    proof contradiction_is_found(line, entries, index, counted)
 
-    if conflict(line, counted, event) is some(kind) {
+    if find_contradiction(line, counted, event) is some(kind) {
       // Either side may be the wrong one, so the doubt reaches to the fix before and the fix after.
-      conflicts.push(Problem { at: entry.at, kind })
+      contradictions.push(Problem { at: entry.at, kind })
       doubt_from(edit locations, unconfirmed_from, entry.at)
       location = location.doubted(entry.at)
       unconfirmed_from = index
@@ -84,7 +84,7 @@ fn count_on(line: Line, entries: [Entry]) -> (List<Location>, List<Problem>) {
     locations.push(location)
   }
 
-  (locations, conflicts)
+  (locations, contradictions)
 }
 
 fn doubt_from(edit locations: List<Location>, first: Size, cause: Size) {
@@ -98,9 +98,9 @@ fn doubt_from(edit locations: List<Location>, first: Size, cause: Size) {
 
 // Says how an intact record contradicts the line, or the location that the records before it lead
 // to. That means a fault in the recorder, or a log that was spliced.
-fn conflict(line: Line, counted: Location, event: Event) -> problem.Kind? {
+fn find_contradiction(line: Line, counted: Location, event: Event) -> problem.Kind? {
   if event is :equation(equation, _) and not line.has_equation(equation) {
-    return :disputed_equation(equation.section)
+    return :conflicting_equation(equation.section)
   }
 
   if event.fix() is some(stated) {
@@ -115,7 +115,7 @@ fn conflict(line: Line, counted: Location, event: Event) -> problem.Kind? {
   none
 }
 
-// Whether this event's conflict is between the recorder's count and an equation.
+// Whether this event's contradiction is between the recorder's count and an equation.
 fn shows_miscount(kind: problem.Kind, event: Event) -> Bool {
   kind is :off_the_line(_) or (kind is :wrong_fix(_, _) and event is :equation(_, _))
 }

@@ -2,7 +2,7 @@
 // calls the code that they judge.
 part of locating
 
-// The line has every equation that's recorded and that no other contradicts, and has no others.
+// The line has every equation that's recorded and that conflicts with no other, and no more.
 spec fn is_line_of(entries: [Entry], line: Line) -> Bool {
   every equation: Equation {
     line.has_equation(equation)
@@ -222,17 +222,17 @@ spec fn contradictions_before(line: Line, entries: [Entry], count: Int) -> [Int]
   }
 }
 
-// Whether all that a conflict's message says is true of a record at its byte.
-spec fn is_explained(line: Line, entries: [Entry], conflict: Problem) -> Bool {
+// Whether all that a contradiction's message says is true of a record at its byte.
+spec fn is_explained(line: Line, entries: [Entry], contradiction: Problem) -> Bool {
   any i in 0..entries.size {
-    entries[i].at == conflict.at and is_reason(line, entries, i, conflict.kind)
+    entries[i].at == contradiction.at and is_reason(line, entries, i, contradiction.kind)
   }
 }
 
 spec fn is_reason(line: Line, entries: [Entry], i: Int, kind: problem.Kind) -> Bool {
   entry = entries.get(i) else return false
   match kind {
-    :disputed_equation(section) => entry.record.event is :equation(equation, _)
+    :conflicting_equation(section) => entry.record.event is :equation(equation, _)
       and equation.section == section
       and not line.has_equation(equation)
     :off_the_line(place) =>

@@ -52,7 +52,7 @@ pub proof fn a_faithful_log_is_located_truly(railroad: Line, entries: [Entry], t
 
   // Damage is never taken for a contradiction, and only what it cuts off from every fix is
   // uncertain.
-  claim run.conflicts.is_empty()
+  claim run.contradictions.is_empty()
   claim every i in 0..entries.size {
     (run.locations[i] is :certain(_)) == is_joined_to_fix(entries, i)
   }
@@ -170,7 +170,8 @@ pub proof fn every_doubt_is_reported(entries: [Entry], log_size: Size, i: Size) 
   spec run = locate(entries)
   spec damage = scanning.find_damage(entries, log_size)
   claim if cause_of(run.locations[i]) is some(cause) {
-    (any found in damage { found.at == cause }) or any found in run.conflicts { found.at == cause }
+    (any found in damage { found.at == cause })
+      or any found in run.contradictions { found.at == cause }
   }
 
   doubt_leaving_has_cause(run.line, entries, i)
@@ -182,7 +183,7 @@ pub proof fn every_doubt_is_reported(entries: [Entry], log_size: Size, i: Size) 
 
   prove every j in 0..entries.size {
     if is_contradiction(run.line, entries, j) {
-      any found in run.conflicts { found.at == entries[j].at }
+      any found in run.contradictions { found.at == entries[j].at }
     }
   }
 }

@@ -117,11 +117,11 @@ fn file_begins_or_ends_with(path: Path, bytes: [u8]) -> Bool {
   false
 }
 
-fn find_problems(entries: [Entry], conflicts: [Problem], log_size: Size) -> List<Problem> {
-  claim is_permutation(result, scanning.find_damage(entries, log_size) + conflicts)
+fn find_problems(entries: [Entry], contradictions: [Problem], log_size: Size) -> List<Problem> {
+  claim is_permutation(result, scanning.find_damage(entries, log_size) + contradictions)
   claim every i in 1..result.size { result[i - 1].at <= result[i].at }
 
-  (scanning.find_damage(entries, log_size) + conflicts).sorted_by(found => found.at)
+  (scanning.find_damage(entries, log_size) + contradictions).sorted_by(found => found.at)
 }
 
 fn report_problem(input: cli.FileOrDash, problem: Problem) {
@@ -141,7 +141,7 @@ fn read_log(input: cli.FileOrDash, out: cli.File?) -> LocatedLog {
   }
 
   run = locating.locate(entries)
-  problems = find_problems(entries, run.conflicts, bytes.size)
+  problems = find_problems(entries, run.contradictions, bytes.size)
   for problem in problems { report_problem(input, problem) }
 
   exit_code: u8 = if problems.is_empty() { 0 } else { exit_log_has_problems }
@@ -165,11 +165,11 @@ fn decode(input: cli.FileOrDash, options: Decode) -> u8 {
     last find_problems returned problems and problems.get(report_problem.calls.size) == problem
   }
 
-  claim before find_problems(entries, conflicts, log_size) {
+  claim before find_problems(entries, contradictions, log_size) {
     (last read_input returned log
         and entries == scanning.find_entries(log)
         and log_size == log.size)
-      and conflicts == locating.locate(entries).conflicts
+      and contradictions == locating.locate(entries).contradictions
   }
 
   claim if succeeds {
@@ -221,11 +221,11 @@ fn list_defects(input: cli.FileOrDash, options: Defects, limits: Limits) -> u8 {
     last find_problems returned problems and problems.get(report_problem.calls.size) == problem
   }
 
-  claim before find_problems(entries, conflicts, log_size) {
+  claim before find_problems(entries, contradictions, log_size) {
     (last read_input returned log
         and entries == scanning.find_entries(log)
         and log_size == log.size)
-      and conflicts == locating.locate(entries).conflicts
+      and contradictions == locating.locate(entries).contradictions
   }
 
   claim if succeeds {

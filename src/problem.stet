@@ -13,7 +13,7 @@ pub type Kind =
   | no_start
   | after_end
   | no_end
-  | disputed_equation(section: u32)
+  | conflicting_equation(section: u32)
   | off_the_line(Place)
   | wrong_fix(stated: Pose, counted: Pose)
   | reversal_without_change
@@ -26,7 +26,7 @@ pub fn Problem.message(self) -> Text {
     :no_start => "the log doesn't begin with a start record"
     :after_end => "the log goes on after its end record"
     :no_end => "the log has no end record, so it may have been cut short"
-    :disputed_equation(section) =>
+    :conflicting_equation(section) =>
       "this equation, at the end of section {section}, contradicts another"
     :off_the_line(place) => "this record gives {place_text(place)}, which an equation rules out"
     :wrong_fix(stated, counted) =>

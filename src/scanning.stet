@@ -189,7 +189,8 @@ spec fn is_found_before(entries: [Entry], log_size: Int, i: Int, found: Problem)
       and entry.record.event is not :start(_, _)
     :after_end => has_ended and after is some(entry) and entry.record.number >= due
     :no_end => after is none and not has_ended
-    :disputed_equation(_) | :off_the_line(_) | :wrong_fix(_, _) | :reversal_without_change => false
+    :conflicting_equation(_) | :off_the_line(_) | :wrong_fix(_, _) | :reversal_without_change =>
+      false
   }
 }
 

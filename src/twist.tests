@@ -43,7 +43,7 @@ test "certain samples of any pass are compared, as far as the base along the rai
   expect twists_in(log, each(5, Int.max_value())) == [0, 8, 0, 0, 8, 0, 6]
 }
 
-test "passes aren't compared across an equation that's lost or disputed" {
+test "passes aren't compared across an equation that's lost or in conflict" {
   equation = Equation { section: 1, back: 100, ahead: 250 }
   log = log_of([
     start(1, 98, :up),
@@ -57,8 +57,8 @@ test "passes aren't compared across an equation that's lost or disputed" {
   expect twists_in(log, 999) == [0, 8, 0, 0, 0, 0, 8]
   expect twists_in(damaged(log, [84]), 999).max() == 0
 
-  disputed = log + rivals([Equation { ..equation, back: 101 }])
-  expect twists_in(disputed, 999).max() == 0
+  conflicting = log + rivals([Equation { ..equation, back: 101 }])
+  expect twists_in(conflicting, 999).max() == 0
 }
 
 test "a certain sample and an uncertain one are only compared in one pass" {

@@ -70,7 +70,7 @@ test "a limit may be another pass's sample" {
   expect limits_in(log, 2) == ["1:3 1:7"]
 }
 
-test "a limit doesn't cross an equation that's lost or disputed" {
+test "a limit doesn't cross an equation that's lost or in conflict" {
   log = log_of([
     start(2, 197, :up),
     bad_sample(0),
@@ -86,8 +86,8 @@ test "a limit doesn't cross an equation that's lost or disputed" {
   expect limits_in(log, margin) == ["2:197 3:252", "2:197 3:252"]
   expect limits_in(damaged(log, [112]), margin) == ["2:197 2:198", "3:251 3:252"]
 
-  disputed = log + rivals([Equation { ..skip, back: 201 }])
-  expect limits_in(disputed, margin) == ["2:197 2:198", "3:251 3:252"]
+  conflicting = log + rivals([Equation { ..skip, back: 201 }])
+  expect limits_in(conflicting, margin) == ["2:197 2:198", "3:251 3:252"]
 }
 
 test "a limit reaches over lost and uncertain samples, but is never at one" {

@@ -11,7 +11,7 @@ import ../model { Trip }
 import ../plain_defects
 import ../scanning
 
-test "conflicts and damage are reported together, in the log's order" with scenarios {
+test "contradictions and damage are reported together, in the log's order" with scenarios {
   with_no_files(() => {
     result = run_command("decode -", input: log_of([start(1, 0, :up), reversal(1, :up)]))
     expect result == CommandResult {
