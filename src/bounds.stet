@@ -32,7 +32,7 @@ pub fn Bounds.of(entries: [Entry]) -> Bounds {
 }
 
 // If an equation rules out the place, returns the byte of the first record of any of its versions.
-pub fn Bounds.objection(self, place: Place) -> Size? {
+pub fn Bounds.ruled_out_by(self, place: Place) -> Size? {
   var first: Size? = none
   if @by_section.get(place.section) is some(end) and place.milepost >= end.lowest_back {
     first = end.first_at
@@ -45,10 +45,10 @@ pub fn Bounds.objection(self, place: Place) -> Size? {
   first
 }
 
-pub proof fn objection_is_right(bounds: Bounds, entries: [Entry], place: Place) {
+pub proof fn ruled_out_by_is_right(bounds: Bounds, entries: [Entry], place: Place) {
   require bounds.sum_up(entries)
-  claim (bounds.objection(place) is not none) == is_ruled_out(entries, place)
-  claim if bounds.objection(place) is some(at) { is_first_objection(entries, place, at) }
+  claim (bounds.ruled_out_by(place) is not none) == is_ruled_out(entries, place)
+  claim if bounds.ruled_out_by(place) is some(at) { is_first_to_rule_out(entries, place, at) }
 }
 
 pub spec fn Bounds.sum_up(self, entries: [Entry]) -> Bool {

@@ -20,16 +20,18 @@ spec fn version_in(entry: Entry, section: Int) -> Equation? {
 }
 
 // Whether the entry gives an equation, of which some version rules out the place.
-spec fn objects_to(entries: [Entry], entry: Entry, place: Place) -> Bool {
+spec fn has_version_ruling_out(entries: [Entry], entry: Entry, place: Place) -> Bool {
   :equation(equation, _) = entry.record.event else return false
   any other in entries {
     version_in(other, equation.section) is some(version) and rules_out(version, place)
   }
 }
 
-pub spec fn is_first_objection(entries: [Entry], place: Place, at: Int) -> Bool {
-  (any entry in entries { objects_to(entries, entry, place) and entry.at == at })
+pub spec fn is_first_to_rule_out(entries: [Entry], place: Place, at: Int) -> Bool {
+  (any entry in entries {
+    has_version_ruling_out(entries, entry, place) and entry.at == at
+  })
     and every entry in entries {
-      if objects_to(entries, entry, place) { at <= entry.at }
+      if has_version_ruling_out(entries, entry, place) { at <= entry.at }
     }
 }

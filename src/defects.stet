@@ -5,7 +5,7 @@ part defects_lemmas, defects_rules, defects_truth
 import ./line { Line, Place, Pose }
 import ./locating { Run }
 import ./passes { Progress, is_progress_of }
-import ./rails { certain_place, is_on_line, place_at, track_order }
+import ./rails { certain_place, are_certain_places_on_line, place_at, track_order }
 import ./scanning { Entry }
 import ./twist
 
@@ -64,7 +64,7 @@ pub data Defect {
 // Returns the defects in the order of their rows.
 pub fn find(entries: [Entry], run: Run, limits: Limits) -> List<Defect> {
   require run.locations.size == entries.size
-  proved require is_on_line(run)
+  proved require are_certain_places_on_line(run)
 
   // A sample is counted in one defect of each kind whose limit it's over, and in no other.
   claim every kind: Kind {
@@ -107,7 +107,7 @@ fn find_kind(
   kind: Kind,
 ) -> List<Defect> {
   proved require run.locations.size == entries.size and is_progress_of(entries, progress)
-  proved require is_on_line(run)
+  proved require are_certain_places_on_line(run)
   claim every defect in result {
     defect.kind == kind and is_defect(entries, run, limits, defect)
   }
@@ -158,7 +158,7 @@ fn exceedances(
   kind: Kind,
 ) -> List<Exceedance> {
   proved require run.locations.size == entries.size and is_progress_of(entries, progress)
-  proved require is_on_line(run)
+  proved require are_certain_places_on_line(run)
   claim are_exceedances(entries, run, limits, kind, result)
   claim every j in 0..result.size {
     every i in 0..j { result[i].index < result[j].index }

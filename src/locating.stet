@@ -9,7 +9,7 @@
 part locating_on, locating_back, locating_drops
 part locating_lemmas, locating_rules, locating_truth
 
-import ./bounds { Bounds, is_first_objection, is_ruled_out, objection_is_right }
+import ./bounds { Bounds, is_first_to_rule_out, is_ruled_out, ruled_out_by_is_right }
 import ./line { Direction, Equation, Line, Place, Pose, can_both_be_true, one_name_for_each_spot }
 import ./problem { Problem }
 import ./record { Event, Record, record_size }
@@ -33,7 +33,7 @@ pub fn locate(entries: [Entry]) -> Run {
   claim result.locations.size == entries.size
 
   // No sample has a milepost that an equation rules out, even as an estimate.
-  claim every i in 0..entries.size { is_on_line(result.line, entries[i], result.locations[i]) }
+  claim every i in 0..entries.size { keeps_to_line(result.line, entries[i], result.locations[i]) }
 
   // That goes for every equation that's recorded, even one that conflicts with another.
   claim every i in 0..entries.size {
@@ -47,14 +47,14 @@ pub fn locate(entries: [Entry]) -> Run {
   spec counted = count_run(entries)
   claim identical(result.line, counted.line) and result.contradictions == counted.contradictions
   claim every i in 0..entries.size {
-    is_vetted(entries, entries[i], counted.locations[i], result.locations[i])
+    is_dropped_if_ruled_out(entries, entries[i], counted.locations[i], result.locations[i])
   }
 
   var run = count_run(entries)
 
   // Counting keeps to the line, so only a conflicting equation can rule a place out. This comes
   // last, so that it takes away no other sample's estimate.
-  proof only_contradictions_object(entries, run)
+  proof only_contradictions_rule_out(entries, run)
   if not run.contradictions.is_empty() { drop_ruled_out_places(entries, edit run.locations) }
   run
 }
@@ -114,7 +114,7 @@ fn count_run(entries: [Entry]) -> Run {
   }
 
   // No sample has a milepost that the line rules out, even as an estimate.
-  claim every i in 0..entries.size { is_on_line(result.line, entries[i], result.locations[i]) }
+  claim every i in 0..entries.size { keeps_to_line(result.line, entries[i], result.locations[i]) }
 
   line = line_of(entries)
   var (locations, contradictions) = count_on(line, entries)

@@ -53,20 +53,20 @@ fn drop_ruled_out_places(entries: [Entry], edit locations: List<Location>) {
   proved require locations.size == entries.size
   claim locations.size == entries.size
   claim every i in 0..entries.size {
-    is_vetted(entries, entries[i], (old locations)[i], locations[i])
+    is_dropped_if_ruled_out(entries, entries[i], (old locations)[i], locations[i])
   }
 
   allowed = Bounds.of(entries)
   for index, entry in entries {
     invariant every i in 0..index {
-      is_vetted(entries, entries[i], (old locations)[i], locations[i])
+      is_dropped_if_ruled_out(entries, entries[i], (old locations)[i], locations[i])
     }
 
     if entry.record.event is not :sample(_) { continue }
     pose = locations[index].pose() else continue
-    proof objection_is_right(allowed, entries, pose.place)
-    objection = allowed.objection(pose.place) else continue
+    proof ruled_out_by_is_right(allowed, entries, pose.place)
+    equation_at = allowed.ruled_out_by(pose.place) else continue
     locations[index] =
-      :unknown(if locations[index] is :estimated(_, cause) { cause } else { objection })
+      :unknown(if locations[index] is :estimated(_, cause) { cause } else { equation_at })
   }
 }

@@ -68,7 +68,7 @@ proof fn contradictions_are_listed(line: Line, entries: [Entry], count: Int) {
 }
 
 // A sample that's on the line can only be ruled out by an equation whose records are all reported.
-proof fn only_contradictions_object(entries: [Entry], run: Run) {
+proof fn only_contradictions_rule_out(entries: [Entry], run: Run) {
   require is_line_of(entries, run.line)
   require run.contradictions.map(found => Int(found.at))
     == contradictions_before(run.line, entries, entries.size)

@@ -7,7 +7,7 @@ fn count_on(line: Line, entries: [Entry]) -> (List<Location>, List<Problem>) {
   claim every i in 0..entries.size {
     is_counted(line, entries, i, result.0[i])
       and (result.0[i] is :unknown(_)) == (tape_at(line, entries, i) is none)
-      and is_on_line(line, entries[i], result.0[i])
+      and keeps_to_line(line, entries[i], result.0[i])
       and cause_of(result.0[i]) == doubt_at(line, entries, i)
   }
 
@@ -33,7 +33,7 @@ fn count_on(line: Line, entries: [Entry]) -> (List<Location>, List<Problem>) {
       (locations[i] is :unknown(_)) == (tape_at(line, entries, i) is none)
     }
 
-    invariant every i in 0..index { is_on_line(line, entries[i], locations[i]) }
+    invariant every i in 0..index { keeps_to_line(line, entries[i], locations[i]) }
     invariant cause_of(location) == doubt_leaving(line, entries, index - 1)
     invariant every i in 0..unchecked_from { cause_of(locations[i]) == doubt_at(line, entries, i) }
 

@@ -322,7 +322,7 @@ spec fn is_miscount(line: Line, entries: [Entry], i: Int) -> Bool {
   stated_by(entry) is some(fix) and not line.has(fix.place)
 }
 
-spec fn is_on_line(line: Line, entry: Entry, location: Location) -> Bool {
+spec fn keeps_to_line(line: Line, entry: Entry, location: Location) -> Bool {
   match location {
     :certain(pose) => line.has(pose.place)
     :estimated(pose, _) => entry.record.event is not :sample(_) or line.has(pose.place)
@@ -339,14 +339,19 @@ spec fn sample_place(entry: Entry, location: Location) -> Place? {
 
 // Whether a sample whose place is ruled out has lost it, and any other location is as it was
 // counted.
-spec fn is_vetted(entries: [Entry], entry: Entry, counted: Location, vetted: Location) -> Bool {
-  place = sample_place(entry, counted) else return vetted == counted
-  if not is_ruled_out(entries, place) { return vetted == counted }
-  :unknown(cause) = vetted else return false
+spec fn is_dropped_if_ruled_out(
+  entries: [Entry],
+  entry: Entry,
+  counted: Location,
+  final: Location,
+) -> Bool {
+  place = sample_place(entry, counted) else return final == counted
+  if not is_ruled_out(entries, place) { return final == counted }
+  :unknown(cause) = final else return false
   if cause_of(counted) is some(own) {
     cause == own
   } else {
-    is_first_objection(entries, place, cause)
+    is_first_to_rule_out(entries, place, cause)
   }
 }
 

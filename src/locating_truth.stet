@@ -178,7 +178,7 @@ pub proof fn every_doubt_is_reported(entries: [Entry], log_size: Size, i: Size) 
   doubt_from_ahead_has_cause(run.line, entries, i)
   contradictions_are_listed(run.line, entries, entries.size)
   if count_run(entries).locations[i] is :certain(pose) and run.locations[i] is :unknown(cause) {
-    objection_is_cause(run.line, entries, pose.place, cause)
+    ruling_out_has_cause(run.line, entries, pose.place, cause)
   }
 
   prove every j in 0..entries.size {
@@ -214,7 +214,7 @@ proof fn doubt_from_ahead_has_cause(line: Line, entries: [Entry], i: Int) {
   if follows(entries, i + 1) { doubt_from_ahead_has_cause(line, entries, i + 1) }
 }
 
-proof fn objection_is_cause(line: Line, entries: [Entry], place: Place, cause: Int) {
-  require is_line_of(entries, line), line.has(place), is_first_objection(entries, place, cause)
+proof fn ruling_out_has_cause(line: Line, entries: [Entry], place: Place, cause: Int) {
+  require is_line_of(entries, line), line.has(place), is_first_to_rule_out(entries, place, cause)
   claim is_cause(line, entries, cause)
 }

@@ -51,7 +51,7 @@ fn certain_samples(entries: [Entry], run: Run) -> List<Size> {
 // The track is measured once, so two marks take no longer to compare however many samples and
 // equations lie between them.
 pub fn marks_of(entries: [Entry], run: Run) -> List<Mark> {
-  proved require run.locations.size == entries.size and is_on_line(run)
+  proved require run.locations.size == entries.size and are_certain_places_on_line(run)
   claim are_marks(entries, run, result)
 
   samples = certain_samples(entries, run)

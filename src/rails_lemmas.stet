@@ -30,7 +30,7 @@ pub spec fn are_marks(entries: [Entry], run: Run, marks: [Mark]) -> Bool {
 }
 
 proof fn measurements_add_up(run: Run, first: Mark, second: Mark, third: Mark) {
-  require is_on_line(run)
+  require are_certain_places_on_line(run)
   require is_in_track_order(run, first.index, second.index),
     is_in_track_order(run, second.index, third.index)
   require is_measured(run, first, second)

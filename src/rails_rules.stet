@@ -15,7 +15,7 @@ pub spec fn is_certain_sample(entries: [Entry], run: Run, i: Int) -> Bool {
 }
 
 // Whether no certain location has a milepost that a known equation rules out.
-pub spec fn is_on_line(run: Run) -> Bool {
+pub spec fn are_certain_places_on_line(run: Run) -> Bool {
   every location in run.locations {
     if location is :certain(pose) { run.line.has(pose.place) }
   }

@@ -4,13 +4,13 @@ part twist_lemmas, twist_rules
 
 import ./locating { Run }
 import ./passes { Progress, is_in_order, is_progress_of, rolled_between }
-import ./rails { Mark, are_marks, distance_along, is_on_line }
+import ./rails { Mark, are_marks, distance_along, are_certain_places_on_line }
 import ./scanning { Entry }
 
 // Returns each entry's twist, which is 0 if it isn't a sample.
 pub fn twists(entries: [Entry], run: Run, progress: [Progress], base: Int) -> List<Int> {
   require base >= 0
-  proved require run.locations.size == entries.size and is_on_line(run)
+  proved require run.locations.size == entries.size and are_certain_places_on_line(run)
   proved require is_progress_of(entries, progress)
   claim result.size == entries.size
   claim every i in 0..entries.size { result[i] == twist_at(entries, run, base, i) }
@@ -31,7 +31,9 @@ fn twists_in_pass(entries: [Entry], progress: [Progress], base: Int) -> List<Int
 // The certain samples are taken as if one vehicle had measured them all on its way up the line, and
 // had begun a new pass at each equation that isn't known.
 fn twists_along_rails(entries: [Entry], run: Run, base: Int) -> List<Int> {
-  proved require run.locations.size == entries.size and is_on_line(run) and base >= 0
+  proved require run.locations.size == entries.size
+    and are_certain_places_on_line(run)
+    and base >= 0
   claim result.size == entries.size
   claim every i in 0..entries.size { is_twist_along_rails(entries, run, base, i, result[i]) }
 

@@ -8,7 +8,7 @@ part work_limits_rules, work_limits_truth
 import ./defects { Amount, Defect, Limits }
 import ./line { Direction, Line, Pose }
 import ./locating { Run }
-import ./rails { Mark, distance_along, is_certain_sample, is_on_line, place_at }
+import ./rails { Mark, distance_along, is_certain_sample, are_certain_places_on_line, place_at }
 import ./scanning { Entry }
 
 // One end of the work. `index` is its sample's position among the log's entries, and `margin` is
@@ -21,7 +21,7 @@ pub data WorkLimits { from: WorkLimit, to: WorkLimit }
 // Returns each defect's work limits. `margin` is in ticks.
 pub fn find(entries: [Entry], run: Run, found: [Defect], margin: Amount) -> List<WorkLimits> {
   require run.locations.size == entries.size
-  proved require is_on_line(run)
+  proved require are_certain_places_on_line(run)
   claim result.size == found.size
   claim every nth in 0..found.size {
     is_limit(entries, run, margin, :down, found[nth].from, result[nth].from)
