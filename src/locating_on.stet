@@ -23,10 +23,12 @@ fn count_on(line: Line, entries: [Entry]) -> (List<Location>, List<Problem>) {
   claim every found in result.1 { is_explained(line, entries, found) }
 
   var locations = List<Location>(), contradictions = List<Problem>(), location = Location.unknown(0)
-  var unconfirmed_from: Size = 0  // No fix has borne out the locations from this one on.
-  var unchecked_from: Size = 0    // No equation has checked the count from this one on.
+
+  // The first location that the next contradiction would put in doubt, if it's a miscount and if
+  // it isn't. Each moves up past what it has doubted, so that none is gone over again and again.
+  var miscount_doubts_from: Size = 0, other_doubts_from: Size = 0
   for index, entry in entries {
-    invariant locations.size == index and unchecked_from <= unconfirmed_from <= index
+    invariant locations.size == index and miscount_doubts_from <= other_doubts_from <= index
     invariant if index == 0 { location is :unknown(_) } else { location == locations[index - 1] }
     invariant every i in 0..index { is_counted(line, entries, i, locations[i]) }
     invariant every i in 0..index {
@@ -35,14 +37,16 @@ fn count_on(line: Line, entries: [Entry]) -> (List<Location>, List<Problem>) {
 
     invariant every i in 0..index { keeps_to_line(line, entries[i], locations[i]) }
     invariant cause_of(location) == doubt_leaving(line, entries, index - 1)
-    invariant every i in 0..unchecked_from { cause_of(locations[i]) == doubt_at(line, entries, i) }
+    invariant every i in 0..miscount_doubts_from {
+      cause_of(locations[i]) == doubt_at(line, entries, i)
+    }
 
-    invariant every i in unchecked_from..unconfirmed_from {
+    invariant every i in miscount_doubts_from..other_doubts_from {
       (cause_of(locations[i]) else miscount_ahead(line, entries, index - 1))
         == doubt_at(line, entries, i)
     }
 
-    invariant every i in unconfirmed_from..index {
+    invariant every i in other_doubts_from..index {
       cause_of(locations[i]) == doubt_leaving(line, entries, i)
         and doubt_from_ahead(line, entries, i) == doubt_from_ahead(line, entries, index - 1)
     }
@@ -50,8 +54,8 @@ fn count_on(line: Line, entries: [Entry]) -> (List<Location>, List<Problem>) {
     event = entry.record.event
     if not scanning.is_in_sequence(entries, index) {
       location = location.doubted(scanning.expected_at(entries, index))
-      unconfirmed_from = index
-      unchecked_from = index
+      other_doubts_from = index
+      miscount_doubts_from = index
     }
 
     counted = location.rolled(line, entry.record.rolled)
@@ -64,23 +68,20 @@ fn count_on(line: Line, entries: [Entry]) -> (List<Location>, List<Problem>) {
 
     proof contradiction_is_found(line, entries, index, counted)
 
-    if find_contradiction(line, counted, event) is some(kind) {
-      // Either side may be the wrong one, so the doubt reaches to the fix before and the fix after.
+    contradiction = find_contradiction(line, counted, event)
+    has_miscounted = contradiction is some(kind) and shows_miscount(kind, event)
+    if contradiction is some(kind) {
+      // Either side may be the wrong one, so the doubt reaches both back and on.
       contradictions.push(Problem { at: entry.at, kind })
-      doubt_from(edit locations, unconfirmed_from, entry.at)
+      first = if has_miscounted { miscount_doubts_from } else { other_doubts_from }
+      doubt_from(edit locations, first, entry.at)
       location = location.doubted(entry.at)
-      unconfirmed_from = index
-
-      // A checkpoint only repeats the recorder's count, so it's no defense against an equation.
-      if shows_miscount(kind, event) {
-        doubt_from(edit locations, unchecked_from, entry.at)
-        unchecked_from = index  // So that the next miscount doesn't go over them all again.
-      }
-    } else if event.fix() is not none {
-      unconfirmed_from = index
     }
 
-    if event is :equation(_, _) { unchecked_from = index }
+    // Only an equation stops a miscount's doubt, since a checkpoint just repeats the recorder's
+    // count. Any fix stops that of another contradiction.
+    if event is :equation(_, _) or has_miscounted { miscount_doubts_from = index }
+    if event.fix() is not none or contradiction is not none { other_doubts_from = index }
     locations.push(location)
   }
 
@@ -115,7 +116,7 @@ fn find_contradiction(line: Line, counted: Location, event: Event) -> problem.Ki
   none
 }
 
-// Whether this event's contradiction is between the recorder's count and an equation.
+// A miscount is a contradiction between the recorder's count and an equation.
 fn shows_miscount(kind: problem.Kind, event: Event) -> Bool {
   kind is :off_the_line(_) or (kind is :wrong_fix(_, _) and event is :equation(_, _))
 }
