@@ -5,41 +5,35 @@ part bounds_rules
 
 import ./line { Equation, Place }
 import ./scanning { Entry }
+import ./versions { Versions }
 
-// Sums up the records of the equation that ends one section. `first_at` is the first one's byte.
-type Bound { first_at: Size, lowest_back: i32, highest_ahead: i32 }
-
-pub type Bounds { by_section: Map<Int, Bound> }
+// `first_at` has the byte of each equation's first record, under the section that it ends.
+pub type Bounds { versions: Versions, first_at: Map<Int, Size> }
 
 pub fn Bounds.of(entries: [Entry]) -> Bounds {
   claim result.sum_up(entries)
 
-  var by_section = Map<Int, Bound>()
+  var equations = List<Equation>(), first_at = Map<Int, Size>()
   for index, entry in entries {
-    invariant every seen in entries[..index] { is_covered(by_section, seen) }
+    invariant equations == equations_in(entries[..index])
+    invariant are_first_records(entries[..index], first_at)
 
     :equation(equation, _) = entry.record.event else continue
-    own = Bound { first_at: entry.at, lowest_back: equation.back, highest_ahead: equation.ahead }
-    edit bound = by_section.get_or_insert(equation.section, own)
-    bound = Bound {
-      first_at: min(bound.first_at, own.first_at),
-      lowest_back: min(bound.lowest_back, own.lowest_back),
-      highest_ahead: max(bound.highest_ahead, own.highest_ahead),
-    }
+    equations.push(equation)
+    edit at = first_at.get_or_insert(equation.section, entry.at)
+    at = min(at, entry.at)
   }
 
-  Bounds { by_section }
+  Bounds { versions: Versions.of(equations), first_at }
 }
 
 // If an equation rules out the place, returns the byte of the first record of any of its versions.
 pub fn Bounds.ruled_out_by(self, place: Place) -> Size? {
   var first: Size? = none
-  if @by_section.get(place.section) is some(end) and place.milepost >= end.lowest_back {
-    first = end.first_at
-  }
-
-  if @by_section.get(place.section - 1) is some(start) and place.milepost < start.highest_ahead {
-    first = min(start.first_at, first else start.first_at)
+  if @versions.is_past_an_end(place) { first = @first_at[place.section] }
+  if @versions.is_before_a_start(place) {
+    at = @first_at[place.section - 1]
+    first = min(at, first else at)
   }
 
   first
@@ -52,26 +46,20 @@ pub proof fn ruled_out_by_is_right(bounds: Bounds, entries: [Entry], place: Plac
 }
 
 pub spec fn Bounds.sum_up(self, entries: [Entry]) -> Bool {
-  (every entry in entries { is_covered(@by_section, entry) })
-    and every section, bound in @by_section { bound.comes_from(entries, section) }
+  @versions.sum_up(equations_in(entries)) and are_first_records(entries, @first_at)
 }
 
-spec fn is_covered(by_section: Map<Int, Bound>, entry: Entry) -> Bool {
-  :equation(equation, _) = entry.record.event else return true
-  by_section.get(equation.section) is some(bound)
-    and bound.first_at <= entry.at
-    and bound.lowest_back <= equation.back
-    and equation.ahead <= bound.highest_ahead
+spec fn equations_in(entries: [Entry]) -> [Equation] {
+  entries.filter_map(entry => if entry.record.event is :equation(given, _) { given } else { none })
 }
 
-spec fn Bound.comes_from(self, entries: [Entry], section: Int) -> Bool {
-  (any entry in entries {
-    version_in(entry, section) is not none and entry.at == @first_at
+spec fn are_first_records(entries: [Entry], first_at: Map<Int, Size>) -> Bool {
+  (every entry in entries {
+    if entry.record.event is :equation(equation, _) {
+      first_at.get(equation.section) is some(at) and at <= entry.at
+    }
   })
-    and (any entry in entries {
-      version_in(entry, section) is some(given) and given.back == @lowest_back
-    })
-    and (any entry in entries {
-      version_in(entry, section) is some(given) and given.ahead == @highest_ahead
-    })
+    and every section, at in first_at {
+      any entry in entries { version_in(entry, section) is not none and entry.at == at }
+    }
 }

@@ -4,6 +4,8 @@
 // section, and jump between one section and the next. Mileposts and distances are whole numbers of
 // ticks, and a tick is 0.00001 mile, so nothing is ever rounded.
 
+import ./versions { Versions }
+
 pub data Place { section: Size, milepost: Int }
 
 // Up is toward higher mileposts.
@@ -76,17 +78,7 @@ pub fn Line.of(equations: [Equation]) -> Line {
       == (equations.has(equation) and is_free_of_conflict(equations, equation))
   }
 
-  var by_section = Map<Int, Versions>()
-  for at, equation in equations {
-    invariant every seen in equations[..at] {
-      by_section.get(seen.section) is some(known) and known.covers(seen)
-    }
-
-    invariant every section, known in by_section { known.comes_from(equations, section) }
-
-    by_section.get_or_insert(equation.section, Versions.of(equation)).add(equation)
-  }
-
+  versions = Versions.of(equations)
   var kept = Map<Int, Equation>()
   for at, equation in equations {
     invariant every section, known in kept {
@@ -97,8 +89,8 @@ pub fn Line.of(equations: [Equation]) -> Line {
       if is_free_of_conflict(equations, seen) { kept.get(seen.section) == seen }
     }
 
-    prove has_conflict(by_section, equation) == not is_free_of_conflict(equations, equation)
-    if not has_conflict(by_section, equation) { kept[equation.section] = equation }
+    prove versions.has_conflict(equation) == not is_free_of_conflict(equations, equation)
+    if not versions.has_conflict(equation) { kept[equation.section] = equation }
   }
 
   offsets = offsets_of(kept)
@@ -114,41 +106,6 @@ pub spec fn can_both_be_true(a: Equation, b: Equation) -> Bool {
 
 spec fn is_free_of_conflict(equations: [Equation], equation: Equation) -> Bool {
   every other in equations { can_both_be_true(equation, other) }
-}
-
-// Sums up all the equations that are given for the end of one section.
-type Versions { first: Equation, differ: Bool, lowest_back: i32, highest_ahead: i32 }
-
-fn Versions.of(first: Equation) -> Versions {
-  Versions { first, differ: false, lowest_back: first.back, highest_ahead: first.ahead }
-}
-
-fn Versions.add(edit self, equation: Equation) {
-  if equation != @first { @differ = true }
-  @lowest_back = min(@lowest_back, equation.back)
-  @highest_ahead = max(@highest_ahead, equation.ahead)
-}
-
-spec fn Versions.covers(self, equation: Equation) -> Bool {
-  (@differ or equation == @first)
-    and @lowest_back <= equation.back
-    and equation.ahead <= @highest_ahead
-}
-
-spec fn Versions.comes_from(self, equations: [Equation], section: Int) -> Bool {
-  @first.section == section
-    and equations.has(@first)
-    and (not @differ or any other in equations { other.section == section and other != @first })
-    and (any other in equations { other.section == section and other.back == @lowest_back })
-    and (any other in equations { other.section == section and other.ahead == @highest_ahead })
-}
-
-// Whether the equation has another version, or leaves no room for the section on one side of it.
-fn has_conflict(by_section: Map<Int, Versions>, equation: Equation) -> Bool {
-  section = Int(equation.section)
-  (by_section.get(section) is some(own) and own.differ)
-    or (by_section.get(section - 1) is some(previous) and previous.highest_ahead >= equation.back)
-    or (by_section.get(section + 1) is some(next) and equation.ahead >= next.lowest_back)
 }
 
 pub fn Line.equation_ending(self, section: Int) -> Equation? { @equations.get(section) }
