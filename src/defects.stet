@@ -4,9 +4,10 @@ part defects_lemmas, defects_rules, defects_truth
 
 import ./line { Line, Place, Pose }
 import ./locating { Run }
-import ./passes { Progress, is_progress_of }
+import ./passes { is_progress_of }
 import ./rails { certain_place, are_certain_places_on_line, place_at, track_order }
 import ./scanning { Entry }
+import ./tape { TapePoint }
 import ./twist
 
 pub type Kind = wide | tight | cant | twist
@@ -102,7 +103,7 @@ pub fn find(entries: [Entry], run: Run, limits: Limits) -> List<Defect> {
 fn find_kind(
   entries: [Entry],
   run: Run,
-  progress: [Progress],
+  progress: [TapePoint],
   limits: Limits,
   kind: Kind,
 ) -> List<Defect> {
@@ -153,7 +154,7 @@ fn find_kind(
 fn exceedances(
   entries: [Entry],
   run: Run,
-  progress: [Progress],
+  progress: [TapePoint],
   limits: Limits,
   kind: Kind,
 ) -> List<Exceedance> {
@@ -187,7 +188,7 @@ fn exceedances(
 fn first_defect(
   entries: [Entry],
   run: Run,
-  progress: [Progress],
+  progress: [TapePoint],
   limits: Limits,
   kind: Kind,
   over: [Exceedance],
@@ -219,10 +220,10 @@ fn first_defect(
 }
 
 // Returns none for two entries that can't be in one defect, however great the reach.
-fn distance(run: Run, progress: [Progress], from: Size, to: Size) -> Int? {
+fn distance(run: Run, progress: [TapePoint], from: Size, to: Size) -> Int? {
   match (certain_place(run.locations[from]), certain_place(run.locations[to])) {
     (some(low), some(high)) => run.line.distance(low, high)
-    (none, none) => progress[from].rolled_to(progress[to])
+    (none, none) => progress[from].distance_to(progress[to])
     else => none
   }
 }

@@ -69,7 +69,7 @@ spec fn is_joined_to_fix(entries: [Entry], i: Int) -> Bool {
 
 // Where a log puts the vehicle, in terms of a tape measure that's laid along the rails. Equations
 // don't affect a tape, so this only has to add and subtract distances.
-spec data Tape { reading: Int, direction: Direction, fix_section: Int }
+spec data Tape { ticks: Int, direction: Direction, fix_section: Int }
 
 // Where the intact records put the vehicle once entry `i` has been read, counting from the last
 // fix. It leaves out whatever lost records said, and it's none before the first fix.
@@ -79,7 +79,7 @@ spec fn tape_at(line: Line, entries: [Entry], i: Int) -> Tape? {
   if not (0 <= i < entries.size) { return none }
   if stated_by(entries[i]) is some(fix) {
     return Tape {
-      reading: line.along(fix.place),
+      ticks: line.along(fix.place),
       direction: fix.direction,
       fix_section: fix.place.section,
     }
@@ -98,12 +98,12 @@ spec fn tape_arriving(line: Line, entries: [Entry], i: Int) -> Tape? {
   rolled = entries[i].record.rolled
   Tape {
     ..tape,
-    reading: if tape.direction is :up { tape.reading + rolled } else { tape.reading - rolled },
+    ticks: if tape.direction is :up { tape.ticks + rolled } else { tape.ticks - rolled },
   }
 }
 
 spec fn is_at(line: Line, tape: Tape, pose: Pose) -> Bool {
-  line.along(pose.place) == tape.reading
+  line.along(pose.place) == tape.ticks
     and pose.direction == tape.direction
     and line.joins(tape.fix_section, pose.place.section)
 }
@@ -126,7 +126,7 @@ spec fn tape_back(line: Line, entries: [Entry], i: Int) -> Tape? {
   rolled = entries[i + 1].record.rolled
   Tape {
     ..tape,
-    reading: if direction is :up { tape.reading - rolled } else { tape.reading + rolled },
+    ticks: if direction is :up { tape.ticks - rolled } else { tape.ticks + rolled },
     direction,
   }
 }

@@ -4,12 +4,12 @@ import ./logs { checkpoint, crossing, damaged, end, log_of, reversal, sample, st
 // The distance rolled from each sample to the next, or none if they're in different passes.
 fn steps(log: [u8]) -> List<Int?> {
   entries = scanning.find_entries(log)
-  var samples = List<Progress>()
+  var samples = List<TapePoint>()
   for index, here in progress_of(entries) {
     if entries[index].record.event is :sample(_) { samples.push(here) }
   }
 
-  List.filled_by(samples.size - 1, at => samples[at].rolled_to(samples[at + 1]))
+  List.filled_by(samples.size - 1, at => samples[at].distance_to(samples[at + 1]))
 }
 
 test "a pass runs on through equations and checkpoints, even a wrong one, and ends at a reversal" {

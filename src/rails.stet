@@ -5,6 +5,7 @@ part rails_lemmas, rails_rules
 import ./line { Place }
 import ./locating { Location, Run }
 import ./scanning { Entry }
+import ./tape { TapePoint }
 
 // Certain locations go in track order. Uncertain ones follow, in the order of `rank`.
 pub fn track_order(location: Location, rank: Int) -> (Bool, Int, Int) {
@@ -17,13 +18,9 @@ pub fn certain_place(location: Location) -> Place? {
   if location is :certain(pose) { pose.place } else { none }
 }
 
-// A certain sample, and what a tape measure that's laid along the rails reads there. An equation
-// that isn't known begins a new tape, and only two readings of one tape can be compared.
-pub data Mark { index: Size, tape: Size, reading: Int }
-
-pub fn Mark.is_within(self, margin: Int, later: Mark) -> Bool {
-  @tape == later.tape and later.reading - @reading <= margin
-}
+// A certain sample, and its point on a tape that's laid along the rails. An equation that isn't
+// known begins a new tape.
+pub data Mark { index: Size, point: TapePoint }
 
 // The positions of the certain samples, in track order.
 fn certain_samples(entries: [Entry], run: Run) -> List<Size> {
@@ -65,7 +62,7 @@ pub fn marks_of(entries: [Entry], run: Run) -> List<Mark> {
     }
 
     mark = marks.last().map(last => last.followed_by(run, index))
-      else Mark { index, tape: 0, reading: 0 }
+      else Mark { index, point: TapePoint { tape: 0, ticks: 0 } }
     prove every i in 0..at { is_measured(run, marks[i], mark) } by {
       measurements_add_up(run, marks[i], marks[at - 1], mark)
     }
@@ -77,10 +74,12 @@ pub fn marks_of(entries: [Entry], run: Run) -> List<Mark> {
 }
 
 fn Mark.followed_by(self, run: Run, index: Size) -> Mark {
-  match run.line.distance(place_of(run, @index), place_of(run, index)) {
-    some(gap) => Mark { index, tape: @tape, reading: @reading + gap }
-    none => Mark { index, tape: @tape + 1, reading: @reading }
+  point = match run.line.distance(place_of(run, @index), place_of(run, index)) {
+    some(gap) => TapePoint { ..@point, ticks: @point.ticks + gap }
+    none => TapePoint { ..@point, tape: @point.tape + 1 }
   }
+
+  Mark { index, point }
 }
 
 fn place_of(run: Run, index: Size) -> Place {

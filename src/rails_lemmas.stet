@@ -11,9 +11,10 @@ spec fn is_in_track_order(run: Run, i: Int, j: Int) -> Bool {
 // should.
 spec fn is_measured(run: Run, earlier: Mark, later: Mark) -> Bool {
   match distance_along(run, earlier.index, later.index) {
-    some(distance) =>
-      earlier.tape == later.tape and later.reading - earlier.reading == distance and distance >= 0
-    none => earlier.tape < later.tape and earlier.reading <= later.reading
+    some(distance) => earlier.point.tape == later.point.tape
+      and later.point.ticks - earlier.point.ticks == distance
+      and distance >= 0
+    none => earlier.point.tape < later.point.tape and earlier.point.ticks <= later.point.ticks
   }
 }
 
@@ -35,8 +36,9 @@ proof fn measurements_add_up(run: Run, first: Mark, second: Mark, third: Mark) {
     is_in_track_order(run, second.index, third.index)
   require is_measured(run, first, second)
   require match distance_along(run, second.index, third.index) {
-    some(gap) => third.tape == second.tape and third.reading == second.reading + gap
-    none => third.tape > second.tape and third.reading == second.reading
+    some(gap) =>
+      third.point.tape == second.point.tape and third.point.ticks == second.point.ticks + gap
+    none => third.point.tape > second.point.tape and third.point.ticks == second.point.ticks
   }
 
   claim is_measured(run, first, third)

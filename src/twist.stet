@@ -3,12 +3,13 @@
 part twist_lemmas, twist_rules
 
 import ./locating { Run }
-import ./passes { Progress, is_in_order, is_progress_of, rolled_between }
+import ./passes { is_progress_of, rolled_between }
 import ./rails { Mark, are_marks, distance_along, are_certain_places_on_line }
 import ./scanning { Entry }
+import ./tape { TapePoint, is_in_order }
 
 // Returns each entry's twist, which is 0 if it isn't a sample.
-pub fn twists(entries: [Entry], run: Run, progress: [Progress], base: Int) -> List<Int> {
+pub fn twists(entries: [Entry], run: Run, progress: [TapePoint], base: Int) -> List<Int> {
   require base >= 0
   proved require run.locations.size == entries.size and are_certain_places_on_line(run)
   proved require is_progress_of(entries, progress)
@@ -20,7 +21,7 @@ pub fn twists(entries: [Entry], run: Run, progress: [Progress], base: Int) -> Li
   List.filled_by(entries.size, index => max(in_pass[index], along_rails[index]))
 }
 
-fn twists_in_pass(entries: [Entry], progress: [Progress], base: Int) -> List<Int> {
+fn twists_in_pass(entries: [Entry], progress: [TapePoint], base: Int) -> List<Int> {
   proved require is_progress_of(entries, progress) and base >= 0
   claim result.size == entries.size
   claim every i in 0..entries.size { is_twist_in_pass(entries, base, i, result[i]) }
@@ -28,8 +29,6 @@ fn twists_in_pass(entries: [Entry], progress: [Progress], base: Int) -> List<Int
   largest_changes(entries.map(entry => cant_of(entry)), progress, base)
 }
 
-// The certain samples are taken as if one vehicle had measured them all on its way up the line, and
-// had begun a new pass at each equation that isn't known.
 fn twists_along_rails(entries: [Entry], run: Run, base: Int) -> List<Int> {
   proved require run.locations.size == entries.size
     and are_certain_places_on_line(run)
@@ -39,8 +38,7 @@ fn twists_along_rails(entries: [Entry], run: Run, base: Int) -> List<Int> {
 
   marks = rails.marks_of(entries, run)
   cants = marks.map(mark => cant_of(entries[mark.index]))
-  progress = marks.map(mark => Progress { pass: mark.tape, odometer: mark.reading })
-  changes = largest_changes(cants, progress, base)
+  changes = largest_changes(cants, marks.map(mark => mark.point), base)
 
   // Two marks are near each other just if their samples are within the base along the rails.
   prove every at in 0..marks.size {
@@ -64,14 +62,14 @@ fn cant_of(entry: Entry) -> i32? {
   if entry.record.event is :sample(reading) { reading.cant } else { none }
 }
 
-// Returns the most that each cant differs from any of its pass that's within `base`.
-fn largest_changes(cants: [i32?], progress: [Progress], base: Int) -> List<Int> {
-  proved require progress.size == cants.size and is_in_order(progress) and base >= 0
+// Returns the most that each cant differs from any on its tape that's within `base`.
+fn largest_changes(cants: [i32?], points: [TapePoint], base: Int) -> List<Int> {
+  proved require points.size == cants.size and is_in_order(points) and base >= 0
   claim result.size == cants.size
-  claim every i in 0..cants.size { is_largest_change(cants, progress, base, i, result[i]) }
+  claim every i in 0..cants.size { is_largest_change(cants, points, base, i, result[i]) }
 
-  left = rises(cants, progress, base, :left)
-  right = rises(cants, progress, base, :right)
+  left = rises(cants, points, base, :left)
+  right = rises(cants, points, base, :right)
 
   List.filled_by(cants.size, index => max(left[index], right[index]))
 }
@@ -84,31 +82,26 @@ fn Rail.height(self, cant: i32?) -> Int? {
   if self is :left { left_above_right } else { -left_above_right }
 }
 
-fn is_within(base: Int, earlier: Progress, later: Progress) -> Bool {
-  earlier.rolled_to(later) is some(rolled) and rolled <= base
-}
-
 // A sample at which a rail is higher than at any that's been seen since.
 type Peak { index: Size, height: Int }
 
 // Returns how much higher the rail gets within `base` of each sample. A sample joins the peaks once
 // and leaves once, so a longer base takes no more time.
-fn rises(cants: [i32?], progress: [Progress], base: Int, rail: Rail) -> List<Int> {
-  proved require progress.size == cants.size and is_in_order(progress) and base >= 0
+fn rises(cants: [i32?], points: [TapePoint], base: Int, rail: Rail) -> List<Int> {
+  proved require points.size == cants.size and is_in_order(points) and base >= 0
   claim result.size == cants.size
-  claim every i in 0..cants.size { is_rise(cants, progress, base, rail, i, result[i]) }
+  claim every i in 0..cants.size { is_rise(cants, points, base, rail, i, result[i]) }
 
   var found = List.filled(cants.size, 0), peaks = Deque<Peak>(), next: Size = 0
   for index, cant in cants {
-    invariant every i in 0..index { is_rise(cants, progress, base, rail, i, found[i]) }
+    invariant every i in 0..index { is_rise(cants, points, base, rail, i, found[i]) }
     invariant every i in index..cants.size { found[i] == 0 }
 
     own = rail.height(cant) else continue
-    while next < cants.size
-        and (next <= index or is_within(base, progress[index], progress[next])) {
-      invariant every k in index..next { is_near(progress, base, index, k) }
+    while next < cants.size and (next <= index or points[index].is_within(base, points[next])) {
+      invariant every k in index..next { is_near(points, base, index, k) }
       invariant every k in 0..next {
-        if k >= index or is_near(progress, base, index, k) {
+        if k >= index or is_near(points, base, index, k) {
           is_topped(cants, rail, k, peaks.items())
         }
       }
@@ -117,7 +110,7 @@ fn rises(cants: [i32?], progress: [Progress], base: Int, rail: Rail) -> List<Int
         while peaks.last() is some(peak) and peak.height <= height {
           invariant are_peaks(cants, rail, next, peaks.items())
           invariant every k in 0..next {
-            if k >= index or is_near(progress, base, index, k) {
+            if k >= index or is_near(points, base, index, k) {
               is_topped(cants, rail, k, peaks.items() + [Peak { index: next, height }])
             }
           }
@@ -131,11 +124,10 @@ fn rises(cants: [i32?], progress: [Progress], base: Int, rail: Rail) -> List<Int
       next += 1
     }
 
-    while peaks[0].index < index
-        and not is_within(base, progress[peaks[0].index], progress[index]) {
+    while peaks[0].index < index and not points[peaks[0].index].is_within(base, points[index]) {
       invariant are_peaks(cants, rail, next, peaks.items())
       invariant every k in 0..next {
-        if k >= index or is_near(progress, base, index, k) {
+        if k >= index or is_near(points, base, index, k) {
           is_topped(cants, rail, k, peaks.items())
         }
       }

@@ -1,11 +1,11 @@
 // Steps in the proofs of the claims on twist.
 part of twist
 
-spec fn is_near(progress: [Progress], base: Int, i: Int, j: Int) -> Bool {
-  0 <= i < progress.size
-    and 0 <= j < progress.size
-    and progress[i].pass == progress[j].pass
-    and -base <= progress[j].odometer - progress[i].odometer <= base
+spec fn is_near(points: [TapePoint], base: Int, i: Int, j: Int) -> Bool {
+  0 <= i < points.size
+    and 0 <= j < points.size
+    and points[i].tape == points[j].tape
+    and -base <= points[j].ticks - points[i].ticks <= base
 }
 
 spec fn height_at(cants: [i32?], rail: Rail, i: Int) -> Int? {
@@ -15,7 +15,7 @@ spec fn height_at(cants: [i32?], rail: Rail, i: Int) -> Int? {
 
 spec fn is_rise(
   cants: [i32?],
-  progress: [Progress],
+  points: [TapePoint],
   base: Int,
   rail: Rail,
   i: Int,
@@ -23,12 +23,12 @@ spec fn is_rise(
 ) -> Bool {
   own = height_at(cants, rail, i) else return rise == 0
   (every j in 0..cants.size {
-    if is_near(progress, base, i, j) and height_at(cants, rail, j) is some(height) {
+    if is_near(points, base, i, j) and height_at(cants, rail, j) is some(height) {
       height <= own + rise
     }
   })
     and any j in 0..cants.size {
-      is_near(progress, base, i, j) and height_at(cants, rail, j) == own + rise
+      is_near(points, base, i, j) and height_at(cants, rail, j) == own + rise
     }
 }
 
@@ -52,20 +52,20 @@ spec fn is_topped(cants: [i32?], rail: Rail, i: Int, peaks: [Peak]) -> Bool {
 
 spec fn is_largest_change(
   cants: [i32?],
-  progress: [Progress],
+  points: [TapePoint],
   base: Int,
   i: Int,
   change: Int,
 ) -> Bool {
-  (every j in 0..cants.size { change_between(cants, progress, base, i, j) <= change })
+  (every j in 0..cants.size { change_between(cants, points, base, i, j) <= change })
     and (change == 0
-      or any j in 0..cants.size { change_between(cants, progress, base, i, j) == change })
+      or any j in 0..cants.size { change_between(cants, points, base, i, j) == change })
 }
 
-spec fn change_between(cants: [i32?], progress: [Progress], base: Int, i: Int, j: Int) -> Int {
+spec fn change_between(cants: [i32?], points: [TapePoint], base: Int, i: Int, j: Int) -> Int {
   a = height_at(cants, :left, i) else return 0
   b = height_at(cants, :left, j) else return 0
-  if is_near(progress, base, i, j) { max(a - b, b - a) } else { 0 }
+  if is_near(points, base, i, j) { max(a - b, b - a) } else { 0 }
 }
 
 spec fn is_twist_in_pass(entries: [Entry], base: Int, i: Int, twist: Int) -> Bool {

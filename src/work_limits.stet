@@ -39,11 +39,13 @@ pub fn find(entries: [Entry], run: Run, found: [Defect], margin: Amount) -> List
 }
 
 fn furthest_before(marks: [Mark], at: Size, margin: Amount) -> WorkLimit {
-  limit = marks[marks[..at].partition_point(mark => not mark.is_within(margin, marks[at]))]
-  WorkLimit { index: limit.index, margin: marks[at].reading - limit.reading }
+  end = marks[at].point
+  limit = marks[marks[..at].partition_point(mark => not mark.point.is_within(margin, end))]
+  WorkLimit { index: limit.index, margin: end.ticks - limit.point.ticks }
 }
 
 fn furthest_after(marks: [Mark], at: Size, margin: Amount) -> WorkLimit {
-  limit = marks[at + marks[at + 1..].partition_point(mark => marks[at].is_within(margin, mark))]
-  WorkLimit { index: limit.index, margin: limit.reading - marks[at].reading }
+  end = marks[at].point
+  limit = marks[at + marks[at + 1..].partition_point(mark => end.is_within(margin, mark.point))]
+  WorkLimit { index: limit.index, margin: limit.point.ticks - end.ticks }
 }
