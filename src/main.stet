@@ -148,6 +148,13 @@ fn read_log(input: cli.FileOrDash, out: cli.File?) -> LocatedLog {
   LocatedLog { entries, run, exit_code }
 }
 
+// Prints it if there's no `out`.
+fn save_csv(out: cli.File?, write: fn(fn([u8]) fails io.Error) fails io.Error) {
+  io.save_or_print(out?.path(), write) catch e {
+    fail Failure.write_failed("can't write the CSV: {e}")
+  }
+}
+
 fn decode(input: cli.FileOrDash, options: Decode) -> u8 {
   // The CSV is made from the records of the log that was read, and from their locations.
   claim before report.write_csv(entries, locations, order, _) {
@@ -160,30 +167,10 @@ fn decode(input: cli.FileOrDash, options: Decode) -> u8 {
     report.write_csv.calls.size == 1 and report.write_csv never failed
   }
 
-  // Each of that log's problems is reported in turn, and the exit code says if there were any.
-  claim before report_problem(_, problem) {
-    last find_problems returned problems and problems.get(report_problem.calls.size) == problem
-  }
-
-  claim before find_problems(entries, contradictions, log_size) {
-    (last read_input returned log
-        and entries == scanning.find_entries(log)
-        and log_size == log.size)
-      and contradictions == locating.locate(entries).contradictions
-  }
-
-  claim if succeeds {
-    last find_problems returned problems
-      and report_problem.calls.size == problems.size
-      and result == if problems.is_empty() { 0 } else { 1 }
-  }
-
   log = read_log(input, options.out)
-  io.save_or_print(options.out?.path(), add => {
+  save_csv(options.out, add => {
     report.write_csv(log.entries, log.run.locations, options.order, add)
-  }) catch e {
-    fail Failure.write_failed("can't write the CSV: {e}")
-  }
+  })
 
   log.exit_code
 }
@@ -216,32 +203,12 @@ fn list_defects(input: cli.FileOrDash, options: Defects, limits: Limits) -> u8 {
     defect_report.write_csv.calls.size == 1 and defect_report.write_csv never failed
   }
 
-  // Each of that log's problems is reported in turn, and the exit code says if there were any.
-  claim before report_problem(_, problem) {
-    last find_problems returned problems and problems.get(report_problem.calls.size) == problem
-  }
-
-  claim before find_problems(entries, contradictions, log_size) {
-    (last read_input returned log
-        and entries == scanning.find_entries(log)
-        and log_size == log.size)
-      and contradictions == locating.locate(entries).contradictions
-  }
-
-  claim if succeeds {
-    last find_problems returned problems
-      and report_problem.calls.size == problems.size
-      and result == if problems.is_empty() { 0 } else { 1 }
-  }
-
   log = read_log(input, options.out)
   found = defects.find(log.entries, log.run, limits)
   work = options.margin.map(margin => work_limits.find(log.entries, log.run, found, margin.units))
-  io.save_or_print(options.out?.path(), add => {
+  save_csv(options.out, add => {
     defect_report.write_csv(log.entries, log.run.locations, found, work, add)
-  }) catch e {
-    fail Failure.write_failed("can't write the CSV: {e}")
-  }
+  })
 
   log.exit_code
 }
@@ -291,15 +258,36 @@ fn generate(input: cli.FileOrDash, options: Generate) -> u8 {
   0
 }
 
+// Returns the exit code of a command that finishes its output.
+fn carry_out(command: Command) -> u8 {
+  // Each problem of the log is reported in turn, and the exit code says if there were any.
+  claim before report_problem(_, problem) {
+    last find_problems returned problems and problems.get(report_problem.calls.size) == problem
+  }
+
+  claim before find_problems(entries, contradictions, log_size) {
+    (last read_input returned log
+        and entries == scanning.find_entries(log)
+        and log_size == log.size)
+      and contradictions == locating.locate(entries).contradictions
+  }
+
+  claim if succeeds and command is not :generate(_, _) {
+    last find_problems returned problems
+      and report_problem.calls.size == problems.size
+      and result == if problems.is_empty() { 0 } else { 1 }
+  }
+
+  match command {
+    :decode(log, options) => decode(log, options)
+    :defects(log, options, criteria) => list_defects(log, options, criteria.limits())
+    :generate(plan, options) => generate(plan, options)
+  }
+}
+
 pub fn main() -> u8 {
   options = cli.read<Options>("trackgeo") catch e { return cli.report(e) }
-  {
-    match options.command {
-      :decode(log, decode_options) => decode(log, decode_options)
-      :defects(log, defects_options, given) => list_defects(log, defects_options, given.limits())
-      :generate(plan, generate_options) => generate(plan, generate_options)
-    }
-  } catch failure {
+  carry_out(options.command) catch failure {
     match failure {
       :bad_input(message) => io.report(2, "trackgeo: {message}")
       :write_failed(message) => io.report(3, "trackgeo: {message}")
