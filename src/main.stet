@@ -80,21 +80,22 @@ const exit_log_has_problems: u8 = 1
 // The ways that a command can stop without finishing its output. Each holds the user's message.
 type Failure = bad_input(LogLine) | write_failed(LogLine)
 
-fn read_input(input: cli.FileOrDash, out: cli.File?) -> List<u8> {
-  bytes = io.reader_or_stdin(input.path()).read_all() catch e {
+fn read_input(input: cli.FileOrDash) -> List<u8> {
+  io.reader_or_stdin(input.path()).read_all() catch e {
     fail Failure.bad_input(system.unquoted_line(e.unquoted()))
   }
+}
 
-  // The input has been read, so a failure from here on is the output's.
-  {
-    if out is some(to) and would_overwrite(to.path(), input, bytes) {
-      fail Failure.bad_input("{input}: --out would overwrite this input")
-    }
-  } catch io.Error(e) {
+// `bytes` are all that was read from the input.
+fn refuse_to_overwrite(out: cli.File, input: cli.FileOrDash, bytes: [u8]) {
+  // The input has been read, so a failure here is the output's.
+  is_input = would_overwrite(out.path(), input, bytes) catch e {
     fail Failure.write_failed("can't write the output: {e}")
   }
 
-  bytes
+  if is_input {
+    fail Failure.bad_input("{input}: --out would overwrite this input")
+  }
 }
 
 // Standard input doesn't say which file its bytes came from, so that file is known by what it
@@ -134,7 +135,9 @@ type LocatedLog { entries: List<Entry>, run: Run, exit_code: u8 }
 // The problems are reported before any CSV is written, so that they're seen even if its reader
 // stops early.
 fn read_log(input: cli.FileOrDash, out: cli.File?) -> LocatedLog {
-  bytes = read_input(input, out)
+  bytes = read_input(input)
+  if out is some(file) { refuse_to_overwrite(file, input, bytes) }
+
   entries = scanning.find_entries(bytes)
   if entries.is_empty() {
     fail Failure.bad_input("{input}: byte 0: there's no intact record, so this may not be a log")
@@ -214,8 +217,9 @@ fn list_defects(input: cli.FileOrDash, options: Defects, limits: Limits) -> u8 {
 }
 
 fn read_plan(input: cli.FileOrDash, out: cli.File) -> Plan {
-  text = read_input(input, out).utf8_lossy()
-  Plan.parse(text) catch e {
+  bytes = read_input(input)
+  refuse_to_overwrite(out, input, bytes)
+  Plan.parse(bytes.utf8_lossy()) catch e {
     fail Failure.bad_input("{input}: line {e.line_number}: {e.mistake.message}")
   }
 }
