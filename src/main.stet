@@ -9,6 +9,7 @@ import ./problem { Problem }
 import ./recording
 import ./report
 import ./scanning { Entry }
+import ./spoiling { Spoiler }
 import ./units { Inches, Miles }
 import ./work_limits
 
@@ -230,22 +231,17 @@ fn write_log(plan: Plan, options: Generate, add: fn([u8]) fails io.Error) {
     checkpoint_every: options.checkpoint_every,
   }
 
-  var size = 0, damage = options.damage.sorted().reversed()
-  damage.dedup()
-
+  var spoiler = Spoiler.of(options.damage)
   recording.drive(plan, settings, record => {
     var bytes = record.encode()
-    while damage.last() is some(at) and at < size + bytes.size {
-      bytes[at - size] ^= 0xff
-      _ = damage.pop()
-    }
-
+    spoiler.spoil(edit bytes)
     add(bytes)
-    size += bytes.size
   })
 
-  if damage.last() is some(at) {
-    fail Failure.bad_input("--damage {at} is past the end of the log, which has {size} bytes")
+  if spoiler.first_unreached() is some(at) {
+    fail Failure.bad_input(
+      "--damage {at} is past the end of the log, which has {spoiler.size} bytes"
+    )
   }
 }
 
