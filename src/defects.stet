@@ -5,7 +5,7 @@ part defects_lemmas, defects_rules, defects_truth
 import ./line { Line, Place, Pose }
 import ./locating { Run }
 import ./passes { is_progress_of }
-import ./rails { certain_place, are_certain_places_on_line, place_at, track_order }
+import ./rails { are_certain_places_on_line, certain_place, distance_along, place_at, track_order }
 import ./scanning { Entry }
 import ./tape { TapePoint }
 import ./twist

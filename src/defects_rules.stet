@@ -72,11 +72,7 @@ spec fn is_next(entries: [Entry], run: Run, limits: Limits, kind: Kind, i: Int, 
 // measured by the distance rolled in one pass.
 spec fn distance_between(entries: [Entry], run: Run, i: Int, j: Int) -> Int? {
   match (place_at(run.locations, i), place_at(run.locations, j)) {
-    (some(a), some(b)) => if run.line.joins(a.section, b.section) {
-      run.line.along(b) - run.line.along(a)
-    } else {
-      none
-    }
+    (some(_), some(_)) => distance_along(run, i, j)
     (none, none) => passes.rolled_between(entries, i, j)
     else => none
   }

@@ -72,9 +72,5 @@ proof fn defect_is_true(
   require run.line.is_part_of(railroad)
   claim is_true_defect(railroad, entries, run, truth, defect)
 
-  if place_at(run.locations, defect.from) is some(from)
-      and place_at(run.locations, defect.to) is some(to) {
-    (low, high) = (min(from.section, to.section), max(from.section, to.section))
-    line.known_distances_are_real(run.line, railroad, low, high)
-  }
+  rails.known_distance_is_true(railroad, run, defect.from, defect.to)
 }

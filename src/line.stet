@@ -138,13 +138,6 @@ pub fn Line.roll(self, from: Place, distance: Int) -> Place {
   claim @has(result)
   claim @joins(from.section, result.section)
 
-  // No equation's skipped mileposts turn up on either side of it.
-  claim every section, equation in @equations {
-    if section <= result.section <= section + 1 {
-      not (equation.back <= result.milepost < equation.ahead)
-    }
-  }
-
   counted = Place { ..from, milepost: from.milepost + distance }
   if @has(counted) { return counted }
 

@@ -91,30 +91,27 @@ pub proof fn a_faithful_log_is_located_truly(railroad: Line, entries: [Entry], t
 }
 
 // The log's line has some of the real equations, including all that an intact record gives.
-spec fn is_part_of(line: Line, railroad: Line, entries: [Entry]) -> Bool {
-  (every section: Int {
-    if line.equation_ending(section) is some(known) { railroad.equation_ending(section) == known }
-  })
-    and every entry in entries {
-      if entry.record.event is :equation(equation, _) { line.has_equation(equation) }
-    }
+spec fn is_real_and_complete(line: Line, railroad: Line, entries: [Entry]) -> Bool {
+  line.is_part_of(railroad) and every entry in entries {
+    if entry.record.event is :equation(equation, _) { line.has_equation(equation) }
+  }
 }
 
 proof fn line_is_real(railroad: Line, entries: [Entry], truth: [Pose], line: Line) {
   require is_faithful(railroad, entries, truth), is_line_of(entries, line)
-  claim is_part_of(line, railroad, entries)
+  claim is_real_and_complete(line, railroad, entries)
 }
 
 // A step is as long on the log's line as on the real one, since it records what it crosses.
 proof fn step_is_known(railroad: Line, entries: [Entry], truth: [Pose], line: Line, i: Int) {
-  require is_faithful(railroad, entries, truth), is_part_of(line, railroad, entries)
+  require is_faithful(railroad, entries, truth), is_real_and_complete(line, railroad, entries)
   require follows(entries, i)
   claim is_step(line, entries[i - 1], truth[i - 1], entries[i], truth[i])
   claim line.joins(truth[i - 1].place.section, truth[i].place.section)
 }
 
 proof fn tape_is_true(railroad: Line, entries: [Entry], truth: [Pose], line: Line, i: Int) {
-  require is_faithful(railroad, entries, truth), is_part_of(line, railroad, entries)
+  require is_faithful(railroad, entries, truth), is_real_and_complete(line, railroad, entries)
   require is_unbroken(entries, i)
   claim tape_at(line, entries, i) is some(tape) and is_at(line, tape, truth[i])
   decreases i
@@ -134,7 +131,7 @@ proof fn direction_is_true(railroad: Line, entries: [Entry], truth: [Pose], i: I
 }
 
 proof fn tape_back_is_true(railroad: Line, entries: [Entry], truth: [Pose], line: Line, i: Int) {
-  require is_faithful(railroad, entries, truth), is_part_of(line, railroad, entries)
+  require is_faithful(railroad, entries, truth), is_real_and_complete(line, railroad, entries)
   require 0 <= i < entries.size
   claim if tape_back(line, entries, i) is some(tape) { is_at(line, tape, truth[i]) }
   decreases entries.size - i
@@ -149,7 +146,7 @@ proof fn tape_back_is_true(railroad: Line, entries: [Entry], truth: [Pose], line
 }
 
 proof fn nothing_contradicts(railroad: Line, entries: [Entry], truth: [Pose], line: Line, i: Int) {
-  require is_faithful(railroad, entries, truth), is_part_of(line, railroad, entries)
+  require is_faithful(railroad, entries, truth), is_real_and_complete(line, railroad, entries)
   require 0 <= i < entries.size
   claim not is_contradiction(line, entries, i)
   claim if doubt_leaving(line, entries, i) is none { is_unbroken(entries, i) }

@@ -2,7 +2,7 @@
 
 part rails_lemmas, rails_rules
 
-import ./line { Place }
+import ./line { Line, Place }
 import ./locating { Location, Run }
 import ./scanning { Entry }
 import ./tape { TapePoint }

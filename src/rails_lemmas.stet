@@ -1,4 +1,4 @@
-// Steps in the proofs of the claims on marks.
+// Steps in the proofs of the claims on marks, and on distances along the rails.
 part of rails
 
 spec fn is_in_track_order(run: Run, i: Int, j: Int) -> Bool {
@@ -48,5 +48,22 @@ proof fn measurements_add_up(run: Run, first: Mark, second: Mark, third: Mark) {
       and low.section < high.section
       and run.line.joins(low.section, high.section) {
     line.sections_are_in_order(run.line, low, high)
+  }
+}
+
+// A distance along the log's line is the same on the real railroad.
+pub proof fn known_distance_is_true(railroad: Line, run: Run, i: Int, j: Int) {
+  require run.line.is_part_of(railroad)
+  claim if place_at(run.locations, i) is some(a)
+      and place_at(run.locations, j) is some(b)
+      and run.line.joins(a.section, b.section) {
+    run.line.along(b) - run.line.along(a) == railroad.along(b) - railroad.along(a)
+  }
+
+  if place_at(run.locations, i) is some(a)
+      and place_at(run.locations, j) is some(b)
+      and run.line.joins(a.section, b.section) {
+    (low, high) = (min(a.section, b.section), max(a.section, b.section))
+    line.known_distances_are_real(run.line, railroad, low, high)
   }
 }

@@ -59,27 +59,7 @@ pub proof fn a_faithful_logs_work_limits_are_true(
   prove every nth in 0..found.size {
     are_true_limits(railroad, entries, run, truth, margin, found[nth], work[nth])
   } by {
-    known_distance_is_true(railroad, run, found[nth].from, work[nth].from.index)
-    known_distance_is_true(railroad, run, found[nth].to, work[nth].to.index)
-  }
-}
-
-proof fn known_distance_is_true(railroad: Line, run: Run, i: Int, j: Int) {
-  require run.line.is_part_of(railroad)
-  claim if place_at(run.locations, i) is some(a)
-      and place_at(run.locations, j) is some(b)
-      and run.line.joins(a.section, b.section) {
-    run.line.along(b) - run.line.along(a) == railroad.along(b) - railroad.along(a)
-  }
-
-  if place_at(run.locations, i) is some(a)
-      and place_at(run.locations, j) is some(b)
-      and run.line.joins(a.section, b.section) {
-    line.known_distances_are_real(
-      run.line,
-      railroad,
-      min(a.section, b.section),
-      max(a.section, b.section),
-    )
+    rails.known_distance_is_true(railroad, run, found[nth].from, work[nth].from.index)
+    rails.known_distance_is_true(railroad, run, found[nth].to, work[nth].to.index)
   }
 }
