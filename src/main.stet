@@ -153,10 +153,8 @@ fn read_log(input: cli.FileOrDash, out: cli.File?) -> LocatedLog {
 }
 
 // Prints it if there's no `out`.
-fn save_csv(out: cli.File?, write: fn(fn([u8]) fails io.Error) fails io.Error) {
-  io.save_or_print(out?.path(), write) catch e {
-    fail Failure.write_failed("can't write the CSV: {e}")
-  }
+fn save_csv(out: Path?, write: fn(fn([u8]) fails io.Error) fails io.Error) {
+  io.save_or_print(out, write) catch e { fail Failure.write_failed("can't write the CSV: {e}") }
 }
 
 fn decode(input: cli.FileOrDash, options: Decode) -> u8 {
@@ -172,7 +170,7 @@ fn decode(input: cli.FileOrDash, options: Decode) -> u8 {
   }
 
   log = read_log(input, options.out)
-  save_csv(options.out, add => {
+  save_csv(options.out?.path(), add => {
     report.write_csv(log.entries, log.run.locations, options.order, add)
   })
 
@@ -210,7 +208,7 @@ fn list_defects(input: cli.FileOrDash, options: Defects, limits: Limits) -> u8 {
   log = read_log(input, options.out)
   found = defects.find(log.entries, log.run, limits)
   work = options.margin.map(margin => work_limits.find(log.entries, log.run, found, margin.units))
-  save_csv(options.out, add => {
+  save_csv(options.out?.path(), add => {
     defect_report.write_csv(log.entries, log.run.locations, found, work, add)
   })
 
