@@ -220,7 +220,7 @@ pub fn locate(records: [Found]) -> (List<Located>, List<Message>) {
   for edit here in run {
     if here.found.record.event is :sample(_)
         and here.spot is some(spot)
-        and first_objection(records, spot) is some(at) {
+        and ruled_out_by(records, spot) is some(at) {
       here.spot = none
       here.cause = here.cause else at
     }
@@ -230,7 +230,7 @@ pub fn locate(records: [Found]) -> (List<Located>, List<Message>) {
 }
 
 // The first record of any version of an equation, of which some version rules out the spot.
-fn first_objection(records: [Found], spot: Spot) -> Int? {
+fn ruled_out_by(records: [Found], spot: Spot) -> Int? {
   var sections = List<u32>()
   for found in records {
     :equation(equation, _) = found.record.event else continue

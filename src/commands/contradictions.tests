@@ -67,7 +67,7 @@ test "a sample has no place where both versions of an equation skip" with scenar
     sample(12_900, 66_050, 96),
     end(32_000, 1, 4_722_000, :up),
   ])
-  dispute = "this equation, at the end of section 1, contradicts another"
+  conflict = "this equation, at the end of section 1, contradicts another"
   with_no_files(() => {
     expect run_command("decode - --order log", input: log) == CommandResult {
       exit_code: 1,
@@ -77,7 +77,7 @@ test "a sample has no place where both versions of an equation skip" with scenar
           ,,uncertain,,66.050,0.096,224,56
 
           """,
-      stderr: "trackgeo: -: byte 56: {dispute}\ntrackgeo: -: byte 112: {dispute}\n",
+      stderr: "trackgeo: -: byte 56: {conflict}\ntrackgeo: -: byte 112: {conflict}\n",
     }
 
     expect run_command("defects - --cant 0.09", input: log).stdout
