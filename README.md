@@ -194,4 +194,7 @@ All three commands are compared with a model that moves a vehicle one tick at a 
   - Logs of two different lines are joined, so that one line's equations are applied to the other.
 - If the recorder writes a sample between an equation's record and the crossing, going down, and every record of that equation is lost, the sample is counted back into the lower section. It's then marked certain at the equation's back milepost.
 - The list of defects takes its places from the decoder, so those faults can put a defect in the wrong place or give it the wrong length.
-- `--out` can still replace a log that was changed on its way through a pipe, as by `zcat run.gz | trackgeo decode - --out run.gz`. Standard input's file is only recognized if it begins or ends with all the bytes that were read.
+- **Samples that are further apart than the base give no twist,** and there's no warning. The sample log has one every 0.1 mile, so `defects demo.tg --twist 0` lists nothing.
+- **A certain defect and its work limits can end in the middle of bad track.** If damage leaves the rest of that track uncertain, the rest is in an uncertain row, which has no place. Nothing says that the two rows adjoin.
+- **A run that's cut short where two logs are joined reads like a harmless join.** Both give a message such as "record 0 is here, where record 4 should be", and nothing says that the first run has lost its end.
+- **`--out` can replace a log that was changed on its way through a pipe.** `cat a.tg b.tg | trackgeo decode - --out a.tg` replaces a.tg, and `zcat run.gz | trackgeo decode - --out run.gz` replaces run.gz. Standard input's file is only recognized if it begins or ends with all the bytes that were read.
