@@ -1,9 +1,13 @@
 # trackgeo
 
-Decodes a rail measuring vehicle's binary log into CSV by milepost, and lists the track's defects for a crew. Locations stay right through reversals, and through chainage equations, where mileposts are skipped or used twice. [FORMAT.md](FORMAT.md) defines the log.
+A measuring vehicle rolls along a railroad and records *gauge*, the distance between the rails, and *cant*, the height of one rail above the other. trackgeo turns its binary log into CSV by milepost, and lists the track's defects for a repair crew.
 
-Build it with `stet release -o out/trackgeo`. Then make a sample log, and decode it:
+The hard part is saying where each sample was taken. The vehicle may back up, the log may be damaged, and at a chainage *equation* the line's numbering jumps, so that some mileposts are skipped or used twice. trackgeo names a place by its milepost and its *section*, which is the stretch of line between two equations. When it can't be sure of a place, it marks the row `uncertain`.
 
+## Try it
+Build the program, make a sample log, and decode it. Run these from this folder:
+
+    stet release -o out/trackgeo
     out/trackgeo generate examples/demo.plan --out demo.tg --spacing 0.1
     out/trackgeo decode demo.tg
 
@@ -20,7 +24,43 @@ section,milepost,location,direction,gauge_in,cant_in,byte,problem_byte
 3,12.05000,certain,up,56.495,2.013,196,
 ```
 
-This line has two places called 10.45, so **always give a crew the section along with the milepost.**
+Each row is one sample. The vehicle reversed twice, so it measured some spots more than once. This line has two places called 10.45, so **always give a crew the section along with the milepost.**
+
+Now list the track whose gauge is under 56.45 inches, or whose cant is over 2.5. Bad samples that are within 0.1 mile of each other make one defect:
+
+    out/trackgeo defects demo.tg --tight 56.45 --cant 2.5 --join 0.1
+
+```
+kind,location,from_section,from_milepost,to_section,to_milepost,length_mi,samples,worst_in,worst_section,worst_milepost,byte,problem_byte
+tight,certain,1,10.45000,2,10.55000,0.20000,7,56.393,2,10.45000,112,
+cant,certain,2,10.55000,2,10.55000,0.00000,2,2.991,2,10.55000,140,
+```
+
+The tight track runs from 10.45 to 10.55 and is 0.2 mile long, since a tenth of a mile is numbered twice there. Its seven samples come from three passes.
+
+## What's proved
+These hold on the real railroad, whichever of the log's records are lost or repeated:
+- A location that's marked certain is where the vehicle really was, going the way it really went.
+- A location is uncertain exactly when no unbroken series of records joins it to one that states the location in full, before or after it. Damage is never reported as records that contradict each other.
+- No sample gets a skipped milepost, even as an estimate, and even if every record of that equation is lost.
+- Two certain rows have the same section and milepost exactly when they were measured at the same spot.
+- Every place in the list of defects is where a certain sample was really measured, and a certain defect's length is the true distance along the rails between its ends.
+- If you ask for [work limits](#work-limits) around the defects, those are such places too. They take in all of a certain defect, and reach no further than your margin from either end. They may fall short of it, and the row gives the true distances.
+
+Those proofs assume three things, and [What can go unnoticed](#what-can-go-unnoticed) says what happens otherwise:
+- The recorder follows [FORMAT.md](FORMAT.md), which defines the log, and **every location, distance, direction and equation that it writes is true.** A wrong starting milepost or a slipping wheel isn't covered.
+- A record with a right checksum is as it was written.
+- Two neighboring records with consecutive numbers were written one after the other, unless the first ends a log.
+
+For any log at all, it's also proved that every gap in it is reported by its byte position, that every intact sample gets one row, and that every sample that's over a limit is counted in exactly one defect of that kind. [More on the proofs and tests](#more-on-the-proofs-and-tests) has the rest. The proofs are about runs that finish, and don't rule out a crash or running out of memory.
+
+## What's only tested
+The proofs begin once the options and the log's bytes have been read. They end once the CSV's lines, the list of problems and the exit code are decided. So these are only tested:
+- The options, their defaults and the input are read correctly, and a usable log is never refused.
+- The CSV reaches its file or standard output, and `--out` doesn't replace the input.
+- Messages are worded rightly, no damage is listed twice, and exit codes 2 and 3 are given when they should be.
+- Records are laid out as FORMAT.md says.
+- `generate` makes the log that its plan describes.
 
 ## Decoding
 `trackgeo decode LOG [--out FILE] [--order track|log]` writes a row for each intact sample. LOG may be `-` for standard input. Rows are sorted along the track, by section and then milepost, unless you ask for the log's order.
@@ -37,36 +77,8 @@ This line has two places called 10.45, so **always give a crew the section along
 
 The exit code is 0 for a clean log, 1 if it had problems but the CSV was written, 2 for a wrong option or input that can't be used, and 3 if the output couldn't be written. The whole log is held in memory: 1,000 miles at a sample a foot takes about a second and 630 MB.
 
-### Damage
-    out/trackgeo generate examples/demo.plan --out bad.tg --spacing 0.1 --damage 120
-    out/trackgeo decode bad.tg --out bad.csv
-
-```
-trackgeo: bad.tg: byte 112: damaged: 28 bytes can't be read
-trackgeo: bad.tg: byte 112: 1 record is lost
-```
-
-Problems go to standard error, and the exit code is 1 even if every row is certain, as it is here.
-
-Locations are counted from a *fix*, which is a record that states the location in full: a start, a checkpoint, an equation or an end. Counting on from the last fix stops at a *break*: a record that's lost or out of order, a missing start, or an end that the log goes on after. The samples after a break are counted back from the next fix instead, through any reversals and equations, and are certain too. A sample is uncertain if:
-- It lies between two breaks with no fix between them, or after a break that no fix follows. Add `--damage 170` above to see one.
-- Records contradict each other. The doubt reaches from the fix before to the fix after. But a checkpoint only repeats the recorder's count, so if an equation's record disagrees with that count, or a fix is reported as ruled out by an equation, it reaches back to the previous equation's record, the last break or the log's beginning. Counting back never lifts the doubt from a contradiction, and never begins at a fix that's in doubt. If a reversal between a break and the next fix disagrees with the next reversal or with that fix, nothing in that stretch is counted back.
-- An intact equation's record rules out its place, even if another record contradicts that one. That means at or above the back milepost in the section that it ends, or below the ahead milepost in the next. The row then has no section, milepost or direction, not even as an estimate. Unless it was in doubt already, its `problem_byte` is that of the first record of any version of that equation.
-
-An uncertain row's section, milepost and direction are estimates, which are counted on from the fix before. They leave out whatever the lost records said, so **an estimate can be miles off** after a long stretch of damage. They're empty unless the estimate lies between two certain locations of its section, whether counted on or back, as it could otherwise be a skipped milepost.
-
 ## Listing defects
 `trackgeo defects LOG [--out FILE]` writes a row for each stretch of track that's over a limit. It reads the log, reports damage, treats `--out` and exits just as `decode` does. Finding defects doesn't change the exit code.
-
-    out/trackgeo defects demo.tg --tight 56.45 --cant 2.5 --join 0.1
-
-```
-kind,location,from_section,from_milepost,to_section,to_milepost,length_mi,samples,worst_in,worst_section,worst_milepost,byte,problem_byte
-tight,certain,1,10.45000,2,10.55000,0.20000,7,56.393,2,10.45000,112,
-cant,certain,2,10.55000,2,10.55000,0.00000,2,2.991,2,10.55000,140,
-```
-
-The tight track runs from 10.45 to 10.55 and is 0.2 mile long, since a tenth of a mile is numbered twice there. Its seven samples come from three passes.
 
 Only the kinds that are given are checked, and a sample that's exactly at a limit isn't over it.
 
@@ -123,6 +135,26 @@ Like every place in the list, a work limit is where a certain sample was measure
 
 With `--margin 0` the limits are the defect's own from and to, and an uncertain defect leaves all six cells empty. The margin doesn't group defects, so two whose limits overlap keep their own rows and their order. Its value is read as that of `--join` is, and one of the four limits still has to be given. On 1,000 miles it adds about half a second and up to 150 MB, whatever its size, or about three seconds for ten million rows.
 
+## Damage and doubt
+This spoils one byte of the sample log, and decodes what's left:
+
+    out/trackgeo generate examples/demo.plan --out bad.tg --spacing 0.1 --damage 120
+    out/trackgeo decode bad.tg --out bad.csv
+
+```
+trackgeo: bad.tg: byte 112: damaged: 28 bytes can't be read
+trackgeo: bad.tg: byte 112: 1 record is lost
+```
+
+Problems go to standard error, and the exit code is 1 even if every row is certain, as it is here.
+
+Locations are counted from a *fix*, which is a record that states the location in full: a start, a checkpoint, an equation or an end. Counting on from the last fix stops at a *break*: a record that's lost or out of order, a missing start, or an end that the log goes on after. The samples after a break are counted back from the next fix instead, through any reversals and equations, and are certain too. A sample is uncertain if:
+- It lies between two breaks with no fix between them, or after a break that no fix follows. Add `--damage 170` above to see one.
+- Records contradict each other. The doubt reaches from the fix before to the fix after. But a checkpoint only repeats the recorder's count, so if an equation's record disagrees with that count, or a fix is reported as ruled out by an equation, it reaches back to the previous equation's record, the last break or the log's beginning. Counting back never lifts the doubt from a contradiction, and never begins at a fix that's in doubt. If a reversal between a break and the next fix disagrees with the next reversal or with that fix, nothing in that stretch is counted back.
+- An intact equation's record rules out its place, even if another record contradicts that one. That means at or above the back milepost in the section that it ends, or below the ahead milepost in the next. The row then has no section, milepost or direction, not even as an estimate. Unless it was in doubt already, its `problem_byte` is that of the first record of any version of that equation.
+
+An uncertain row's section, milepost and direction are estimates, which are counted on from the fix before. They leave out whatever the lost records said, so **an estimate can be miles off** after a long stretch of damage. They're empty unless the estimate lies between two certain locations of its section, whether counted on or back, as it could otherwise be a skipped milepost.
+
 ## Making sample logs
 `trackgeo generate PLAN --out FILE` drives a simulated vehicle. `--spacing MILES` sets the distance between samples (0.0002, about a foot), `--checkpoint-every N` the samples between checkpoints (100), and each `--damage BYTE` spoils one byte. A plan has these lines, and `#` begins a comment:
 
@@ -133,23 +165,26 @@ With `--margin 0` the limits are the defect's own from and to, and an uncertain 
 | `roll MILES` | It rolls that far |
 | `reverse` | It changes direction |
 
-## What's proved
-The proofs are about runs that finish, and don't rule out a crash or running out of memory.
+## What can go unnoticed
+- Damage is detected by a CRC-32, which misses about one in four billion randomly spoiled records.
+- **A wrong start** only shows against an equation, since checkpoints and the end count on from it. The same goes for a slipping wheel. Rows can stay certain at the wrong place if:
+  - The run crosses no equation afterward. Nothing need be reported then, and the exit code can be 0.
+  - A break comes before the next equation, or that equation's record is lost. Doubt doesn't reach back across a break.
+  - That equation's record isn't compared with the count, because another equation contradicts it, or it's the first fix after a contradiction.
+- The faults below are only caught if the next fix disagrees, and no break lies between it and the fix before. Otherwise their samples can be marked certain at the wrong place, which may be a skipped milepost. That includes samples that are counted back, since a break leaves no earlier fix to check them against.
+  - The recorder leaves out an equation or a reversal, or gets a distance or a fix wrong.
+  - It writes a checkpoint between an equation's record and the crossing, going down, and the equation's record is lost.
+  - A log that has lost its end is joined to one that has lost its beginning, and their record numbers run on. They always do if a run was written over an older log, and was cut off between two records.
+  - A sector that's left from an older log lies among this one's records, and its numbers fit.
+  - Logs of two different lines are joined, so that one line's equations are applied to the other.
+- If the recorder writes a sample between an equation's record and the crossing, going down, and every record of that equation is lost, the sample is counted back into the lower section. It's then marked certain at the equation's back milepost.
+- The list of defects takes its places from the decoder, so those faults can put a defect in the wrong place or give it the wrong length.
+- **Samples that are further apart than the base give no twist,** and there's no warning. The sample log has one every 0.1 mile, so `defects demo.tg --twist 0` lists nothing.
+- **A certain defect and its work limits can end in the middle of bad track.** If damage leaves the rest of that track uncertain, the rest is in an uncertain row, which has no place. Nothing says that the two rows adjoin.
+- **A run that's cut short where two logs are joined reads like a harmless join.** Both give a message such as "record 0 is here, where record 4 should be", and nothing says that the first run has lost its end.
+- **`--out` can replace a log that was changed on its way through a pipe.** `cat a.tg b.tg | trackgeo decode - --out a.tg` replaces a.tg, and `zcat run.gz | trackgeo decode - --out run.gz` replaces run.gz. Standard input's file is only recognized if it begins or ends with all the bytes that were read.
 
-**On the real railroad,** whichever records are lost or repeated:
-- A location that's marked certain is where the vehicle really was, going the way it really went, whether it was counted on or back.
-- A location is uncertain exactly when no unbroken series of records joins it to a fix, before or after it. Damage is never reported as a contradiction.
-- No sample gets a skipped milepost, even as an estimate, and even if every record of that equation is lost.
-- Two certain rows have the same section and milepost exactly when they were measured at the same spot.
-- Every place in the list of defects, work limits included, is where a certain sample was really measured.
-- A certain defect's length is the true distance along the rails between its ends.
-- A certain defect's work limits take in all of it, and reach no further than the margin from either end. They may fall short of the margin, and the two margins in its row are the true distances along the rails.
-
-Those proofs assume three things. "What can go unnoticed", below, says what happens otherwise.
-- The recorder follows FORMAT.md, and **every location, distance, direction and equation that it writes is true.** A wrong starting milepost or a slipping wheel isn't covered. Checkpoints don't catch either, since they only repeat the recorder's own count.
-- A record with a right checksum is as it was written.
-- Two neighboring records with consecutive numbers were written one after the other, unless the first is an end.
-
+## More on the proofs and tests
 **For any log at all,** the answers follow from what its records say, true or not. Here, "along the rails" goes by the equations that the log gives.
 
 Damage and contradictions:
@@ -173,28 +208,4 @@ Output:
 - `defects` writes the header and then one row for each defect, with its own figures, and with `--margin` its work limits and margins. That option changes no other cell, and no cell shows an estimate.
 - If either command finishes its CSV, that CSV comes from the log that it read, and each problem was reported, in the log's order. The exit code is then 0 exactly when there were no problems.
 
-The proofs begin once the options and the log's bytes have been read. They end once the CSV's lines, the list of problems and the exit code are decided.
-
-## What's only tested
-Reading the options, including the limits, their defaults and the margin, reading the input, that `--out` doesn't replace the input, writing the CSV to its file or to standard output, the wording of messages, that no damage is listed twice, that records are laid out as FORMAT.md says, that a usable log is never refused, exit codes 2 and 3, and all of `generate`.
-
 All three commands are compared with a model that moves a vehicle one tick at a time, and a test checks that the model's logs meet the proofs' conditions on a recorder. All that `decode` prints is compared with a slow, plain decoder, on logs that are spoiled, torn, cut short, repeated, joined or have stray bytes, and on those of a faulty recorder. All that `defects` prints is compared with a slow, plain list on the same kinds of log. A recorder with a wrong start or a slipping wheel is held to the model's real track: in an undamaged log, no row is certain at the wrong place if an equation comes after the mistake. Scripts run `decode` and `defects` on 1,000 miles, including logs with 20,000 passes or half a million contradictions.
-
-## What can go unnoticed
-- Damage is detected by a CRC-32, which misses about one in four billion randomly spoiled records.
-- **A wrong start** only shows against an equation, since checkpoints and the end count on from it. The same goes for a slipping wheel. Rows can stay certain at the wrong place if:
-  - The run crosses no equation afterward. Nothing need be reported then, and the exit code can be 0.
-  - A break comes before the next equation, or that equation's record is lost. Doubt doesn't reach back across a break.
-  - That equation's record isn't compared with the count, because another equation contradicts it, or it's the first fix after a contradiction.
-- The faults below are only caught if the next fix disagrees, and no break lies between it and the fix before. Otherwise their samples can be marked certain at the wrong place, which may be a skipped milepost. That includes samples that are counted back, since a break leaves no earlier fix to check them against.
-  - The recorder leaves out an equation or a reversal, or gets a distance or a fix wrong.
-  - It writes a checkpoint between an equation's record and the crossing, going down, and the equation's record is lost.
-  - A log that has lost its end is joined to one that has lost its beginning, and their record numbers run on. They always do if a run was written over an older log, and was cut off between two records.
-  - A sector that's left from an older log lies among this one's records, and its numbers fit.
-  - Logs of two different lines are joined, so that one line's equations are applied to the other.
-- If the recorder writes a sample between an equation's record and the crossing, going down, and every record of that equation is lost, the sample is counted back into the lower section. It's then marked certain at the equation's back milepost.
-- The list of defects takes its places from the decoder, so those faults can put a defect in the wrong place or give it the wrong length.
-- **Samples that are further apart than the base give no twist,** and there's no warning. The sample log has one every 0.1 mile, so `defects demo.tg --twist 0` lists nothing.
-- **A certain defect and its work limits can end in the middle of bad track.** If damage leaves the rest of that track uncertain, the rest is in an uncertain row, which has no place. Nothing says that the two rows adjoin.
-- **A run that's cut short where two logs are joined reads like a harmless join.** Both give a message such as "record 0 is here, where record 4 should be", and nothing says that the first run has lost its end.
-- **`--out` can replace a log that was changed on its way through a pipe.** `cat a.tg b.tg | trackgeo decode - --out a.tg` replaces a.tg, and `zcat run.gz | trackgeo decode - --out run.gz` replaces run.gz. Standard input's file is only recognized if it begins or ends with all the bytes that were read.

@@ -5,18 +5,17 @@ plan=$(dirname "$0")/../examples/demo.plan
 
 "$PROGRAM" generate "$plan" --out demo.tg --spacing 0.1
 "$PROGRAM" decode demo.tg > demo.csv
-cut -d, -f1-4 demo.csv > places
-diff - places <<'END'
-section,milepost,location,direction
-1,10.35000,certain,up
-1,10.45000,certain,up
-1,10.45000,certain,down
-2,10.45000,certain,up
-2,10.45000,certain,down
-2,10.45000,certain,up
-2,10.55000,certain,up
-2,10.55000,certain,down
-3,12.05000,certain,up
+diff - demo.csv <<'END'
+section,milepost,location,direction,gauge_in,cant_in,byte,problem_byte
+1,10.35000,certain,up,56.500,0.000,28,
+1,10.45000,certain,up,56.442,0.997,56,
+1,10.45000,certain,down,56.442,0.997,364,
+2,10.45000,certain,up,56.393,2.007,112,
+2,10.45000,certain,down,56.393,2.007,308,
+2,10.45000,certain,up,56.393,2.007,448,
+2,10.55000,certain,up,56.424,2.991,140,
+2,10.55000,certain,down,56.424,2.991,280,
+3,12.05000,certain,up,56.495,2.013,196,
 END
 
 "$PROGRAM" defects demo.tg --tight 56.45 --cant 2.5 --join 0.1 --out defects.csv
@@ -32,6 +31,10 @@ kind,location,from_section,from_milepost,to_section,to_milepost,length_mi,sample
 tight,certain,1,10.45000,2,10.55000,0.20000,7,56.393,2,10.45000,112,,1,10.35000,3,12.05000,0.10000,0.10000
 cant,certain,2,10.55000,2,10.55000,0.00000,2,2.991,2,10.55000,140,,1,10.45000,3,12.05000,0.20000,0.10000
 END
+
+# The samples are further apart than the base, so there's only the header.
+"$PROGRAM" defects demo.tg --twist 0 > twists.csv
+head -n 1 defects.csv | diff - twists.csv
 
 # A pipe gives the same answer as a file.
 cat demo.tg | "$PROGRAM" decode - | diff demo.csv -
