@@ -87,13 +87,13 @@ Only the kinds that are given are checked, and a sample that's exactly at a limi
 | `--wide INCHES` | A sample is over the limit if its gauge is above this |
 | `--tight INCHES` | Its gauge is below this |
 | `--cant INCHES` | Its cant, ignoring the sign, is above this |
-| `--twist INCHES` | Its twist is above this |
-| `--base MILES` | How far twist looks. The default is 0.01174, about 62 feet |
+| `--twist INCHES` | Its *twist*, the change in cant over a short distance, is above this |
+| `--base MILES` | The *base*: the distance over which twist is measured. The default is 0.01174, about 62 feet |
 | `--join MILES` | The *reach*: how far apart two neighbors in one defect may be. The default is 0.001. For twist, the reach is the base if that's greater |
 
 Inches have at most three decimals, miles at most five, and none may be negative. A bad value, no limit at all, or `--tight` above `--wide` is refused with exit code 2.
 
-A *pass* is a series of records with no reversal or break among them. It runs on through equations, and may hold uncertain samples. A sample's *twist* is the largest difference between its cant and that of any of these samples, or 0 if there are none:
+A *pass* is a series of records with no reversal among them, and no [break](#damage-and-doubt), such as a lost record. It runs on through equations, and may hold uncertain samples. A sample's twist is the largest difference between its cant and that of any of these samples, or 0 if there are none:
 - Those of its pass that are no more than the base before or after it, by the distance rolled.
 - If it's certain, the certain ones of every pass that are no more than the base from it along the rails. That never reaches across an equation that's missing from the log, or that another contradicts.
 
@@ -113,7 +113,7 @@ Each kind is grouped separately:
 | worst_in | The gauge, signed cant or twist of the sample that's furthest over the limit. A tie goes to the first in the log |
 | worst_section, worst_milepost, byte, problem_byte | That sample's place, byte and problem, as `decode` gives them |
 
-Certain defects come first, in track order of their from, and uncertain ones follow by `byte`. Ties go by kind, in the order above. 1,000 miles takes about two seconds and 500 to 800 MB, whatever the passes, the base and the reach. Limits that give ten million rows take under ten seconds and 1.4 GB.
+Certain defects come first, in the order that they begin along the track, and uncertain ones follow by `byte`. Ties go by kind, in the order above. 1,000 miles takes about two seconds and 500 to 800 MB, whatever the passes, the base and the reach. Limits that give ten million rows take under ten seconds and 1.4 GB.
 
 ### Work limits
 A crew's order covers a margin at each end of the bad track. `--margin MILES` adds six cells to the header and to every row, which say where the work begins and ends, and how much margin that gives:
@@ -126,14 +126,14 @@ tight,certain,1,10.45000,2,10.55000,0.20000,7,56.393,2,10.45000,112,,1,10.35000,
 cant,certain,2,10.55000,2,10.55000,0.00000,2,2.991,2,10.55000,140,,1,10.45000,3,12.05000,0.20000,0.10000
 ```
 
-The work limits begin the margin before the defect's from, and end the margin after its to. That's measured along the rails, so the cant's limits begin at 10.45 in section 1, which is 0.2 mile before 10.55 in section 2.
+The work begins up to the margin before the defect, and ends up to the margin after it. That's measured along the rails, so the cant's limits begin at 10.45 in section 1, which is 0.2 mile before 10.55 in section 2.
 
-Like every place in the list, a work limit is where a certain sample was measured. It's the furthest one, from any pass, that's within the margin. `margin_before_mi` is the distance along the rails from the work's beginning to the defect's from, and `margin_after_mi` is that from its to to the work's end. Check them, since **a work limit can fall short of the margin**, and nothing else says so:
+Like every place in the list, a work limit is where a certain sample was measured. It's the furthest one, from any pass, that's within the margin, even if lost or uncertain samples lie between. Each end is worked out alone. `margin_before_mi` is the distance along the rails from the work's beginning to the defect's, and `margin_after_mi` is that from the defect's end to the work's. Check them, since **a work limit can fall short of the margin**, and nothing else says so:
 - It stops at the last sample, since the log says nothing of the track beyond. The other three limits above are only 0.1 mile from their defects for that reason.
 - It doesn't cross an equation that's missing from the log, or that another contradicts.
 - If the margin ends between two certain samples, the limit is the one on the defect's side. At a sample a foot that costs less than a foot, but it costs more where samples are sparse, lost or uncertain.
 
-With `--margin 0` the limits are the defect's own from and to, and an uncertain defect leaves all six cells empty. The margin doesn't group defects, so two whose limits overlap keep their own rows and their order. Its value is read as that of `--join` is, and one of the four limits still has to be given. On 1,000 miles it adds about half a second and up to 150 MB, whatever its size, or about three seconds for ten million rows.
+With `--margin 0` the limits are the defect's own ends, and an uncertain defect leaves all six cells empty. The margin doesn't group defects, so two whose limits overlap keep their own rows and their order. Its value is read as that of `--join` is, and one of the four limits still has to be given. On 1,000 miles it adds about half a second and up to 150 MB, whatever its size, or about three seconds for ten million rows.
 
 ## Damage and doubt
 This spoils one byte of the sample log, and decodes what's left:
@@ -148,12 +148,20 @@ trackgeo: bad.tg: byte 112: 1 record is lost
 
 Problems go to standard error, and the exit code is 1 even if every row is certain, as it is here.
 
-Locations are counted from a *fix*, which is a record that states the location in full: a start, a checkpoint, an equation or an end. Counting on from the last fix stops at a *break*: a record that's lost or out of order, a missing start, or an end that the log goes on after. The samples after a break are counted back from the next fix instead, through any reversals and equations, and are certain too. A sample is uncertain if:
-- It lies between two breaks with no fix between them, or after a break that no fix follows. Add `--damage 170` above to see one.
-- Records contradict each other. The doubt reaches from the fix before to the fix after. But a checkpoint only repeats the recorder's count, so if an equation's record disagrees with that count, or a fix is reported as ruled out by an equation, it reaches back to the previous equation's record, the last break or the log's beginning. Counting back never lifts the doubt from a contradiction, and never begins at a fix that's in doubt. If a reversal between a break and the next fix disagrees with the next reversal or with that fix, nothing in that stretch is counted back.
-- An intact equation's record rules out its place, even if another record contradicts that one. That means at or above the back milepost in the section that it ends, or below the ahead milepost in the next. The row then has no section, milepost or direction, not even as an estimate. Unless it was in doubt already, its `problem_byte` is that of the first record of any version of that equation.
+A *fix* is a record that states the location in full: a start, a checkpoint, an equation or an end. Each sample is placed by *counting on* from the fix before it, which means adding up the distances rolled. Three things can leave a sample uncertain.
 
-An uncertain row's section, milepost and direction are estimates, which are counted on from the fix before. They leave out whatever the lost records said, so **an estimate can be miles off** after a long stretch of damage. They're empty unless the estimate lies between two certain locations of its section, whether counted on or back, as it could otherwise be a skipped milepost.
+**A break** is a record that's lost or out of order, a missing start, or an end that the log goes on after. Nothing is counted across one. The samples after a break are *counted back* from the next fix instead, through any reversals and known equations, and are certain too. They stay uncertain if:
+- No fix follows them, or another break comes before it. Add `--damage 170` above to see this.
+- A reversal between the break and that fix disagrees with the next reversal, or with the fix. Only the break is reported then.
+- That fix, or the sample itself, is in doubt because of a contradiction. A row whose `problem_byte` names a contradiction is never counted back, even if a break lies between the two.
+
+**A contradiction** is an intact record that disagrees with the others, such as a checkpoint that isn't where the distances lead. [NOTES.md](NOTES.md) lists the kinds. Either side may be wrong, so the doubt reaches back to the fix or break before it, and on to the next fix.
+
+The doubt reaches further back after a *miscount*, where an equation's record disagrees with the counted place or direction, or an equation rules out a fix. Checkpoints only repeat the recorder's own count, so this doubt passes over them, and over other contradictions. It stops at the previous equation's record, which it includes, or at the last break or the log's beginning if that's nearer.
+
+**A place that's ruled out** is at or above an equation's back milepost in the section that it ends, or below its ahead milepost in the next. Any intact record of an equation rules those out, even one that another contradicts. A sample that's counted to such a place gets no section, milepost or direction.
+
+Any other uncertain row shows an *estimate*, which is counted on from the fix before. That leaves out whatever the lost records said, so **an estimate can be miles off** after a long stretch of damage. The cells are empty unless the estimate lies between two certain locations of its section, whether counted on or back, as it could otherwise be a skipped milepost.
 
 ## Making sample logs
 `trackgeo generate PLAN --out FILE` drives a simulated vehicle. `--spacing MILES` sets the distance between samples (0.0002, about a foot), `--checkpoint-every N` the samples between checkpoints (100), and each `--damage BYTE` spoils one byte. A plan has these lines, and `#` begins a comment:
@@ -185,27 +193,26 @@ An uncertain row's section, milepost and direction are estimates, which are coun
 - **`--out` can replace a log that was changed on its way through a pipe.** `cat a.tg b.tg | trackgeo decode - --out a.tg` replaces a.tg, and `zcat run.gz | trackgeo decode - --out run.gz` replaces run.gz. Standard input's file is only recognized if it begins or ends with all the bytes that were read.
 
 ## More on the proofs and tests
-**For any log at all,** the answers follow from what its records say, true or not. Here, "along the rails" goes by the equations that the log gives.
+These are proved for any log at all, whether or not its records are true. Here, "along the rails" goes by the equations that the log gives.
 
-Damage and contradictions:
+What's reported:
 - Bytes are read as a record exactly when they make a whole, valid one, checksum included. No intact record is passed over, unless it overlaps another.
 - Every gap in the log's bytes or record numbers is reported, at the byte where it begins. All the damage that's reported is there, with the right size and the right jump in numbers. A record that's called lost is nowhere in the file.
-- An intact record is reported as a contradiction exactly when it disagrees with the log's equations, or with a certain location or direction that was counted on to it. The doubt from a break or a contradiction reaches exactly as far as [NOTES.md](NOTES.md) says.
+- An intact record is reported as a contradiction exactly when it disagrees with the log's equations, or with a certain location or direction that was counted on to it.
 - An uncertain row's `problem_byte` is the byte of a reported problem.
 
-Locations:
+Where the samples are placed:
 - The decoder uses every equation that an intact record gives and no other contradicts, and only those.
-- No row shows a place that any intact equation's record rules out, even a contradicted one. A sample that's counted to such a place is uncertain, with the `problem_byte` that NOTES.md gives. That's decided last, and changes no other row. The next three points, and the reach of doubt above, describe the locations until then.
-- A location is counted back exactly when NOTES.md says so. It's then certain, and is where the distances and reversals lead back to from the next fix, along the rails.
-- Any other location, certain or estimated, is where the intact distances and reversals lead from the fix before.
-- An uncertain sample shows its estimate exactly when that lies between two certain locations of its section.
+- No row shows a place that an intact equation's record rules out. A sample that would land there is uncertain, and has the `problem_byte` that NOTES.md gives. No other row changes because of it.
+- Every other sample is certain or in doubt exactly as [Damage and doubt](#damage-and-doubt) says, and shows an estimate exactly when that says so.
+- Its place, whether certain or estimated, is where the intact distances and reversals lead from the fix before it, or from the fix after if it's counted back.
 
-Output:
+What's written:
 - `decode` writes the header and then one row for each intact sample, in the order that was asked for. The row shows that sample's own readings, byte, location and certainty.
-- Every sample that's over a limit is counted in exactly one defect of that kind, and no other sample is. Twist, the grouping, each defect's ends, length, count and worst sample, and the order of the defects are as "Listing defects" says.
+- Every sample that's over a limit is counted in exactly one defect of that kind, and no other sample is. Twist, the grouping, each defect's figures and the order of the defects are as [Listing defects](#listing-defects) says.
 - Two certain samples that are within the base along known rails, and whose cants differ by more than the limit, are both counted in a twist defect.
-- A certain defect's work limits are the furthest certain samples within the margin of its ends, along the rails and through known equations only. Its two margins are their distances from those ends. An uncertain defect has neither limits nor margins.
+- A certain defect's work limits are the furthest certain samples within the margin of its ends, through known equations only, and its two margins are their distances along the rails. An uncertain defect has neither.
 - `defects` writes the header and then one row for each defect, with its own figures, and with `--margin` its work limits and margins. That option changes no other cell, and no cell shows an estimate.
 - If either command finishes its CSV, that CSV comes from the log that it read, and each problem was reported, in the log's order. The exit code is then 0 exactly when there were no problems.
 
-All three commands are compared with a model that moves a vehicle one tick at a time, and a test checks that the model's logs meet the proofs' conditions on a recorder. All that `decode` prints is compared with a slow, plain decoder, on logs that are spoiled, torn, cut short, repeated, joined or have stray bytes, and on those of a faulty recorder. All that `defects` prints is compared with a slow, plain list on the same kinds of log. A recorder with a wrong start or a slipping wheel is held to the model's real track: in an undamaged log, no row is certain at the wrong place if an equation comes after the mistake. Scripts run `decode` and `defects` on 1,000 miles, including logs with 20,000 passes or half a million contradictions.
+The tests compare all three commands with a model that moves a vehicle 0.00001 mile at a time, and check that its logs meet the proofs' assumptions. They compare all that `decode` and `defects` print with slow, plain versions, on logs that are spoiled, torn, cut short, repeated, joined, have stray bytes or come from a faulty recorder. They also check that in an undamaged log, a wrong start or a slipping wheel leaves no row certain at the wrong place if an equation comes after the mistake. Scripts run `decode` and `defects` on 1,000 miles, including logs with 20,000 passes or half a million contradictions.
