@@ -1,5 +1,5 @@
-// The terms for places that are ruled out. They say what README.md does, and none of them calls the
-// code that they judge.
+// The terms for places that are ruled out. They say what README.md and NOTES.md do, and none of
+// them calls the code that they judge.
 part of bounds
 
 spec fn rules_out(equation: Equation, place: Place) -> Bool {

@@ -96,7 +96,7 @@ fn count_run(entries: [Entry]) -> Run {
     == contradictions_before(result.line, entries, entries.size)
   claim every found in result.contradictions { is_explained(result.line, entries, found) }
 
-  // Doubt reaches exactly as far as NOTES.md says, and names the problem that caused it.
+  // Doubt reaches exactly as far as README.md says, and names the problem that caused it.
   claim every i in 0..entries.size {
     if not is_counted_back(result.line, entries, i) {
       cause_of(result.locations[i]) == doubt_at(result.line, entries, i)

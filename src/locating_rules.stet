@@ -1,5 +1,5 @@
-// The terms that locating's claims are written in. They say what NOTES.md does, and none of them
-// calls the code that they judge.
+// The terms that locating's claims are written in. They say what README.md and NOTES.md do, and
+// none of them calls the code that they judge.
 part of locating
 
 // The line has every equation that's recorded and that conflicts with no other, and no more.

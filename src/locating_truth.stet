@@ -1,6 +1,6 @@
-// What follows from `locate`'s claims. Rules 1, 2 and 5 hold on the real railroad, and not just for
-// the equations that a log gives, whichever of a faithful recorder's records are lost or repeated.
-// And no location is in doubt without a report that says why.
+// What follows from `locate`'s claims. Rules 1, 2 and 5 in NOTES.md hold on the real railroad, and
+// not just for the equations that a log gives, whichever of a faithful recorder's records are lost
+// or repeated. And no location is in doubt without a report that says why.
 part of locating
 
 // Whether these records were written as FORMAT.md asks, by a vehicle on `railroad` that was really

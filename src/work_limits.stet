@@ -1,6 +1,6 @@
 // Works out how much track a crew takes for each defect: the defect, and a margin at each end.
 //
-// A limit is always the place of a certain sample, as rule 9 in NOTES.md requires. Counting on past
+// A limit is always the place of a certain sample, as rule 8 in NOTES.md requires. Counting on past
 // the samples could cross an equation that the log doesn't give, and name a skipped milepost.
 
 part work_limits_rules, work_limits_truth

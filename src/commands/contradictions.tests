@@ -103,7 +103,7 @@ test "a wrong count leaves no row certain at the wrong place, if an equation com
   })
 }
 
-test "a faulty recorder's log has just the contradictions and doubts that the notes describe" (
+test "a faulty recorder's log has just the contradictions and doubts that the rules give" (
   trip: Trip,
   faults: Faults,
 ) with scenarios {
@@ -111,7 +111,7 @@ test "a faulty recorder's log has just the contradictions and doubts that the no
   expect_as_plain_decoder(KnownLog.of_records(records))
 }
 
-test "a wrong count among other faults has just the doubts that the notes describe" (
+test "a wrong count among other faults has just the doubts that the rules give" (
   trip: Trip,
   ticks: model.Milepost,
   first: u8,

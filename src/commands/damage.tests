@@ -214,7 +214,7 @@ fn hides_a_join(before: Written, after: Written) -> Bool {
     and before.record.event is not :end(_, _)
 }
 
-// The plain decoder follows the same notes as the program, so this holds both to what happened.
+// The plain decoder follows the same rules as the program, so this holds both to what happened.
 fn expect_true_locations(track: [Spot], records: [Found], intact: [Written]) {
   (run, contradictions) = plain.locate(records)
   expect contradictions.is_empty()
@@ -226,7 +226,7 @@ fn expect_true_locations(track: [Spot], records: [Found], intact: [Written]) {
   }
 }
 
-test "damaged, repeated and joined logs give exactly the rows and messages in the notes" (
+test "damaged, repeated and joined logs give just the rows and messages that the rules give" (
   trip: Trip,
   mishaps: Mishaps,
   joined: (Trip, Mishaps)?,
