@@ -148,7 +148,7 @@ trackgeo: bad.tg: byte 112: 1 record is lost
 
 Problems go to standard error, and the exit code is 1 even if every row is certain, as it is here.
 
-A *fix* is a record that states the location in full: a start, a checkpoint, an equation or an end. Each sample is placed by *counting on* from the fix before it, which means adding up the distances rolled. Three things can leave a sample uncertain.
+A *fix* is a record that states the location in full: a start, a checkpoint, an equation or an end. Each sample is placed by *counting on* from the fix before it, which means adding up the distances rolled. That goes through the *known* equations, which are those that an intact record gives and no other contradicts. Three things can leave a sample uncertain.
 
 **A break** is a record that's lost or out of order, a missing start, or an end that the log goes on after. Nothing is counted across one. The samples after a break are *counted back* from the next fix instead, through any reversals and known equations, and are certain too. They stay uncertain if:
 - No fix follows them, or another break comes before it. Add `--damage 170` above to see this.
@@ -157,7 +157,7 @@ A *fix* is a record that states the location in full: a start, a checkpoint, an 
 
 **A contradiction** is an intact record that disagrees with the others, such as a checkpoint that isn't where the distances lead. [NOTES.md](NOTES.md) lists the kinds. Either side may be wrong, so the doubt reaches back to the fix or break before it, and on to the next fix.
 
-The doubt reaches further back after a *miscount*, where an equation's record disagrees with the counted place or direction, or an equation rules out a fix. Checkpoints only repeat the recorder's own count, so this doubt passes over them, and over other contradictions. It stops at the previous equation's record, which it includes, or at the last break or the log's beginning if that's nearer.
+The doubt reaches further back after a *miscount*, where an equation's record disagrees with the counted place or direction, or a fix is reported as ruled out by an equation. Checkpoints only repeat the recorder's own count, so this doubt passes over them, and over other contradictions. It stops at the previous equation's record, which it includes, or at the last break or the log's beginning if that's nearer.
 
 **A place that's ruled out** is at or above an equation's back milepost in the section that it ends, or below its ahead milepost in the next. Any intact record of an equation rules those out, even one that another contradicts. A sample that's counted to such a place gets no section, milepost or direction.
 
@@ -193,26 +193,13 @@ Any other uncertain row shows an *estimate*, which is counted on from the fix be
 - **`--out` can replace a log that was changed on its way through a pipe.** `cat a.tg b.tg | trackgeo decode - --out a.tg` replaces a.tg, and `zcat run.gz | trackgeo decode - --out run.gz` replaces run.gz. Standard input's file is only recognized if it begins or ends with all the bytes that were read.
 
 ## More on the proofs and tests
-These are proved for any log at all, whether or not its records are true. Here, "along the rails" goes by the equations that the log gives.
-
-What's reported:
+These are proved for any log at all, whether or not its records are true. Here, distances along the rails go by the equations that the log gives.
 - Bytes are read as a record exactly when they make a whole, valid one, checksum included. No intact record is passed over, unless it overlaps another.
 - Every gap in the log's bytes or record numbers is reported, at the byte where it begins. All the damage that's reported is there, with the right size and the right jump in numbers. A record that's called lost is nowhere in the file.
-- An intact record is reported as a contradiction exactly when it disagrees with the log's equations, or with a certain location or direction that was counted on to it.
-- An uncertain row's `problem_byte` is the byte of a reported problem.
-
-Where the samples are placed:
-- The decoder uses every equation that an intact record gives and no other contradicts, and only those.
-- No row shows a place that an intact equation's record rules out. A sample that would land there is uncertain, and has the `problem_byte` that NOTES.md gives. No other row changes because of it.
-- Every other sample is certain or in doubt exactly as [Damage and doubt](#damage-and-doubt) says, and shows an estimate exactly when that says so.
-- Its place, whether certain or estimated, is where the intact distances and reversals lead from the fix before it, or from the fix after if it's counted back.
-
-What's written:
-- `decode` writes the header and then one row for each intact sample, in the order that was asked for. The row shows that sample's own readings, byte, location and certainty.
-- Every sample that's over a limit is counted in exactly one defect of that kind, and no other sample is. Twist, the grouping, each defect's figures and the order of the defects are as [Listing defects](#listing-defects) says.
-- Two certain samples that are within the base along known rails, and whose cants differ by more than the limit, are both counted in a twist defect.
-- A certain defect's work limits are the furthest certain samples within the margin of its ends, through known equations only, and its two margins are their distances along the rails. An uncertain defect has neither.
-- `defects` writes the header and then one row for each defect, with its own figures, and with `--margin` its work limits and margins. That option changes no other cell, and no cell shows an estimate.
+- Contradictions are reported, and samples are placed, doubted and given estimates, exactly as [Damage and doubt](#damage-and-doubt) and NOTES.md say. An uncertain row's `problem_byte` is the byte of a reported problem.
+- No row shows a place that an intact equation's record rules out. A sample that would land there loses its place, and no other row changes because of it.
+- `decode` writes the header and then each intact sample's own readings, byte, location and certainty, in the order that was asked for.
+- `defects` writes the header and then a row for each defect. Twist, the grouping, each row's figures, its work limits and the order of the rows are as [Listing defects](#listing-defects) says. `--margin` changes no other cell, and no cell shows an estimate.
 - If either command finishes its CSV, that CSV comes from the log that it read, and each problem was reported, in the log's order. The exit code is then 0 exactly when there were no problems.
 
 The tests compare all three commands with a model that moves a vehicle 0.00001 mile at a time, and check that its logs meet the proofs' assumptions. They compare all that `decode` and `defects` print with slow, plain versions, on logs that are spoiled, torn, cut short, repeated, joined, have stray bytes or come from a faulty recorder. They also check that in an undamaged log, a wrong start or a slipping wheel leaves no row certain at the wrong place if an equation comes after the mistake. Scripts run `decode` and `defects` on 1,000 miles, including logs with 20,000 passes or half a million contradictions.
