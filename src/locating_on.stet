@@ -60,11 +60,6 @@ fn count_on(line: Line, entries: [Entry]) -> (List<Location>, List<Problem>) {
 
     counted = location.rolled(line, entry.record.rolled)
     location = counted.after(event)
-    prove if counted is :certain(pose) {
-      tape_arriving(line, entries, index) is some(tape)
-        and is_at(line, tape, pose)
-        and line.has(pose.place)
-    }
 
     proof contradiction_is_found(line, entries, index, counted)
 

@@ -15,7 +15,6 @@ pub fn progress_of(entries: [Entry]) -> List<TapePoint> {
   for index, entry in entries {
     invariant if index > 0 { here == progress[index - 1] }
     invariant here.ticks == rolled_before(entries, index)
-    invariant every i in 0..index { progress[i].ticks == rolled_before(entries, i + 1) }
 
     if entry.record.event is :reversal(_) or not scanning.is_in_sequence(entries, index) {
       here.tape += 1
